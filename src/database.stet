@@ -1,0 +1,32 @@
+// The tables, and how operators' accounts are kept.
+import server/db
+import server/idempotency_sql
+import server/members_sql
+import server/session_sql
+
+pub const accounts: members_sql.Accounts = members_sql.Accounts {}
+
+pub type Migrations {}
+
+// At startup the server runs any of these that it hasn't run before. To change a table, add a step
+// at the end, and never edit one that has run.
+pub Migrations is db.Schema {
+  steps = [
+    // Another app has another id, so neither starts on the other's database.
+    db.app_id("463b0918e0e0f88b"),
+    members_sql.create_table,
+    session_sql.create_table,
+    idempotency_sql.create_table,
+    db.step(
+      "create_device",
+      """
+        create table device (
+          id bigserial primary key,
+          operator_id text not null references st_member,
+          name text not null,
+          unique (operator_id, name),
+          unique (operator_id, id))
+        """,
+    ),
+  ]
+}

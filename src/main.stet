@@ -1,0 +1,47 @@
+// Tells a booting device how far along it is, from its stages' weights and the timings of
+// comparable past runs. Any number of copies can share the database. NOTES.md lists the rules that
+// must always hold.
+
+import cores
+import settings
+import system
+import server/config
+import server/db { Db }
+import server/http
+import server/members
+import server/session { Sessions }
+import server/session_sql
+import ./access
+import ./database
+import ./devices
+import ./operators
+
+fn add_routes(edit router: http.Router<Text>) {
+  operators.add_routes(edit router)
+  devices.add_routes(edit router)
+  router.health("/healthz", () => true)
+}
+
+// HOSTS lists the names that the server answers to, and DATABASE_URL names the database.
+fn main() {
+  system.private_file_modes()  // so that this machine's other users can't read what it saves
+  session.bearer_only()
+  host = settings.host("HOST") else "127.0.0.1"
+  port = settings.port("PORT") else 8080
+  http_config = http.Config { max_body: 65_536 }
+
+  // Check the settings first, since a migration can't be undone.
+  http_config.validate(host)
+
+  var opened = db.open_from_settings(db.all_serializable())
+  opened.migrate<database.Migrations>()
+  with Db = opened {
+    members.add_admin_from_env("ADMIN_NAME", "ADMIN_PASSWORD", database.accounts)
+  }
+
+  cores.each(config.core_count(port), _ => {
+    with Db = opened, Sessions = session_sql.in_db() {
+      http.serve(host, port, http_config, access.sign_in, http.json_errors, add_routes)
+    }
+  })
+}
