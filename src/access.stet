@@ -14,6 +14,9 @@ import ./database
 // Someone who has logged in with a password. Each has a fleet of their own.
 pub type Operator = SignedIn<Text>
 
+// The admin is an operator who may also add operators.
+pub const admin_role = 1
+
 pub fn sign_in(request: http.SignInRequest) -> auth.SignIn<Text> {
   members_sql.identify_caller(request, database.accounts)
 }

@@ -1,7 +1,20 @@
 // Steps that the scenes share. A scene runs the real server beside an empty database, on a
 // simulated network and clock.
 import json
+import keys { FakeKeys }
+import server/db { Schema }
 import server/scenarios { Reply, TestClient, anonymous, as_user }
+import server/test_db
+import ./database
+import ./main
+
+// The test database accepts any client, so its password is empty.
+pub fn fake_keys() -> FakeKeys { FakeKeys.with_keys([("DATABASE_URL", "".bytes)]) }
+
+pub fn with_server(scene: fn()) {
+  settings = ["ADMIN_NAME=admin", "ADMIN_PASSWORD={password_of("admin")}"]
+  test_db.run(main.main, database.Migrations.steps, settings: settings, scene)
+}
 
 pub fn password_of(name: Str) -> Text { "the password of {name}" }
 
@@ -9,10 +22,15 @@ pub fn login_of(name: Str) -> Text {
   json.object().put("name", name).put("password", password_of(name)).finish()
 }
 
-pub fn log_in(name: Str) -> TestClient {
+pub fn logged_in(name: Str) -> TestClient {
   as_user(name).with_login(anonymous().post("/login", login_of(name)))
 }
 
-pub fn add_device(operator: TestClient, name: Str) -> Reply {
+pub fn new_operator(name: Str) -> TestClient {
+  expect logged_in("admin").post("/operators", login_of(name)).status() == 201
+  logged_in(name)
+}
+
+pub fn post_device(operator: TestClient, name: Str) -> Reply {
   operator.post("/devices", json.object().put("name", name).finish())
 }
