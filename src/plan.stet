@@ -1,0 +1,59 @@
+// What a run is expected to do. A run's plan is fixed when it starts, so that nothing which happens
+// during the boot, such as another run finishing or a config being edited, can lower its
+// percentage.
+
+pub const max_stages = 100
+
+// How many past runs a plan can rest on.
+pub const max_past_runs = 1_000
+
+pub type StageName = Text where 1 <= it.char_count() <= 100
+pub type Weight = Int where 1 <= it <= 1_000_000
+pub type Millis = Int where 0 <= it <= 86_400_000  // up to a day
+pub type RunCount = Int where 0 <= it <= max_past_runs
+
+// `typical_ms` is how long the stage took in the plan's past runs, or 0 if there were none.
+pub data PlannedStage { name: StageName, weight: Weight, typical_ms: Millis }
+
+pub data Plan { stages: List<PlannedStage>, past_runs: RunCount }
+  where 1 <= stages.size <= max_stages
+
+// Returns the percentage, rounded down, once the first `done` stages have been reported.
+pub fn Plan.percent_after(self, done: Size) -> Int {
+  require done <= @stages.size
+
+  claim 0 <= result <= 100
+  claim (result == 100) == (done == @stages.size)
+  claim if done == 0 { result == 0 }
+  claim if @past_runs == 0 {
+    result == 100 * @stages[..done].sum(stage => stage.weight) / @stages.sum(stage => stage.weight)
+  }
+
+  sizes = @stage_sizes()
+  Int(100 * sizes[..done].sum() / sizes.sum())
+}
+
+pub proof fn percent_never_falls(plan: Plan, earlier: Size, later: Size) {
+  require earlier <= later <= plan.stages.size
+
+  claim plan.percent_after(earlier) <= plan.percent_after(later)
+}
+
+// Returns how much of the progress bar each stage fills, in no particular unit. That's the average
+// of its share of the weight and its share of the time, where the time counts once for each past
+// run. Both are scaled to a common denominator, so nothing is rounded.
+fn Plan.stage_sizes(self) -> List<i128> {
+  claim result.size == @stages.size, every size in result { size > 0 }
+  claim if @past_runs == 0 { result == @stages.map(stage => i128(stage.weight)) }
+
+  (total_weight, total_ms) = (weight_of(@stages), typical_ms_of(@stages))
+  if @past_runs == 0 or total_ms == 0 { return @stages.map(stage => i128(stage.weight)) }
+
+  @stages.map(stage => {
+    i128(stage.weight) * total_ms + i128(@past_runs) * stage.typical_ms * total_weight
+  })
+}
+
+pub fn weight_of(stages: [PlannedStage]) -> Int { stages.sum(stage => stage.weight) }
+
+pub fn typical_ms_of(stages: [PlannedStage]) -> Int { stages.sum(stage => stage.typical_ms) }
