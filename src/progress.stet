@@ -1,0 +1,58 @@
+// How far a run has got, and which stage it may report next.
+import ./plan { Millis, Plan }
+
+// `durations_ms` has the stages that have been reported, which are always the first ones of the
+// plan.
+pub data Progress { plan: Plan, durations_ms: List<Millis> = [] }
+  where durations_ms.size <= plan.stages.size
+
+pub type Refusal =
+  | unknown_stage
+  | out_of_order(next_stage: Text)
+  | different_duration(reported_ms: Millis)
+
+pub fn Progress.percent(self) -> Int {
+  claim 0 <= result <= 100
+  claim (result == 100) == (@durations_ms.size == @plan.stages.size)
+
+  @plan.percent_after(@durations_ms.size)
+}
+
+// Returns the progress once `stage` has finished. A report that's sent again changes nothing, so a
+// device can always retry.
+pub fn Progress.after_report(self, stage: Str, duration_ms: Millis) -> Progress {
+  // The percentage never goes down, and only the final stage takes it to 100.
+  claim if succeeds { result.percent() >= @percent() }
+  claim if succeeds and result.percent() == 100 and @percent() < 100 {
+    stage == @plan.stages[@plan.stages.size - 1].name
+  }
+
+  // The next stage is always accepted, unless an earlier one has its name, which no config allows.
+  claim if @position_of(stage) == @durations_ms.size {
+    succeeds and result.durations_ms == @durations_ms + [duration_ms]
+  } else {
+    fails or result.durations_ms == @durations_ms
+  }
+
+  claim if succeeds { result.plan == @plan }
+
+  done = @durations_ms.size
+  at = @position_of(stage) else fail Refusal.unknown_stage
+  if at > done { fail Refusal.out_of_order(@plan.stages[done].name) }
+  if at == done {
+    return Progress { plan: @plan, durations_ms: @durations_ms + [duration_ms] }
+  }
+
+  if @durations_ms[at] != duration_ms { fail Refusal.different_duration(@durations_ms[at]) }
+
+  self
+}
+
+fn Progress.position_of(self, stage: Str) -> Int? {
+  claim (result is none) == @plan.stages.all(planned => planned.name != stage)
+  claim if result is some(at) {
+    0 <= at < @plan.stages.size and @plan.stages[at].name == stage
+  }
+
+  @plan.stages.find_where(planned => planned.name == stage)
+}
