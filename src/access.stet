@@ -1,7 +1,8 @@
 // Who is calling, and which rows they may reach. A statement takes each table from one of these
 // functions, so a handler can't forget whose rows it may use.
 
-import sql
+import sql { Row }
+import server/api_keys_sql
 import server/auth
 import server/http { SignedIn }
 import server/members_sql
@@ -18,7 +19,20 @@ pub type Operator = SignedIn<Text>
 pub const admin_role = 1
 
 pub fn sign_in(request: http.SignInRequest) -> auth.SignIn<Text> {
-  members_sql.identify_caller(request, database.accounts)
+  by_key = api_keys_sql.by_api_key(request.bearer(), members_sql.account_of)
+  if by_key is :unknown { members_sql.identify_caller(request, database.accounts) } else { by_key }
+}
+
+// A device's key works only on the routes under these options, and an operator's session doesn't.
+pub const for_devices: http.Options = http.Options { caller_kinds: ["device"] }
+
+// A unit that has sent its own key.
+pub check Device { pub readonly id: Int }
+
+pub fn device_of(caller: SignedIn<Text>) -> Device { with_id(api_keys_sql.device_of(caller)) }
+
+fn with_id(id: Str) -> Device {
+  Device { id: id.to_int() else panic("a key is only made for a device's id") }
 }
 
 // ## Tables

@@ -1,4 +1,5 @@
 // The tables, and how operators' accounts are kept.
+import server/api_keys_sql
 import server/db
 import server/idempotency_sql
 import server/members_sql
@@ -28,5 +29,6 @@ pub Migrations is db.Schema {
           unique (operator_id, id))
         """,
     ),
+    api_keys_sql.create_table,
   ]
 }

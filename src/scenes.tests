@@ -34,3 +34,13 @@ pub fn new_operator(name: Str) -> TestClient {
 pub fn post_device(operator: TestClient, name: Str) -> Reply {
   operator.post("/devices", json.object().put("name", name).finish())
 }
+
+// Gives a device a new key, and returns a client that sends it.
+pub fn with_new_key(operator: TestClient, id: Int) -> TestClient {
+  key = operator.post("/devices/{id}/key", `{}`).text_at("key")
+  as_user("device {id}").with_header("authorization", "Bearer {key}")
+}
+
+pub fn new_device(operator: TestClient, name: Str) -> TestClient {
+  with_new_key(operator, post_device(operator, name).int_at("id"))
+}
