@@ -52,3 +52,14 @@ pub Devices is row_ids.Table {
 pub fn devices(operator: Operator) -> sql.Writable<Devices, sql.Everyone> {
   Devices.rows().restrict_to("operator_id = {operator.id}")
 }
+
+pub type Configs {}
+
+Configs is tables.Shared {
+  name = "config"
+  fixed = ["operator_id"]
+}
+
+pub fn configs(operator: Operator) -> sql.Writable<Configs, sql.Everyone> {
+  Configs.rows().restrict_to("operator_id = {operator.id}")
+}

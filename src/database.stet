@@ -30,5 +30,16 @@ pub Migrations is db.Schema {
         """,
     ),
     api_keys_sql.create_table,
+    db.step(
+      "create_config",
+      """
+        create table config (
+          id bigserial primary key,
+          operator_id text not null references st_member,
+          name text not null,
+          body jsonb not null,
+          unique (operator_id, name))
+        """,
+    ),
   ]
 }

@@ -12,6 +12,7 @@ import server/members
 import server/session { Sessions }
 import server/session_sql
 import ./access
+import ./configs
 import ./database
 import ./devices
 import ./operators
@@ -19,6 +20,7 @@ import ./operators
 fn add_routes(edit router: http.Router<Text>) {
   operators.add_routes(edit router)
   devices.add_routes(edit router)
+  configs.add_routes(edit router)
   router.health("/healthz", () => true)
 }
 

@@ -1,0 +1,51 @@
+// Boot configs. An operator saves one under a name, and their devices boot by that name.
+import error
+import json { Json }
+import sql { Row }
+import server/db { Page, Tx }
+import server/http
+import server/owned
+import server/verbs { Verbs }
+import ./access { Operator }
+import ./plan { StageName, Weight, max_stages }
+
+pub fn add_routes(edit router: http.Router<Text>) {
+  router.change("PUT /configs/:name", save_config)
+  router.read("GET /configs/:name", show_config)
+  router.read("GET /configs", list_configs)
+}
+
+pub type ConfigName = Text where 1 <= it.char_count() <= 100
+
+pub data Stage is Json { name: StageName, weight: Weight }
+
+pub type Stages = List<Stage>
+  where 1 <= it.size <= max_stages and has_no_repeats(it.map(stage => stage.name)),
+    "must have 1 to 100 stages, each with a different name"
+
+fn has_no_repeats(texts: [Text]) -> Bool { Set.of(texts).size == texts.size }
+
+pub data Config { stages: Stages }
+pub Config is Json { is_saved = true }
+
+pub data SavedConfig is Row { id: Int, name: Text, body: json.AsText<Config> }
+
+// Runs that are under way keep the plan that they started with.
+fn save_config(operator: Operator, edit tx: Tx, name: ConfigName, config: Config) {
+  tx.execute("""
+    insert into {access.configs(operator)} (operator_id, name, body)
+    values ({operator.id}, {name}, {json.AsText(config)})
+    on conflict (operator_id, name) do update set body = excluded.body
+    """)
+}
+
+fn show_config(operator: Operator, name: ConfigName) -> Config {
+  found = db.one<SavedConfig>("select * from {access.configs(operator)} where name = {name}")
+  error.found(found).body.value
+}
+
+data Listed is Json, Row { name: Text }
+
+fn list_configs(operator: Operator, paging: owned.Wanted<100>) -> Page<Listed> {
+  db.page<Listed>(access.configs(operator), "name", paging.page())
+}
