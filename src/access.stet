@@ -4,6 +4,7 @@
 import sql { Row }
 import server/api_keys_sql
 import server/auth
+import server/db { Tx }
 import server/http { SignedIn }
 import server/members_sql
 import server/row_ids
@@ -30,6 +31,12 @@ pub const for_devices: http.Options = http.Options { caller_kinds: ["device"] }
 pub check Device { pub readonly id: Int }
 
 pub fn device_of(caller: SignedIn<Text>) -> Device { with_id(api_keys_sql.device_of(caller)) }
+
+// Revoking the key waits for this transaction, so nothing is saved under a key that has been
+// revoked.
+pub fn lock_device(edit tx: Tx, caller: SignedIn<Text>) -> Device {
+  with_id(api_keys_sql.lock_device(edit tx, caller))
+}
 
 fn with_id(id: Str) -> Device {
   Device { id: id.to_int() else panic("a key is only made for a device's id") }
@@ -62,4 +69,29 @@ Configs is tables.Shared {
 
 pub fn configs(operator: Operator) -> sql.Writable<Configs, sql.Everyone> {
   Configs.rows().restrict_to("operator_id = {operator.id}")
+}
+
+// The configs of the device's operator.
+pub fn configs_for(device: Device) -> sql.Rows<Configs> {
+  Configs.rows()
+    .where(
+      "operator_id = (select device.operator_id from {Devices.rows()} where device.id = {device.id})"
+    )
+    .read_only()
+}
+
+pub type Runs {}
+
+Runs is tables.Shared {
+  name = "run"
+  fixed = ["device_id", "config_id"]
+}
+
+pub Runs is row_ids.Table {
+  Key = Int
+  fn column() -> row_ids.Column { Runs.whole().ids_in("id") }
+}
+
+pub fn own_runs(device: Device) -> sql.Writable<Runs, sql.Everyone> {
+  Runs.rows().restrict_to("device_id = {device.id}")
 }

@@ -41,5 +41,19 @@ pub Migrations is db.Schema {
           unique (operator_id, name))
         """,
     ),
+    db.step(
+      "create_run",
+      """
+        create table run (
+          id bigserial primary key,
+          device_id bigint not null references device,
+          config_id bigint not null references config,
+          plan jsonb not null,
+          durations_ms bigint[] not null default array[]::bigint[],
+          started_at timestamptz not null default now());
+        create index run_by_device on run (device_id, id);
+        create index run_by_config on run (config_id, id)
+        """,
+    ),
   ]
 }

@@ -16,11 +16,13 @@ import ./configs
 import ./database
 import ./devices
 import ./operators
+import ./runs
 
 fn add_routes(edit router: http.Router<Text>) {
   operators.add_routes(edit router)
   devices.add_routes(edit router)
   configs.add_routes(edit router)
+  runs.add_routes(edit router)
   router.health("/healthz", () => true)
 }
 

@@ -1,6 +1,7 @@
 // What a run is expected to do. A run's plan is fixed when it starts, so that nothing which happens
 // during the boot, such as another run finishing or a config being edited, can lower its
 // percentage.
+import json { Json }
 
 pub const max_stages = 100
 
@@ -17,6 +18,8 @@ pub data PlannedStage { name: StageName, weight: Weight, typical_ms: Millis }
 
 pub data Plan { stages: List<PlannedStage>, past_runs: RunCount }
   where 1 <= stages.size <= max_stages
+
+pub Plan is Json { is_saved = true }
 
 // Returns the percentage, rounded down, once the first `done` stages have been reported.
 pub fn Plan.percent_after(self, done: Size) -> Int {

@@ -6,10 +6,7 @@ import ./plan { Millis, Plan }
 pub data Progress { plan: Plan, durations_ms: List<Millis> = [] }
   where durations_ms.size <= plan.stages.size
 
-pub type Refusal =
-  | unknown_stage
-  | out_of_order(next_stage: Text)
-  | different_duration(reported_ms: Millis)
+pub type Refusal = unknown_stage | out_of_order | different_duration
 
 pub fn Progress.percent(self) -> Int {
   claim 0 <= result <= 100
@@ -17,6 +14,9 @@ pub fn Progress.percent(self) -> Int {
 
   @plan.percent_after(@durations_ms.size)
 }
+
+// Returns none once the run has finished.
+pub fn Progress.next_stage(self) -> Text? { @plan.stages.get(@durations_ms.size)?.name }
 
 // Returns the progress once `stage` has finished. A report that's sent again changes nothing, so a
 // device can always retry.
@@ -38,12 +38,12 @@ pub fn Progress.after_report(self, stage: Str, duration_ms: Millis) -> Progress 
 
   done = @durations_ms.size
   at = @position_of(stage) else fail Refusal.unknown_stage
-  if at > done { fail Refusal.out_of_order(@plan.stages[done].name) }
+  if at > done { fail Refusal.out_of_order }
   if at == done {
     return Progress { plan: @plan, durations_ms: @durations_ms + [duration_ms] }
   }
 
-  if @durations_ms[at] != duration_ms { fail Refusal.different_duration(@durations_ms[at]) }
+  if @durations_ms[at] != duration_ms { fail Refusal.different_duration }
 
   self
 }

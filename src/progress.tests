@@ -21,11 +21,11 @@ test "stages that are reported in order lead to 100" {
 
 test "a stage that's unknown or too early is refused" {
   expect not_started().after_report("bios", 5) fails Refusal.unknown_stage
-  expect not_started().after_report("app", 5) fails Refusal.out_of_order("kernel")
+  expect not_started().after_report("app", 5) fails Refusal.out_of_order
 }
 
 test "a report can be repeated but not changed" {
   progress = not_started().after_report("kernel", 5).after_report("network", 7)
   expect progress.after_report("kernel", 5) == progress
-  expect progress.after_report("kernel", 6) fails Refusal.different_duration(5)
+  expect progress.after_report("kernel", 6) fails Refusal.different_duration
 }

@@ -44,3 +44,27 @@ pub fn with_new_key(operator: TestClient, id: Int) -> TestClient {
 pub fn new_device(operator: TestClient, name: Str) -> TestClient {
   with_new_key(operator, post_device(operator, name).int_at("id"))
 }
+
+pub const kiosk_stages: Str =
+  `[{"name":"kernel","weight":1},{"name":"network","weight":3},{"name":"app","weight":6}]`
+
+// Returns a new operator who has the config "kiosk", and a device of theirs.
+pub fn new_fleet(name: Str) -> (TestClient, TestClient) {
+  operator = new_operator(name)
+  expect operator.put("/configs/kiosk", "\{\"stages\":{kiosk_stages}\}").status() == 204
+  device = new_device(operator, "{name}'s lobby")
+  (operator, device)
+}
+
+pub fn post_run(device: TestClient) -> Reply { device.post("/runs", `{"config":"kiosk"}`) }
+
+pub fn begin_run(device: TestClient) -> Int { post_run(device).int_at("run_id") }
+
+pub fn post_report(device: TestClient, run: Int, stage: Str, duration_ms: Int) -> Reply {
+  report = json.object().put("stage", stage).put("duration_ms", duration_ms).finish()
+  device.post("/runs/{run}/stages", report)
+}
+
+pub fn percent_of(device: TestClient, run: Int) -> Int {
+  device.get("/runs/{run}/estimate").int_at("percent")
+}

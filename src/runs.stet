@@ -1,0 +1,86 @@
+// A device starts a run as it boots, reports each stage that it finishes, and asks for its
+// estimate.
+import error
+import json { Json }
+import sql { Row }
+import server/db { Tx }
+import server/http { Created, SignedIn }
+import server/row
+import server/row_ids { Id }
+import server/verbs { Verbs }
+import ./access { Runs }
+import ./configs { ConfigName, SavedConfig }
+import ./plan { Millis, Plan, PlannedStage, StageName }
+import ./progress { Progress, Refusal }
+
+pub fn add_routes(edit router: http.Router<Text>) {
+  router.with(access.for_devices, group => {
+    group.change("POST /runs", start_run)
+    group.read("GET /runs/:id/estimate", show_estimate)
+
+    // A report is safe to repeat, and a stored reply could have a lower percentage than one that
+    // the device has seen since.
+    group.change("POST /runs/:id/stages", report_stage, key: :ignored)
+  })
+}
+
+data Run is Row { id: Id<Runs>, plan: json.AsText<Plan>, durations_ms: List<Millis> }
+
+fn Run.progress(self) -> Progress { Progress { plan: @plan.value, durations_ms: @durations_ms } }
+
+data Estimate { run_id: Id<Runs>, percent: Int, next_stage: Text? }
+Estimate is Json { writes_null = true }
+
+fn Run.estimate(self) -> Estimate {
+  progress = @progress()
+  Estimate { run_id: @id, percent: progress.percent(), next_stage: progress.next_stage() }
+}
+
+data NewRun is Json { config: ConfigName }
+
+fn start_run(caller: SignedIn<Text>, edit tx: Tx, new: NewRun) -> Created<Estimate> {
+  device = access.lock_device(edit tx, caller)
+  saved = tx.one<SavedConfig>(
+    "select * from {access.configs_for(device)} where name = {new.config}"
+  ) else fail error.new(404, "This fleet has no config of that name.", code: "unknown_config")
+
+  stages = saved.body.value.stages.map(stage => {
+    PlannedStage { name: stage.name, weight: stage.weight, typical_ms: 0 }
+  })
+
+  run_plan = Plan { stages, past_runs: 0 }
+  run = row.required(tx.execute_one<Run>("""
+    insert into {access.own_runs(device)} (device_id, config_id, plan)
+    values ({device.id}, {saved.id}, {json.AsText(run_plan)})
+    returning *
+    """))
+  Created(run.estimate())
+}
+
+fn show_estimate(caller: SignedIn<Text>, id: Id<Runs>) -> Estimate {
+  error.found(db.find<Run>(access.own_runs(access.device_of(caller)), id)).estimate()
+}
+
+data Report is Json { stage: StageName, duration_ms: Millis }
+
+fn report_stage(caller: SignedIn<Text>, edit tx: Tx, id: Id<Runs>, report: Report) -> Estimate {
+  runs = access.own_runs(access.lock_device(edit tx, caller))
+  run = error.found(tx.find_for_update<Run>(runs, id))
+  next = run.progress().after_report(report.stage, report.duration_ms) catch refusal {
+    fail explain(refusal)
+  }
+
+  updated = Run { ..run, durations_ms: next.durations_ms }
+  tx.save(runs, run, updated)
+  updated.estimate()
+}
+
+fn explain(refusal: Refusal) -> error.Error {
+  match refusal {
+    :unknown_stage => error.bad_request("This run has no such stage.", code: "unknown_stage")
+    :out_of_order => error.conflict("An earlier stage hasn't been reported.", code: "out_of_order")
+    :different_duration => {
+      error.conflict("That stage was reported with another duration.", code: "already_reported")
+    }
+  }
+}

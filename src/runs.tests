@@ -1,0 +1,88 @@
+import keys
+import tasks
+import server/scenarios { kill, start }
+import ./scenes {
+  begin_run, fake_keys, new_device, new_fleet, percent_of, post_report, post_run, with_new_key,
+  with_server,
+}
+
+with scenarios
+with Keys, keys.KeyChecks = fake_keys()
+
+test "a boot goes from 0 to 100, even if the server is killed halfway" {
+  with_server(() => {
+    (_, device) = new_fleet("ann")
+    started = post_run(device)
+    expect started.status() == 201 and started.int_at("percent") == 0
+    expect started.text_at("next_stage") == "kernel"
+
+    run = started.int_at("run_id")
+    expect post_report(device, run, "kernel", 900).int_at("percent") == 10
+    kill()
+    start([])
+    expect percent_of(device, run) == 10
+    expect post_report(device, run, "network", 900).int_at("percent") == 40
+
+    finished = post_report(device, run, "app", 900)
+    expect finished.int_at("percent") == 100 and finished.json_at("next_stage") == "null"
+    expect percent_of(device, run) == 100
+  })
+}
+
+test "a report that's refused changes nothing" {
+  with_server(() => {
+    (_, device) = new_fleet("ann")
+    run = begin_run(device)
+    _ = post_report(device, run, "kernel", 900)
+    expect post_report(device, run, "bios", 5).text_at("code") == "unknown_stage"
+    expect post_report(device, run, "app", 5).text_at("code") == "out_of_order"
+    expect post_report(device, run, "kernel", 5).text_at("code") == "already_reported"
+    expect post_report(device, run, "network", -1).status() == 400
+    expect post_report(device, run, "network", 86_400_001).status() == 400
+    expect percent_of(device, run) == 10
+  })
+}
+
+test "a late repeat of a report gets the current percentage" {
+  with_server(() => {
+    (_, device) = new_fleet("ann")
+    (run, retrying) = (begin_run(device), device.with_header("idempotency-key", "k"))
+    _ = post_report(retrying, run, "kernel", 900)
+    _ = post_report(device, run, "network", 900)
+    expect post_report(retrying, run, "kernel", 900).int_at("percent") == 40
+  })
+}
+
+test "a run keeps its stages when its config is replaced" {
+  with_server(() => {
+    (ann, device) = new_fleet("ann")
+    run = begin_run(device)
+    _ = post_report(device, run, "kernel", 900)
+    expect ann.put("/configs/kiosk", `{"stages":[{"name":"kernel","weight":1}]}`).status() == 204
+    expect percent_of(device, run) == 10
+    expect post_report(device, run, "network", 900).int_at("percent") == 40
+    expect post_report(device, begin_run(device), "kernel", 900).int_at("percent") == 100
+  })
+}
+
+test "only a device's own key reaches its run" {
+  with_server(() => {
+    (ann, device) = new_fleet("ann")
+    (run, neighbor) = (begin_run(device), new_device(ann, "neighbor"))
+    expect post_report(neighbor, run, "kernel", 5).status() == 404
+    expect neighbor.get("/runs/{run}/estimate").status() == 404
+    expect post_report(ann, run, "kernel", 5).status() == 401
+
+    rekeyed = with_new_key(ann, 1)
+    expect post_report(device, run, "kernel", 5).status() == 401
+    expect post_report(rekeyed, run, "kernel", 5).status() == 200
+  })
+}
+
+test "a device can't boot by another operator's config" {
+  with_server(() => {
+    _ = new_fleet("ann")
+    stranger = new_device(scenes.new_operator("bo"), "lobby")
+    expect post_run(stranger).text_at("code") == "unknown_config"
+  })
+}
