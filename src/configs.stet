@@ -7,7 +7,7 @@ import server/http
 import server/owned
 import server/verbs { Verbs }
 import ./access { Operator }
-import ./plan { StageName, Weight, max_stages }
+import ./plan { Stage, max_stages }
 
 pub fn add_routes(edit router: http.Router<Text>) {
   router.change("PUT /configs/:name", save_config)
@@ -16,8 +16,6 @@ pub fn add_routes(edit router: http.Router<Text>) {
 }
 
 pub type ConfigName = Text where 1 <= it.char_count() <= 100
-
-pub data Stage is Json { name: StageName, weight: Weight }
 
 pub type Stages = List<Stage>
   where 1 <= it.size <= max_stages and has_no_repeats(it.map(stage => stage.name)),

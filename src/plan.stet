@@ -13,13 +13,43 @@ pub type Weight = Int where 1 <= it <= 1_000_000
 pub type Millis = Int where 0 <= it <= 86_400_000  // up to a day
 pub type RunCount = Int where 0 <= it <= max_past_runs
 
-// `typical_ms` is how long the stage took in the plan's past runs, or 0 if there were none.
+pub data Stage { name: StageName, weight: Weight }
+pub Stage is Json
+
+// A finished run, with a duration for each stage.
+pub data PastRun { durations_ms: List<Millis> }
+
+// `typical_ms` is the stage's median duration in the plan's past runs, or 0 if there were none.
 pub data PlannedStage { name: StageName, weight: Weight, typical_ms: Millis }
 
 pub data Plan { stages: List<PlannedStage>, past_runs: RunCount }
   where 1 <= stages.size <= max_stages
 
 pub Plan is Json { is_saved = true }
+
+pub fn Plan.new(stages: [Stage], runs: [PastRun]) -> Plan {
+  require 1 <= stages.size <= max_stages, runs.size <= max_past_runs
+  require every run in runs { run.durations_ms.size == stages.size }
+
+  claim result.past_runs == runs.size, result.stages.size == stages.size
+  claim every at, stage in stages {
+    result.stages[at].name == stage.name and result.stages[at].weight == stage.weight
+  }
+
+  planned = List.filled_by(stages.size, at => {
+    typical_ms = median(runs.map(run => run.durations_ms[at])) else 0
+    PlannedStage { name: stages[at].name, weight: stages[at].weight, typical_ms }
+  })
+
+  Plan { stages: planned, past_runs: runs.size }
+}
+
+// One boot that hung for an hour would spoil a mean.
+fn median(durations: [Millis]) -> Millis? {
+  if durations.is_empty() { return none }
+  sorted = durations.sorted()
+  (sorted[(sorted.size - 1) / 2] + sorted[sorted.size / 2]) / 2
+}
 
 // Returns the percentage, rounded down, once the first `done` stages have been reported.
 pub fn Plan.percent_after(self, done: Size) -> Int {

@@ -34,3 +34,22 @@ test "the smallest final stage holds back the largest boot at 99" {
   stages.push((1, 0))
   expect percents(plan_of(stages, 1_000)).last_items(2) == [99, 100]
 }
+
+fn typical_of(runs: [List<Millis>]) -> List<Millis> {
+  stages = [Stage { name: "kernel", weight: 1 }, Stage { name: "app", weight: 1 }]
+  planned = Plan(stages, runs.map(durations_ms => PastRun { durations_ms })).stages
+  planned.map(stage => stage.typical_ms)
+}
+
+test "a stage's typical duration is its median, which a hung boot doesn't spoil" {
+  expect typical_of([]) == [0, 0]
+  expect typical_of([[10, 200]]) == [10, 200]
+  expect typical_of([[30, 200], [10, 101]]) == [20, 150]
+  expect typical_of([[30, 100], [3_600_000, 300], [10, 200]]) == [30, 200]
+}
+
+test "at most half of the durations are on each side of the median" (durations: List<Millis>) {
+  middle = median(durations) else return
+  expect 2 * durations.count(ms => ms < middle) <= durations.size
+  expect 2 * durations.count(ms => ms > middle) <= durations.size
+}

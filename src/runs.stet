@@ -10,7 +10,7 @@ import server/row_ids { Id }
 import server/verbs { Verbs }
 import ./access { Runs }
 import ./configs { ConfigName, SavedConfig }
-import ./plan { Millis, Plan, PlannedStage, StageName }
+import ./plan { Millis, Plan, StageName }
 import ./progress { Progress, Refusal }
 
 pub fn add_routes(edit router: http.Router<Text>) {
@@ -44,11 +44,7 @@ fn start_run(caller: SignedIn<Text>, edit tx: Tx, new: NewRun) -> Created<Estima
     "select * from {access.configs_for(device)} where name = {new.config}"
   ) else fail error.new(404, "This fleet has no config of that name.", code: "unknown_config")
 
-  stages = saved.body.value.stages.map(stage => {
-    PlannedStage { name: stage.name, weight: stage.weight, typical_ms: 0 }
-  })
-
-  run_plan = Plan { stages, past_runs: 0 }
+  run_plan = Plan(saved.body.value.stages, [])
   run = row.required(tx.execute_one<Run>("""
     insert into {access.own_runs(device)} (device_id, config_id, plan)
     values ({device.id}, {saved.id}, {json.AsText(run_plan)})

@@ -1,6 +1,6 @@
 // Widens a filter until enough past runs match it. This module doesn't look inside a condition, or
 // know where runs are kept.
-import ./plan { Millis, max_past_runs }
+import ./plan { PastRun, max_past_runs }
 
 pub const max_conditions = 20
 
@@ -11,9 +11,6 @@ pub type MinRuns = Int where 1 <= it <= max_past_runs
 // A run is comparable if it meets every condition in `filter`. `relax` lists those that may be
 // removed, in the order that they go.
 pub data Policy { filter: Conditions, relax: Conditions, min_runs: MinRuns }
-
-// A finished run, with a duration for each stage.
-pub data PastRun { durations_ms: List<Millis> }
 
 // `runs` were found by `filter`, which is the policy's without the conditions in `relaxed`.
 pub data Widened { filter: List<Condition>, relaxed: List<Condition>, runs: List<PastRun> }
