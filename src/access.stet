@@ -95,3 +95,9 @@ pub Runs is row_ids.Table {
 pub fn own_runs(device: Device) -> sql.Writable<Runs, sql.Everyone> {
   Runs.rows().restrict_to("device_id = {device.id}")
 }
+
+// The runs of every device in the fleet that booted by this config. Only `configs` and
+// `configs_for` can find a config's id, so it's always one of the caller's own fleet.
+pub fn runs_of(config_id: Int) -> sql.Rows<Runs> {
+  Runs.rows().where("config_id = {config_id}").read_only()
+}

@@ -5,9 +5,12 @@ import sql { Row }
 import server/db { Page, Tx }
 import server/http
 import server/owned
+import server/row
 import server/verbs { Verbs }
 import ./access { Operator }
+import ./history
 import ./plan { Stage, max_stages }
+import ./widening { Conditions, MinRuns, Policy }
 
 pub fn add_routes(edit router: http.Router<Text>) {
   router.change("PUT /configs/:name", save_config)
@@ -23,18 +26,34 @@ pub type Stages = List<Stage>
 
 fn has_no_repeats(texts: [Text]) -> Bool { Set.of(texts).size == texts.size }
 
-pub data Config { stages: Stages }
+pub data Config {
+  stages: Stages,
+  filter: Conditions = [],
+  relax: Conditions = [],
+  min_runs: MinRuns = 5,
+}
+  where has_no_repeats(relax) and relax.all(condition => filter.has(condition)),
+    "may only relax conditions that are spelled as in its filter, and each only once"
+
 pub Config is Json { is_saved = true }
+
+pub fn Config.policy(self) -> Policy {
+  Policy { filter: @filter, relax: @relax, min_runs: @min_runs }
+}
 
 pub data SavedConfig is Row { id: Int, name: Text, body: json.AsText<Config> }
 
 // Runs that are under way keep the plan that they started with.
 fn save_config(operator: Operator, edit tx: Tx, name: ConfigName, config: Config) {
-  tx.execute("""
+  saved = row.required(tx.execute_one<SavedConfig>("""
     insert into {access.configs(operator)} (operator_id, name, body)
     values ({operator.id}, {name}, {json.AsText(config)})
     on conflict (operator_id, name) do update set body = excluded.body
-    """)
+    returning *
+    """))
+
+  // A bad condition is refused now, which undoes the write, and not while a device is booting.
+  history.check_conditions(access.runs_of(saved.id), config.filter)
 }
 
 fn show_config(operator: Operator, name: ConfigName) -> Config {

@@ -48,8 +48,15 @@ pub Migrations is db.Schema {
           id bigserial primary key,
           device_id bigint not null references device,
           config_id bigint not null references config,
+          firmware text not null,
+          cold_boot boolean not null,
+          storage text not null,
+          stage_names text[] not null,
           plan jsonb not null,
+          basis jsonb not null,
           durations_ms bigint[] not null default array[]::bigint[],
+          is_finished boolean not null
+            generated always as (cardinality(durations_ms) = cardinality(stage_names)) stored,
           started_at timestamptz not null default now());
         create index run_by_device on run (device_id, id);
         create index run_by_config on run (config_id, id)

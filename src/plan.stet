@@ -2,6 +2,7 @@
 // during the boot, such as another run finishing or a config being edited, can lower its
 // percentage.
 import json { Json }
+import sql { Row }
 
 pub const max_stages = 100
 
@@ -18,6 +19,7 @@ pub Stage is Json
 
 // A finished run, with a duration for each stage.
 pub data PastRun { durations_ms: List<Millis> }
+pub PastRun is Row
 
 // `typical_ms` is the stage's median duration in the plan's past runs, or 0 if there were none.
 pub data PlannedStage { name: StageName, weight: Weight, typical_ms: Millis }

@@ -10,8 +10,10 @@ import server/row_ids { Id }
 import server/verbs { Verbs }
 import ./access { Runs }
 import ./configs { ConfigName, SavedConfig }
+import ./history { Facts, Label }
 import ./plan { Millis, Plan, StageName }
 import ./progress { Progress, Refusal }
+import ./widening { Condition }
 
 pub fn add_routes(edit router: http.Router<Text>) {
   router.with(access.for_devices, group => {
@@ -24,19 +26,49 @@ pub fn add_routes(edit router: http.Router<Text>) {
   })
 }
 
-data Run is Row { id: Id<Runs>, plan: json.AsText<Plan>, durations_ms: List<Millis> }
+// The filter that found a run's past runs, and the conditions that were removed to get it.
+data Basis { filter: List<Condition>, relaxed: List<Condition>, has_enough_runs: Bool }
+Basis is Json { is_saved = true }
+
+data Run is Row {
+  id: Id<Runs>,
+  facts: Facts,
+  plan: json.AsText<Plan>,
+  basis: json.AsText<Basis>,
+  durations_ms: List<Millis>,
+}
 
 fn Run.progress(self) -> Progress { Progress { plan: @plan.value, durations_ms: @durations_ms } }
 
-data Estimate { run_id: Id<Runs>, percent: Int, next_stage: Text? }
-Estimate is Json { writes_null = true }
-
-fn Run.estimate(self) -> Estimate {
-  progress = @progress()
-  Estimate { run_id: @id, percent: progress.percent(), next_stage: progress.next_stage() }
+data Estimate {
+  run_id: Id<Runs>,
+  percent: Int,
+  next_stage: Text?,
+  filter: List<Condition>,
+  relaxed: List<Condition>,
+  facts: Facts,
+  past_runs: Int,
+  has_enough_runs: Bool,
 }
 
-data NewRun is Json { config: ConfigName }
+Estimate is Json { writes_null = true }
+Estimate is row_ids.Searchable { skip facts }  // They're part of the run's own row.
+
+fn Run.estimate(self) -> Estimate {
+  (progress, basis) = (@progress(), @basis.value)
+  Estimate {
+    run_id: @id,
+    percent: progress.percent(),
+    next_stage: progress.next_stage(),
+    filter: basis.filter,
+    relaxed: basis.relaxed,
+    facts: @facts,
+    past_runs: progress.plan.past_runs,
+    has_enough_runs: basis.has_enough_runs,
+  }
+}
+
+data NewRun is Json { config: ConfigName, firmware: Label, cold_boot: Bool, storage: Label }
 
 fn start_run(caller: SignedIn<Text>, edit tx: Tx, new: NewRun) -> Created<Estimate> {
   device = access.lock_device(edit tx, caller)
@@ -44,10 +76,34 @@ fn start_run(caller: SignedIn<Text>, edit tx: Tx, new: NewRun) -> Created<Estima
     "select * from {access.configs_for(device)} where name = {new.config}"
   ) else fail error.new(404, "This fleet has no config of that name.", code: "unknown_config")
 
-  run_plan = Plan(saved.body.value.stages, [])
+  config = saved.body.value
+  facts = Facts {
+    firmware: new.firmware,
+    cold_boot: new.cold_boot,
+    storage: new.storage,
+    device_id: device.id,
+  }
+
+  // A config's stages can be edited, and a run's timings only apply to the stages that it had.
+  stage_names = config.stages.map(stage => stage.name)
+  candidates = access.runs_of(saved.id).where("is_finished and stage_names = {stage_names}::text[]")
+  found = widening.widen(config.policy(), conditions => {
+    history.latest_matching(edit tx, candidates, conditions, facts)
+  })
+
+  run_plan = Plan(config.stages, found.runs)
+  basis = Basis {
+    filter: found.filter,
+    relaxed: found.relaxed,
+    has_enough_runs: found.runs.size >= config.min_runs,
+  }
+
   run = row.required(tx.execute_one<Run>("""
-    insert into {access.own_runs(device)} (device_id, config_id, plan)
-    values ({device.id}, {saved.id}, {json.AsText(run_plan)})
+    insert into {access.own_runs(device)}
+      (device_id, config_id, firmware, cold_boot, storage, stage_names, plan, basis)
+    values (
+      {device.id}, {saved.id}, {facts.firmware}, {facts.cold_boot}, {facts.storage},
+      {stage_names}::text[], {json.AsText(run_plan)}, {json.AsText(basis)})
     returning *
     """))
   Created(run.estimate())

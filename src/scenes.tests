@@ -5,8 +5,10 @@ import keys { FakeKeys }
 import server/db { Schema }
 import server/scenarios { Reply, TestClient, anonymous, as_user }
 import server/test_db
+import ./configs { Config }
 import ./database
 import ./main
+import ./plan { Stage }
 
 // The test database accepts any client, so its password is empty.
 pub fn fake_keys() -> FakeKeys { FakeKeys.with_keys([("DATABASE_URL", "".bytes)]) }
@@ -45,20 +47,57 @@ pub fn new_device(operator: TestClient, name: Str) -> TestClient {
   with_new_key(operator, post_device(operator, name).int_at("id"))
 }
 
-pub const kiosk_stages: Str =
-  `[{"name":"kernel","weight":1},{"name":"network","weight":3},{"name":"app","weight":6}]`
+pub const kiosk = Config {
+  stages: [
+    Stage { name: "kernel", weight: 1 },
+    Stage { name: "network", weight: 3 },
+    Stage { name: "app", weight: 6 },
+  ],
+  filter: ["firmware = $firmware", "cold_boot = $cold_boot", "storage = $storage"],
+  relax: ["storage = $storage", "firmware = $firmware"],
+  min_runs: 2,
+}
+
+pub fn put_kiosk(operator: TestClient, config: Config) -> Reply {
+  operator.put("/configs/kiosk", json.encode(config))
+}
 
 // Returns a new operator who has the config "kiosk", and a device of theirs.
 pub fn new_fleet(name: Str) -> (TestClient, TestClient) {
   operator = new_operator(name)
-  expect operator.put("/configs/kiosk", "\{\"stages\":{kiosk_stages}\}").status() == 204
+  expect put_kiosk(operator, kiosk).status() == 204
   device = new_device(operator, "{name}'s lobby")
   (operator, device)
 }
 
-pub fn post_run(device: TestClient) -> Reply { device.post("/runs", `{"config":"kiosk"}`) }
+pub data Boot {
+  config: Text = "kiosk",
+  firmware: Text = "1.0",
+  cold_boot: Bool = true,
+  storage: Text = "emmc",
+}
 
-pub fn begin_run(device: TestClient) -> Int { post_run(device).int_at("run_id") }
+Boot is json.Json
+
+pub fn post_run(device: TestClient, boot: Boot = Boot {}) -> Reply {
+  device.post("/runs", json.encode(boot))
+}
+
+pub fn begin_run(device: TestClient, boot: Boot = Boot {}) -> Int {
+  post_run(device, boot).int_at("run_id")
+}
+
+// Takes the device through a whole boot by the kiosk's stages.
+pub fn complete_run(
+  device: TestClient,
+  boot: Boot = Boot {},
+  durations_ms: [Int] = [5_000, 4_000, 1_000],
+) {
+  run = begin_run(device, boot)
+  for at, stage in kiosk.stages {
+    expect post_report(device, run, stage.name, durations_ms[at]).status() == 200
+  }
+}
 
 pub fn post_report(device: TestClient, run: Int, stage: Str, duration_ms: Int) -> Reply {
   report = json.object().put("stage", stage).put("duration_ms", duration_ms).finish()

@@ -15,7 +15,7 @@ pub data Policy { filter: Conditions, relax: Conditions, min_runs: MinRuns }
 // `runs` were found by `filter`, which is the policy's without the conditions in `relaxed`.
 pub data Widened { filter: List<Condition>, relaxed: List<Condition>, runs: List<PastRun> }
 
-pub fn widen(policy: Policy, find_runs: fn([Condition]) -> List<PastRun>) -> Widened {
+pub fn widen<E>(policy: Policy, find_runs: fn([Condition]) -> List<PastRun> fails E) -> Widened {
   // It tries the whole filter first, and then removes one more condition each time, in order.
   claim before search(conditions, _) {
     search.calls.size <= policy.relax.size
@@ -62,6 +62,9 @@ pub fn widen(policy: Policy, find_runs: fn([Condition]) -> List<PastRun>) -> Wid
 }
 
 // A claim can't name a callback's calls, so `widen` makes them all through this function.
-fn search(conditions: [Condition], find_runs: fn([Condition]) -> List<PastRun>) -> List<PastRun> {
+fn search<E>(
+  conditions: [Condition],
+  find_runs: fn([Condition]) -> List<PastRun> fails E,
+) -> List<PastRun> {
   find_runs(conditions)
 }

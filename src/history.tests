@@ -1,0 +1,121 @@
+import keys
+import server/scenarios { TestClient }
+import ./configs { Config }
+import ./plan { Stage }
+import ./scenes {
+  Boot, begin_run, complete_run, fake_keys, kiosk, new_device, new_fleet, percent_of, post_report,
+  post_run, put_kiosk, with_server,
+}
+
+with scenarios
+with Keys, keys.KeyChecks = fake_keys()
+
+// Starts a run, and returns what its estimate says about where it came from.
+fn basis_of(device: TestClient, boot: Boot = Boot {}) -> Text {
+  reply = post_run(device, boot)
+  runs = "{reply.int_at("past_runs")} runs, enough: {reply.json_at("has_enough_runs")}"
+  "{reply.json_at("filter")} without {reply.json_at("relaxed")}: {runs}"
+}
+
+fn past_runs_for(device: TestClient) -> Int { post_run(device).int_at("past_runs") }
+
+test "the filter is widened only as far as each boot needs, and the answer says how far" {
+  with_server(() => {
+    (ann, device) = new_fleet("ann")
+    neighbor = new_device(ann, "neighbor")
+    for boot in [
+      Boot {},
+      Boot {},
+      Boot { storage: "sd" },
+      Boot { firmware: "2.0" },
+      Boot { cold_boot: false },
+    ] {
+      complete_run(neighbor, boot)
+    }
+
+    expect basis_of(device)
+      == `["firmware = $firmware","cold_boot = $cold_boot","storage = $storage"] without []: 2 runs, enough: true`
+    expect basis_of(device, Boot { storage: "sd" })
+      == `["firmware = $firmware","cold_boot = $cold_boot"] without ["storage = $storage"]: 3 runs, enough: true`
+    expect basis_of(device, Boot { firmware: "2.0" })
+      == `["cold_boot = $cold_boot"] without ["storage = $storage","firmware = $firmware"]: 4 runs, enough: true`
+    expect basis_of(device, Boot { cold_boot: false })
+      == `["cold_boot = $cold_boot"] without ["storage = $storage","firmware = $firmware"]: 1 runs, enough: false`
+    expect post_run(device).json_at("facts")
+      == `{"firmware":"1.0","cold_boot":true,"storage":"emmc","device_id":1}`
+  })
+}
+
+test "the timings of matching runs shape the percentage, but not that of a run that's under way" {
+  with_server(() => {
+    (_, device) = new_fleet("ann")
+    early = begin_run(device)
+    for _ in 0..3 { complete_run(device, Boot {}, [5_000, 4_000, 1_000]) }
+    complete_run(device, Boot { storage: "sd" }, [1, 1, 90_000])
+
+    later = begin_run(device)
+    expect post_report(device, later, "kernel", 1).int_at("percent") == 40
+    expect post_report(device, early, "kernel", 1).int_at("percent") == 10
+
+    for _ in 0..4 { complete_run(device, Boot {}, [1, 1, 90_000]) }
+    expect percent_of(device, later) == 40
+    expect device.get("/runs/{later}/estimate").int_at("past_runs") == 3
+  })
+}
+
+test "only finished runs of the same config and stages count, whatever the filter says" {
+  with_server(() => {
+    ((ann, device), (_, stranger)) = (new_fleet("ann"), new_fleet("bo"))
+    anything = Config { stages: kiosk.stages, filter: ["true or device_id > 0"] }
+    _ = put_kiosk(ann, anything)
+    _ = ann.put("/configs/other", json.encode(anything))
+    complete_run(stranger)
+    complete_run(device, Boot { config: "other" })
+    _ = post_report(device, begin_run(device), "kernel", 5)
+    expect past_runs_for(device) == 0
+
+    complete_run(device)
+    _ = put_kiosk(ann, Config { stages: kiosk.stages.reversed() })
+    expect past_runs_for(device) == 0
+    _ = put_kiosk(ann, Config { stages: kiosk.stages.map(stage => Stage { ..stage, weight: 9 }) })
+    expect past_runs_for(device) == 1
+  })
+}
+
+test "a condition can name the device or a fixed value, and a fact is never read as syntax" {
+  with_server(() => {
+    (ann, device) = new_fleet("ann")
+    filter: List<Condition> = [
+      "device_id = $device_id",
+      `firmware starts_with "1." or storage = $storage`,
+    ]
+    _ = put_kiosk(ann, Config { stages: kiosk.stages, filter })
+    complete_run(new_device(ann, "neighbor"))
+    complete_run(device, Boot { firmware: "1.7" })
+    complete_run(device, Boot { firmware: "2.0" })
+    expect past_runs_for(device) == 2
+    expect post_run(device, Boot { storage: `" or true or '` }).int_at("past_runs") == 1
+  })
+}
+
+test "a config whose conditions can't be used is refused, and the old one stays" {
+  with_server(() => {
+    (ann, _) = new_fleet("ann")
+    for condition in [
+      "firmware =",
+      "color = 1",
+      "firmware = $color",
+      "cold_boot = $storage",
+      "config_id = 2",
+    ] {
+      expect put_kiosk(ann, Config { stages: kiosk.stages, filter: [condition] }).status() == 400
+    }
+
+    for relax in [`["storage = 1"]`, `["cold_boot","cold_boot"]`] {
+      body = `{"stages":[{"name":"app","weight":1}],"filter":["cold_boot"],"relax":` + relax + `}`
+      expect ann.put("/configs/kiosk", body).status() == 400
+    }
+
+    expect ann.get("/configs/kiosk").body == json.encode(kiosk)
+  })
+}
