@@ -57,6 +57,7 @@ pub Migrations is db.Schema {
           durations_ms bigint[] not null default array[]::bigint[],
           is_finished boolean not null
             generated always as (cardinality(durations_ms) = cardinality(stage_names)) stored,
+          stage_began_at timestamptz not null,
           started_at timestamptz not null default now());
         create index run_by_device on run (device_id, id);
         create index run_by_config on run (config_id, id)

@@ -1,5 +1,5 @@
 // How far a run has got, and which stage it may report next.
-import ./plan { Millis, Plan }
+import ./plan { Millis, Plan, PlannedStage, typical_ms_of, weight_of }
 
 // `durations_ms` has the stages that have been reported, which are always the first ones of the
 // plan.
@@ -17,6 +17,29 @@ pub fn Progress.percent(self) -> Int {
 
 // Returns none once the run has finished.
 pub fn Progress.next_stage(self) -> Text? { @plan.stages.get(@durations_ms.size)?.name }
+
+// Returns how much longer the boot should take, when its current stage has lasted `in_stage_ms`. A
+// stage that's overdue is expected to end now, and takes nothing off the ones after it.
+pub fn Progress.time_left_ms(self, in_stage_ms: Size) -> Int? {
+  claim (result is none) == (@plan.past_runs == 0 and @durations_ms.is_empty())
+  claim if result is some(ms) { ms >= 0 and (ms == 0 or @percent() < 100) }
+
+  if @plan.past_runs == 0 and @durations_ms.is_empty() { return none }
+  pending = @plan.stages[@durations_ms.size..]
+  if pending.is_empty() { return 0 }
+
+  max(@expected_ms(pending[..1]) - in_stage_ms, 0) + @expected_ms(pending[1..])
+}
+
+// With no past runs to go by, each unit of weight is expected to take as long as it has so far.
+fn Progress.expected_ms(self, stages: [PlannedStage]) -> Int {
+  require @plan.past_runs > 0 or not @durations_ms.is_empty()
+
+  claim result >= 0
+
+  if @plan.past_runs > 0 { return typical_ms_of(stages) }
+  @durations_ms.sum() * weight_of(stages) / weight_of(@plan.stages[..@durations_ms.size])
+}
 
 // Returns the progress once `stage` has finished. A report that's sent again changes nothing, so a
 // device can always retry.

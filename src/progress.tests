@@ -1,13 +1,12 @@
-import ./plan { PlannedStage }
+import ./plan { PastRun, Stage }
 
-fn not_started() -> Progress {
-  stages: List<PlannedStage> = [
-    PlannedStage { name: "kernel", weight: 1, typical_ms: 0 },
-    PlannedStage { name: "network", weight: 3, typical_ms: 0 },
-    PlannedStage { name: "app", weight: 6, typical_ms: 0 },
-  ]
-  Progress { plan: Plan { stages, past_runs: 0 } }
-}
+const kiosk_stages: List<Stage> = [
+  Stage { name: "kernel", weight: 1 },
+  Stage { name: "network", weight: 3 },
+  Stage { name: "app", weight: 6 },
+]
+
+fn not_started() -> Progress { Progress { plan: Plan(kiosk_stages, []) } }
 
 test "stages that are reported in order lead to 100" {
   var progress = not_started(), percents = List<Int>()
@@ -28,4 +27,30 @@ test "a report can be repeated but not changed" {
   progress = not_started().after_report("kernel", 5).after_report("network", 7)
   expect progress.after_report("kernel", 5) == progress
   expect progress.after_report("kernel", 6) fails Refusal.different_duration
+}
+
+test "the time left is that of past runs, and counts down through the current stage alone" {
+  past = [PastRun { durations_ms: [5_000, 4_000, 1_000] }]
+  progress = Progress { plan: Plan(kiosk_stages, past) }
+  expect progress.time_left_ms(0) == 10_000
+  expect progress.time_left_ms(1_500) == 8_500
+  expect progress.time_left_ms(60_000) == 5_000
+  expect progress.after_report("kernel", 60_000).time_left_ms(0) == 5_000
+  expect Progress { ..progress, durations_ms: [1, 1, 1] }.time_left_ms(0) == 0
+}
+
+test "with no past runs, the time left follows this run's pace, once it has one" {
+  expect not_started().time_left_ms(700) is none
+
+  progress = not_started().after_report("kernel", 500)
+  expect progress.time_left_ms(0) == 4_500
+  expect progress.time_left_ms(9_000) == 3_000
+  expect progress.after_report("network", 300).time_left_ms(0) == 1_200
+}
+
+test "the longest time left doesn't overflow" {
+  var stages = List.filled(100, Stage { name: "stage", weight: 1_000_000 })
+  stages[0].weight = 1
+  progress = Progress { plan: Plan(stages, []), durations_ms: [86_400_000] }
+  expect progress.time_left_ms(0) == 86_400_000 * 99_000_000
 }

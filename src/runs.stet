@@ -36,6 +36,7 @@ data Run is Row {
   plan: json.AsText<Plan>,
   basis: json.AsText<Basis>,
   durations_ms: List<Millis>,
+  stage_began_at: Moment,  // when the run started, or last reported a new stage
 }
 
 fn Run.progress(self) -> Progress { Progress { plan: @plan.value, durations_ms: @durations_ms } }
@@ -43,6 +44,7 @@ fn Run.progress(self) -> Progress { Progress { plan: @plan.value, durations_ms: 
 data Estimate {
   run_id: Id<Runs>,
   percent: Int,
+  time_left_ms: Int?,
   next_stage: Text?,
   filter: List<Condition>,
   relaxed: List<Condition>,
@@ -54,11 +56,14 @@ data Estimate {
 Estimate is Json { writes_null = true }
 Estimate is row_ids.Searchable { skip facts }  // They're part of the run's own row.
 
-fn Run.estimate(self) -> Estimate {
+fn Run.estimate(self, now: Moment) -> Estimate {
+  // The stage may have begun on a server whose clock is ahead of this one's.
+  in_stage_ms = max((now - @stage_began_at).ms(), 0)
   (progress, basis) = (@progress(), @basis.value)
   Estimate {
     run_id: @id,
     percent: progress.percent(),
+    time_left_ms: progress.time_left_ms(in_stage_ms),
     next_stage: progress.next_stage(),
     filter: basis.filter,
     relaxed: basis.relaxed,
@@ -98,19 +103,20 @@ fn start_run(caller: SignedIn<Text>, edit tx: Tx, new: NewRun) -> Created<Estima
     has_enough_runs: found.runs.size >= config.min_runs,
   }
 
+  now = Clock.now()
   run = row.required(tx.execute_one<Run>("""
     insert into {access.own_runs(device)}
-      (device_id, config_id, firmware, cold_boot, storage, stage_names, plan, basis)
+      (device_id, config_id, firmware, cold_boot, storage, stage_names, plan, basis, stage_began_at)
     values (
       {device.id}, {saved.id}, {facts.firmware}, {facts.cold_boot}, {facts.storage},
-      {stage_names}::text[], {json.AsText(run_plan)}, {json.AsText(basis)})
+      {stage_names}::text[], {json.AsText(run_plan)}, {json.AsText(basis)}, {now})
     returning *
     """))
-  Created(run.estimate())
+  Created(run.estimate(now))
 }
 
 fn show_estimate(caller: SignedIn<Text>, id: Id<Runs>) -> Estimate {
-  error.found(db.find<Run>(access.own_runs(access.device_of(caller)), id)).estimate()
+  error.found(db.find<Run>(access.own_runs(access.device_of(caller)), id)).estimate(Clock.now())
 }
 
 data Report is Json { stage: StageName, duration_ms: Millis }
@@ -122,9 +128,13 @@ fn report_stage(caller: SignedIn<Text>, edit tx: Tx, id: Id<Runs>, report: Repor
     fail explain(refusal)
   }
 
-  updated = Run { ..run, durations_ms: next.durations_ms }
+  now = Clock.now()
+  is_repeat = next.durations_ms == run.durations_ms
+  if is_repeat { return run.estimate(now) }
+
+  updated = Run { ..run, durations_ms: next.durations_ms, stage_began_at: now }
   tx.save(runs, run, updated)
-  updated.estimate()
+  updated.estimate(now)
 }
 
 fn explain(refusal: Refusal) -> error.Error {

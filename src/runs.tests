@@ -1,9 +1,9 @@
 import keys
 import tasks
-import server/scenarios { kill, start }
+import server/scenarios { kill, start, wait }
 import ./scenes {
-  begin_run, fake_keys, new_device, new_fleet, percent_of, post_report, post_run, with_new_key,
-  with_server,
+  begin_run, complete_run, fake_keys, new_device, new_fleet, percent_of, post_report, post_run,
+  with_new_key, with_server,
 }
 
 with scenarios
@@ -84,5 +84,34 @@ test "a device can't boot by another operator's config" {
     _ = new_fleet("ann")
     stranger = new_device(scenes.new_operator("bo"), "lobby")
     expect post_run(stranger).text_at("code") == "unknown_config"
+  })
+}
+
+test "the time left counts down from the last new report" {
+  with_server(() => {
+    (_, device) = new_fleet("ann")
+    expect post_run(device).json_at("time_left_ms") == "null"
+
+    complete_run(device, durations_ms: [5_000, 4_000, 1_000])
+    started = post_run(device)
+    expect started.int_at("time_left_ms") == 10_000
+
+    run = started.int_at("run_id")
+    wait(7s)
+    expect device.get("/runs/{run}/estimate").int_at("time_left_ms") == 5_000
+
+    report_sent = Clock.now()
+    expect post_report(device, run, "kernel", 7_000).int_at("time_left_ms") == 5_000
+    report_answered = Clock.now()
+    wait(2s)
+    expect post_report(device, run, "kernel", 7_000).status() == 200  // a repeat
+    wait(1s)
+
+    // A call takes some of the scene's time, and the server reads its clock at some point during
+    // it.
+    shortest = Clock.now() - report_answered
+    time_left_ms = device.get("/runs/{run}/estimate").int_at("time_left_ms")
+    longest = Clock.now() - report_sent
+    expect shortest.ms() <= 5_000 - time_left_ms <= longest.ms()
   })
 }
