@@ -8,7 +8,7 @@ import server/owned
 import server/row
 import server/verbs { Verbs }
 import ./access { Operator }
-import ./history
+import ./history { Facts }
 import ./plan { Stage, max_stages }
 import ./widening { Conditions, MinRuns, Policy }
 
@@ -16,6 +16,7 @@ pub fn add_routes(edit router: http.Router<Text>) {
   router.change("PUT /configs/:name", save_config)
   router.read("GET /configs/:name", show_config)
   router.read("GET /configs", list_configs)
+  router.query("GET /configs/:name/runs", list_runs)
 }
 
 pub type ConfigName = Text where 1 <= it.char_count() <= 100
@@ -65,4 +66,24 @@ data Listed is Json, Row { name: Text }
 
 fn list_configs(operator: Operator, paging: owned.Wanted<100>) -> Page<Listed> {
   db.page<Listed>(access.configs(operator), "name", paging.page())
+}
+
+data ListedRun is Json, Row {
+  id: Int,
+  facts: Facts,
+  started_at: Moment,
+  stage_names: List<Text>,
+  durations_ms: List<Int>,
+  is_finished: Bool,
+}
+
+// Lists every run that has booted by this config, newest first.
+fn list_runs(
+  operator: Operator,
+  edit tx: Tx,
+  name: ConfigName,
+  paging: owned.Wanted<100>,
+) -> Page<ListedRun> {
+  id = error.found(tx.one<Int>("select id from {access.configs(operator)} where name = {name}"))
+  tx.page<ListedRun>(access.runs_of(id), "id desc", paging.page())
 }

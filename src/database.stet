@@ -1,6 +1,7 @@
 // The tables, and how operators' accounts are kept.
 import server/api_keys_sql
 import server/db
+import server/db_rules
 import server/idempotency_sql
 import server/members_sql
 import server/session_sql
@@ -61,6 +62,15 @@ pub Migrations is db.Schema {
           started_at timestamptz not null default now());
         create index run_by_device on run (device_id, id);
         create index run_by_config on run (config_id, id)
+        """,
+    ),
+    db_rules.on_delete("run_is_kept", "run", "false"),
+    db_rules.on_update(
+      "run_only_gains_stages",
+      "run",
+      """
+        new.plan = old.plan and new.basis = old.basis
+        and new.durations_ms[1:cardinality(old.durations_ms)] = old.durations_ms
         """,
     ),
   ]

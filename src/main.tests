@@ -1,0 +1,139 @@
+// Tests of the whole server: what it keeps, races, faults, and who may reach what.
+import error
+import json
+import keys
+import tasks
+import server/access_test { Customer }
+import server/request_search
+import server/scenarios { TestClient }
+import server/test_db
+import ./scenes {
+  Boot, begin_run, complete_run, fake_keys, kiosk, new_device, new_fleet, percent_of, post_report,
+  post_run, with_server,
+}
+
+with scenarios
+with Keys, keys.KeyChecks = fake_keys()
+
+test "an operator can list every run, finished or not, even after its key is revoked" {
+  with_server(() => {
+    (ann, device) = new_fleet("ann")
+    complete_run(device, Boot { firmware: "1.0" }, [5, 6, 7])
+    _ = post_report(device, begin_run(device, Boot { firmware: "2.0" }), "kernel", 8)
+    _ = ann.delete("/devices/1/key")
+
+    newest = ann.get("/configs/kiosk/runs?limit=1")
+    expect newest.text_at("items.0.facts.firmware") == "2.0"
+    expect newest.json_at("items.0.durations_ms") == "[8]"
+    expect newest.json_at("items.0.is_finished") == "false"
+
+    oldest = ann.get("/configs/kiosk/runs?after={newest.text_at("next")}")
+    expect oldest.json_at("items.0.stage_names") == `["kernel","network","app"]`
+    expect oldest.json_at("items.0.durations_ms") == "[5,6,7]"
+    expect oldest.json_at("items.0.is_finished") == "true"
+    expect ann.get("/configs/other/runs").status() == 404
+  })
+}
+
+test "the database refuses to delete a run, or to change its plan or what it has reported" {
+  with_server(() => {
+    complete_run(new_fleet("ann").1, Boot {}, [5, 6, 7])
+    with db.Pool = db.new_pool(), Db = test_db.of_scene() {
+      expect db.execute("delete from run") fails error.Error { status: 500, .. }
+      expect db.execute("update run set durations_ms = array[5, 6]") fails error.Error {
+        status: 500,
+        ..,
+      }
+
+      expect db.execute("update run set durations_ms = array[5, 9, 7]") fails error.Error {
+        status: 500,
+        ..,
+      }
+
+      expect db.execute("update run set plan = '[]'") fails error.Error { status: 500, .. }
+      expect db.execute("update run set basis = '[]'") fails error.Error { status: 500, .. }
+      expect db.execute("update run set durations_ms = array[5, 6, 7]") == 1
+    }
+  })
+}
+
+test "when two reports of one stage race, one is kept and the other is refused" {
+  with_server(() => {
+    (ann, device) = new_fleet("ann")
+    run = begin_run(device)
+    statuses = tasks.map_index(2, i => post_report(device, run, "kernel", 100 + i).status())
+    expect statuses.sorted() == [200, 409]
+
+    winner = if statuses[0] == 200 { "[100]" } else { "[101]" }
+    expect ann.get("/configs/kiosk/runs").json_at("items.0.durations_ms") == winner
+  })
+}
+
+// Boots, and asks for the estimate after each report.
+fn percents_seen(device: TestClient, stage_ms: Int) -> List<Int> {
+  run = begin_run(device)
+  var seen = List<Int>()
+  for stage in kiosk.stages {
+    seen.push(post_report(device, run, stage.name, stage_ms).int_at("percent"))
+    seen.push(percent_of(device, run))
+  }
+
+  seen
+}
+
+test "devices that boot at once each climb to 100, and every run is kept" {
+  with_server(() => {
+    (ann, _) = new_fleet("ann")
+    units = List.filled_by(4, i => new_device(ann, "unit {i}"))
+    _ = tasks.map_index(4, i => {
+      for boot in 1..=3 {
+        seen = percents_seen(units[i], 1_000 * i + boot)
+        expect seen.is_sorted() and seen.find(100) == 4
+      }
+    })
+
+    expect post_run(units[0]).int_at("past_runs") == 12
+  })
+}
+
+test "a device that retries through faults has one run, with each stage once" {
+  set_time_limit(5m)
+  with_server(() => {
+    (ann, device) = new_fleet("ann")
+    retrying = device.with_header("idempotency-key", "boot 1")
+    simulate(() => {
+      started = post_run(retrying)
+      if started.end is :status(201) {
+        _ = post_report(device, started.int_at("run_id"), "kernel", 5)
+      }
+    })
+
+    expect post_report(device, begin_run(retrying), "kernel", 5).int_at("percent") == 10
+    kept = ann.get("/configs/kiosk/runs")
+    expect kept.int_at("items.size") == 1 and kept.json_at("items.0.durations_ms") == "[5]"
+  })
+}
+
+fn set_up_fleet(name: Str) -> Customer {
+  (operator, device) = new_fleet(name)
+  complete_run(device, Boot { firmware: "{name} 1.0" })
+  run = begin_run(device, Boot { firmware: "{name} 2.0" })
+  _ = post_report(device, run, "kernel", 5)
+  _ = percent_of(device, run)
+  _ = operator.put("/configs/{name}", json.encode(kiosk))
+  _ = operator.get("/configs?after={operator.get("/configs?limit=1").text_at("next")}")
+  Customer { people: [operator, device] }
+}
+
+// This finds each route by itself, and fails if one fleet can see or change another's data.
+test "each route keeps fleets apart" {
+  set_time_limit(5m)
+  access_test.run(with_server, set_up_fleet)
+}
+
+test "no request panics or gets a 500" (seed: request_search.Seed) {
+  set_time_limit(5m)
+
+  // Only the admin can add an operator, which operators.tests covers.
+  request_search.run(with_server, seed, set_up_fleet, except: ["POST /operators"], requests: 300)
+}
