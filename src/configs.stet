@@ -13,7 +13,11 @@ import ./plan { Stage, max_stages }
 import ./widening { Conditions, MinRuns, Policy }
 
 pub fn add_routes(edit router: http.Router<Text>) {
-  router.change("PUT /configs/:name", save_config)
+  // This has room for the largest config, even if every character is escaped.
+  router.with(
+    http.Options { max_body: 512 << 10 },
+    group => group.change("PUT /configs/:name", save_config),
+  )
   router.read("GET /configs/:name", show_config)
   router.read("GET /configs", list_configs)
   router.query("GET /configs/:name/runs", list_runs)

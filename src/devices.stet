@@ -59,7 +59,8 @@ fn replace_key(operator: Operator, request: Request, id: Int, sent: KeyRequest) 
   })
 }
 
-// The device's runs are kept. Another operator's device gets 404.
+// Locking the device makes changes to its key take turns. Its runs are kept. Another operator's
+// device gets 404.
 fn revoke_key(operator: Operator, edit tx: Tx, id: Int) {
   _ = error.found(tx.find_for_update<DeviceView>(access.devices(operator), id))
   api_keys_sql.revoke_device_keys(edit tx, "{id}")

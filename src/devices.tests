@@ -1,4 +1,5 @@
 import keys
+import tasks
 import server/scenarios { anonymous, wait }
 import ./scenes {
   fake_keys, logged_in, new_device, new_operator, post_device, with_new_key, with_server,
@@ -70,5 +71,14 @@ test "a session that's over ten minutes old needs the password to make a key" {
     expect admin.post("/devices/{id}/key", `{}`).status() == 403
     expect admin.post("/devices/{id}/key", `{"password":"a guess"}`).status() == 403
     expect admin.post("/devices/{id}/key", `{"password":"the password of admin"}`).status() == 201
+  })
+}
+
+test "when a key is replaced twice at once, only one of the new keys works" {
+  with_server(() => {
+    admin = logged_in("admin")
+    id = post_device(admin, "lobby").int_at("id")
+    clients = tasks.map_index(2, _ => with_new_key(admin, id))
+    expect clients.map(client => client.get("/device").status()).sorted() == [200, 401]
   })
 }

@@ -37,7 +37,10 @@ pub fn main() {
   // Check the settings first, since a migration can't be undone.
   http_config.validate(host)
 
-  var opened = db.open_from_settings(db.all_serializable())
+  // Each new run reads the table that every other boot is writing, so serializable transactions
+  // keep conflicting when a fleet boots at once. A handler that reads and then writes has to lock
+  // its row.
+  var opened = db.open_from_settings(db.all_read_committed())
   opened.migrate<database.Migrations>()
   with Db = opened {
     members.add_admin_from_env("ADMIN_NAME", "ADMIN_PASSWORD", database.accounts, access.admin_role)

@@ -121,6 +121,7 @@ fn set_up_fleet(name: Str) -> Customer {
   _ = post_report(device, run, "kernel", 5)
   _ = percent_of(device, run)
   _ = operator.put("/configs/{name}", json.encode(kiosk))
+  complete_run(device, Boot { config: name, firmware: "{name} 1.0" })
   _ = operator.get("/configs?after={operator.get("/configs?limit=1").text_at("next")}")
   Customer { people: [operator, device] }
 }
