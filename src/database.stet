@@ -73,5 +73,13 @@ pub Migrations is db.Schema {
         and new.durations_ms[1:cardinality(old.durations_ms)] = old.durations_ms
         """,
     ),
+    // Without these, each boot of a new firmware would read all of its config's runs.
+    db.step(
+      "index_run_by_facts",
+      """
+        create index run_by_firmware on run (config_id, firmware, id) where is_finished;
+        create index run_by_storage on run (config_id, storage, id) where is_finished
+        """,
+    ),
   ]
 }
