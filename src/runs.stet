@@ -5,6 +5,7 @@ import json { Json }
 import sql { Row }
 import server/db { Tx }
 import server/http { Created, SignedIn }
+import server/rate
 import server/row
 import server/row_ids { Id }
 import server/verbs { Verbs }
@@ -75,8 +76,22 @@ fn Run.estimate(self, now: Moment) -> Estimate {
 
 data NewRun is Json { config: ConfigName, firmware: Label, cold_boot: Bool, storage: Label }
 
-fn start_run(caller: SignedIn<Text>, edit tx: Tx, new: NewRun) -> Created<Estimate> {
-  device = access.lock_device(edit tx, caller)
+// Runs are kept forever, so this stops a broken or stolen unit from filling the database. It allows
+// a boot every six seconds.
+const starts_per_key = rate.Rate { name: "run_starts", n: 600, per: 1h }
+
+check Booting { caller: SignedIn<Text> }
+
+Booting is verbs.Caller<Text> {
+  checks = ["run_starts"]
+
+  fn enter(by: SignedIn<Text>, _request: http.Request) { rate.enforce(starts_per_key, by.id) }
+
+  fn admit(take by: SignedIn<Text>, _given: (), edit _tx: Tx) -> Booting { Booting { caller: by } }
+}
+
+fn start_run(booting: Booting, edit tx: Tx, new: NewRun) -> Created<Estimate> {
+  device = access.lock_device(edit tx, booting.caller)
   saved = tx.one<SavedConfig>(
     "select * from {access.configs_for(device)} where name = {new.config}"
   ) else fail error.new(404, "This fleet has no config of that name.", code: "unknown_config")

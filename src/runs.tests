@@ -115,3 +115,13 @@ test "the time left counts down from the last new report" {
     expect shortest.ms() <= 5_000 - time_left_ms <= longest.ms()
   })
 }
+
+test "a device that starts over 600 runs in an hour has to wait, and its neighbor doesn't" {
+  set_time_limit(2m)
+  with_server(() => {
+    (ann, device) = new_fleet("ann")
+    for _ in 0..600 { expect post_run(device).status() == 201 }
+    expect post_run(device).status() == 429
+    expect post_run(new_device(ann, "neighbor")).status() == 201
+  })
+}
