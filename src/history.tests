@@ -119,3 +119,37 @@ test "a config whose conditions can't be used is refused, and the old one stays"
     expect ann.get("/configs/kiosk").body == json.encode(kiosk)
   })
 }
+
+test "an odd condition is either refused when it's saved, or works at boot" {
+  with_server(() => {
+    (ann, device) = new_fleet("ann")
+    complete_run(device)
+    usable: List<(Condition, Int)> = [
+      ("false", 0),
+      ("cold_boot", 1),
+      ("$firmware = $storage", 0),
+      ("device_id < 99999999999999999999999999999999.5", 1),
+      ("firmware = null", 0),
+      (`firmware like "%\\"`, 0),
+      ("storage in ($storage, $firmware)", 1),
+      ("not ".repeat(20) + "cold_boot", 1),
+    ]
+    for (condition, past_runs) in usable {
+      expect put_kiosk(ann, Config { stages: kiosk.stages, filter: [condition] }).status() == 204
+      expect past_runs_for(device) == past_runs
+    }
+
+    unusable: List<Condition> = [
+      " ",
+      "firmware",
+      "^firmware = 1",
+      "runs.any()",
+      "device_id like 1",
+      "(".repeat(500),
+      "true) or (true",
+    ]
+    for condition in unusable {
+      expect put_kiosk(ann, Config { stages: kiosk.stages, filter: [condition] }).status() == 400
+    }
+  })
+}

@@ -58,6 +58,11 @@ Estimate is Json { writes_null = true }
 Estimate is row_ids.Searchable { skip facts }  // They're part of the run's own row.
 
 fn Run.estimate(self, now: Moment) -> Estimate {
+  // What the device is sent depends only on the plan and on how many stages it has reported.
+  claim result.percent == @plan.value.percent_after(@durations_ms.size)
+  claim result.past_runs == @plan.value.past_runs
+  claim result.filter == @basis.value.filter and result.relaxed == @basis.value.relaxed
+
   // The stage may have begun on a server whose clock is ahead of this one's.
   in_stage_ms = max((now - @stage_began_at).ms(), 0)
   (progress, basis) = (@progress(), @basis.value)
