@@ -14,3 +14,16 @@
 4. The answer names the filter that was really used, and how many runs backed it.
 5. A run is never lost, and a stage's duration never changes once it has been reported.
 6. Only my device's own key can report its stages, and no other operator can see my fleet or sway its estimates.
+
+## Other rules
+- A run's filter, past runs and weights are fixed when it starts. Runs that finish later, and edits to its config, only affect later boots.
+- A past run counts only if it finished, under the same config name and with the same stage names in the same order. So changing weights or the filter keeps the history, and changing the stages starts a new one.
+- If more than 1,000 runs match, the 1,000 that started last are used, and `past_runs` says 1,000.
+- If the past runs' median durations are all 0, the weights alone decide the percentage.
+- The percentage only moves when a stage is reported. A stage that's overdue is expected to end now, so the time left can be 0 before the boot has finished, and can rise at a report if there are no past runs.
+- Reporting a stage again with another duration gets 409, and an unknown stage gets 400.
+- A start that's repeated under its `idempotency-key` gets its first reply again, at 0%. So use a new key for each boot, and stop retrying once a stage has been reported.
+- A run that never finishes is kept, and can still be continued. Configs, devices and operators can't be deleted.
+- A device has one key at a time, and it outlasts its operator's sessions and password. The admin can't see other operators' fleets.
+- Each copy of the server lets a key start 600 runs an hour, and then replies 429.
+- A config has 1 to 100 stages with different names, whole weights from 1 to 1,000,000, up to 20 conditions of up to 500 characters, and a `min_runs` from 1 to 1,000. A stage lasts up to a day. A name has up to 100 characters, and a firmware or a storage type up to 200.
