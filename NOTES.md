@@ -22,7 +22,7 @@
 - If the past runs' median durations are all 0, the weights alone decide the percentage.
 - The percentage only moves when a stage is reported. A stage that's overdue is expected to end now, so the time left can be 0 before the boot has finished, and can rise at a report if there are no past runs.
 - Reporting a stage again with another duration gets 409, and an unknown stage gets 400.
-- A start that's repeated under its `idempotency-key` gets its first reply again, at 0%. So use a new key for each boot, and stop retrying once a stage has been reported.
+- For a day, a start that a device repeats under its `idempotency-key` gets the same run, with its current estimate, even if the device has a new key. So use a new `idempotency-key` for each boot. One that's reused with other facts gets 409.
 - A run that never finishes is kept, and can still be continued. Configs, devices and operators can't be deleted.
 - A device has one key at a time, and it outlasts its operator's sessions and password. The admin can't see other operators' fleets.
 - Each copy of the server lets a key start 600 runs an hour, and then replies 429.

@@ -4,12 +4,13 @@ import error
 import json { Json }
 import sql { Row }
 import server/db { Tx }
-import server/http { Created, SignedIn }
+import server/http { Created, Request, SignedIn }
 import server/rate
+import server/repeats
 import server/row
 import server/row_ids { Id }
 import server/verbs { Verbs }
-import ./access { Runs }
+import ./access { Device, Runs }
 import ./configs { ConfigName, SavedConfig }
 import ./history { Facts, Label }
 import ./plan { Millis, Plan, StageName }
@@ -18,12 +19,11 @@ import ./widening { Condition }
 
 pub fn add_routes(edit router: http.Router<Text>) {
   router.with(access.for_devices, group => {
-    group.change("POST /runs", start_run)
-    group.read("GET /runs/:id/estimate", show_estimate)
-
-    // A report is safe to repeat, and a stored reply could have a lower percentage than one that
-    // the device has seen since.
+    // No reply is stored for a repeat, since it could have a lower percentage than one that the
+    // device has seen since. A start looks at its own key, and a report is safe to run again.
+    group.change("POST /runs", start_run, key: :ignored)
     group.change("POST /runs/:id/stages", report_stage, key: :ignored)
+    group.read("GET /runs/:id/estimate", show_estimate)
   })
 }
 
@@ -95,8 +95,27 @@ Booting is verbs.Caller<Text> {
   fn admit(take by: SignedIn<Text>, _given: (), edit _tx: Tx) -> Booting { Booting { caller: by } }
 }
 
-fn start_run(booting: Booting, edit tx: Tx, new: NewRun) -> Created<Estimate> {
+// A key remembers only which run it started, so a repeat gets that run's estimate as it is now.
+fn start_run(booting: Booting, edit tx: Tx, request: Request, new: NewRun) -> Created<Estimate> {
   device = access.lock_device(edit tx, booting.caller)
+  now = Clock.now()
+  id = match tx.once(key_of(request, device, new), same => add_run(edit same, device, new, now)) {
+    :first(id) | :repeat(id) => id
+    :different => fail error.conflict("That key was used for another boot.", code: "key_reused")
+    :running => fail repeats.still_running()
+  }
+
+  Created(row.required(tx.find<Run>(access.own_runs(device), id)).estimate(now))
+}
+
+// It belongs to the device, so it still finds the run after the device's own key is replaced.
+fn key_of(request: Request, device: Device, new: NewRun) -> repeats.Key? {
+  text = try request.header("idempotency-key")
+  if text.is_empty() { return none }
+  repeats.key(request, whose: "device {device.id}", text, compared: new)
+}
+
+fn add_run(edit tx: Tx, device: Device, new: NewRun, now: Moment) -> Id<Runs> {
   saved = tx.one<SavedConfig>(
     "select * from {access.configs_for(device)} where name = {new.config}"
   ) else fail error.new(404, "This fleet has no config of that name.", code: "unknown_config")
@@ -123,16 +142,14 @@ fn start_run(booting: Booting, edit tx: Tx, new: NewRun) -> Created<Estimate> {
     has_enough_runs: found.runs.size >= config.min_runs,
   }
 
-  now = Clock.now()
-  run = row.required(tx.execute_one<Run>("""
+  row.required(tx.execute_one<Id<Runs>>("""
     insert into {access.own_runs(device)}
       (device_id, config_id, firmware, cold_boot, storage, stage_names, plan, basis, stage_began_at)
     values (
       {device.id}, {saved.id}, {facts.firmware}, {facts.cold_boot}, {facts.storage},
       {stage_names}::text[], {json.AsText(run_plan)}, {json.AsText(basis)}, {now})
-    returning *
+    returning id
     """))
-  Created(run.estimate(now))
 }
 
 fn show_estimate(caller: SignedIn<Text>, id: Id<Runs>) -> Estimate {

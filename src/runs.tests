@@ -2,8 +2,8 @@ import keys
 import tasks
 import server/scenarios { kill, start, wait }
 import ./scenes {
-  begin_run, complete_run, fake_keys, new_device, new_fleet, percent_of, post_report, post_run,
-  with_new_key, with_server,
+  Boot, begin_run, complete_run, fake_keys, new_device, new_fleet, percent_of, post_report,
+  post_run, with_new_key, with_server,
 }
 
 with scenarios
@@ -50,6 +50,69 @@ test "a late repeat of a report gets the current percentage" {
     _ = post_report(retrying, run, "kernel", 900)
     _ = post_report(device, run, "network", 900)
     expect post_report(retrying, run, "kernel", 900).int_at("percent") == 40
+  })
+}
+
+test "a late repeat of a start gets the same run, at its current percentage" {
+  with_server(() => {
+    (ann, device) = new_fleet("ann")
+    retrying = device.with_header("idempotency-key", "boot 1")
+    run = begin_run(retrying)
+    for (stage, percent) in [("kernel", 10), ("network", 40), ("app", 100)] {
+      _ = post_report(device, run, stage, 900)
+      repeat = post_run(retrying)
+      expect repeat.status() == 201 and repeat.int_at("run_id") == run
+      expect repeat.int_at("percent") == percent
+    }
+
+    expect ann.get("/configs/kiosk/runs").int_at("items.size") == 1
+  })
+}
+
+test "devices that happen to send the same idempotency key each get a run of their own" {
+  with_server(() => {
+    (ann, device) = new_fleet("ann")
+    units = [device, new_device(ann, "neighbor"), new_fleet("bo").1]
+    started = units.map(unit => post_run(unit.with_header("idempotency-key", "boot 1")))
+    expect started.map(reply => reply.int_at("run_id")) == [1, 2, 3]
+    expect started.map(reply => reply.int_at("facts.device_id")) == [1, 2, 3]
+  })
+}
+
+test "a start that's repeated after the device's key was replaced gets the same run" {
+  with_server(() => {
+    (ann, device) = new_fleet("ann")
+    retrying = device.with_header("idempotency-key", "boot 1")
+    run = begin_run(retrying)
+    _ = post_report(device, run, "kernel", 900)
+
+    repeat = post_run(with_new_key(ann, 1).with_header("idempotency-key", "boot 1"))
+    expect repeat.int_at("run_id") == run and repeat.int_at("percent") == 10
+    expect post_run(retrying).status() == 401
+  })
+}
+
+test "an idempotency key is for one boot, and an empty one is no key" {
+  with_server(() => {
+    (_, device) = new_fleet("ann")
+    retrying = device.with_header("idempotency-key", "k".repeat(5_000))
+    expect post_run(retrying, Boot { config: "other" }).status() == 404  // This doesn't use it up.
+    expect begin_run(retrying) == 1 and begin_run(retrying) == 1
+
+    reused = post_run(retrying, Boot { firmware: "2.0" })
+    expect reused.status() == 409 and reused.text_at("code") == "key_reused"
+
+    blank = device.with_header("idempotency-key", "")
+    expect begin_run(blank) == 2 and begin_run(blank) == 3
+  })
+}
+
+test "a start that races with its own repeats makes one run" {
+  with_server(() => {
+    (ann, device) = new_fleet("ann")
+    retrying = device.with_header("idempotency-key", "boot 1")
+    expect tasks.map_index(3, _ => begin_run(retrying)) == [1, 1, 1]
+    expect ann.get("/configs/kiosk/runs").int_at("items.size") == 1
   })
 }
 
