@@ -81,5 +81,39 @@ pub Migrations is db.Schema {
         create index run_by_storage on run (config_id, storage, id) where is_finished
         """,
     ),
+    // These columns decide whose run it is, and which later boots it backs.
+    db_rules.on_update(
+      "run_keeps_its_facts",
+      "run",
+      """
+        new.id = old.id and new.device_id = old.device_id and new.config_id = old.config_id
+        and new.firmware = old.firmware and new.cold_boot = old.cold_boot
+        and new.storage = old.storage and new.stage_names = old.stage_names
+        and new.started_at = old.started_at
+        """,
+    ).ignorable(),
+    // A duration too many would make a finished run unfinished, and one before the first would move
+    // the others to other stages. One that can't be read would stop every boot that it backs.
+    db.step(
+      "check_run_durations",
+      """
+        alter table run add constraint run_durations_fit check (
+          cardinality(durations_ms) <= cardinality(stage_names)
+          and (cardinality(durations_ms) = 0
+            or (array_ndims(durations_ms) = 1 and array_lower(durations_ms, 1) = 1))
+          and (0 <= all(durations_ms) and 86400000 >= all(durations_ms)) is true) not valid
+        """,
+    ).ignorable(),
+    db.step("validate_run_durations", "alter table run validate constraint run_durations_fit")
+      .ignorable(),
+    // A run belongs to a fleet through its device and its config. No rule compares the two when a
+    // run is added, since all starts would then have to take turns.
+    db_rules.on_update("device_stays_in_its_fleet", "device", "new.operator_id = old.operator_id")
+      .ignorable(),
+    db_rules.on_update(
+      "config_stays_in_its_fleet",
+      "config",
+      "new.operator_id = old.operator_id and new.name = old.name",
+    ).ignorable(),
   ]
 }

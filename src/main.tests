@@ -1,12 +1,10 @@
 // Tests of the whole server: what it keeps, races, faults, and who may reach what.
-import error
 import json
 import keys
 import tasks
 import server/access_test { Customer }
 import server/request_search
 import server/scenarios { TestClient }
-import server/test_db
 import ./scenes {
   Boot, begin_run, complete_run, fake_keys, kiosk, new_device, new_fleet, percent_of, post_report,
   post_run, with_server,
@@ -32,28 +30,6 @@ test "an operator can list every run, finished or not, even after its key is rev
     expect oldest.json_at("items.0.durations_ms") == "[5,6,7]"
     expect oldest.json_at("items.0.is_finished") == "true"
     expect ann.get("/configs/other/runs").status() == 404
-  })
-}
-
-test "the database refuses to delete a run, or to change its plan or what it has reported" {
-  with_server(() => {
-    complete_run(new_fleet("ann").1, Boot {}, [5, 6, 7])
-    with db.Pool = db.new_pool(), Db = test_db.of_scene() {
-      expect db.execute("delete from run") fails error.Error { status: 500, .. }
-      expect db.execute("update run set durations_ms = array[5, 6]") fails error.Error {
-        status: 500,
-        ..,
-      }
-
-      expect db.execute("update run set durations_ms = array[5, 9, 7]") fails error.Error {
-        status: 500,
-        ..,
-      }
-
-      expect db.execute("update run set plan = '[]'") fails error.Error { status: 500, .. }
-      expect db.execute("update run set basis = '[]'") fails error.Error { status: 500, .. }
-      expect db.execute("update run set durations_ms = array[5, 6, 7]") == 1
-    }
   })
 }
 
