@@ -24,6 +24,14 @@ pub fn Progress.time_left_ms(self, in_stage_ms: Size) -> Int? {
   claim (result is none) == (@plan.past_runs == 0 and @durations_ms.is_empty())
   claim if result is some(ms) { ms >= 0 and (ms == 0 or @percent() < 100) }
 
+  // With past runs, it's the typical time of the stages that are left, less what has passed of the
+  // current one's.
+  spec left = @plan.stages[@durations_ms.size..]
+  claim if @plan.past_runs > 0 and not left.is_empty() {
+    result is some(ms)
+      and ms == left.sum(stage => stage.typical_ms) - min(in_stage_ms, left[0].typical_ms)
+  }
+
   if @plan.past_runs == 0 and @durations_ms.is_empty() { return none }
   pending = @plan.stages[@durations_ms.size..]
   if pending.is_empty() { return 0 }
@@ -55,6 +63,13 @@ pub fn Progress.after_report(self, stage: Str, duration_ms: Millis) -> Progress 
     succeeds and result.durations_ms == @durations_ms + [duration_ms]
   } else {
     fails or result.durations_ms == @durations_ms
+  }
+
+  // A report that's accepted is never lost: the run then has that duration for that stage.
+  claim if succeeds {
+    any at, planned in @plan.stages {
+      planned.name == stage and result.durations_ms.get(at) == duration_ms
+    }
   }
 
   claim if succeeds { result.plan == @plan }
