@@ -5,7 +5,7 @@ import sql { Row }
 import server/db { Tx }
 import server/db_query
 import ./access { Runs }
-import ./plan { PastRun, max_past_runs }
+import ./plan { PastRun, StageName, max_past_runs }
 import ./widening { Condition }
 
 pub type Label = Text where 1 <= it.char_count() <= 200
@@ -18,13 +18,17 @@ pub Facts is Row
 
 data Match is Row { id: Int }
 
-// Returns the latest of `runs` that meet every condition, up to as many as a plan can rest on.
+// Returns the config's latest finished runs that meet every condition, up to as many as a plan can
+// rest on. A config's stages can be edited, and a run's timings only apply to the stages that it
+// had.
 pub fn latest_matching(
   edit tx: Tx,
-  runs: sql.Rows<Runs>,
+  config_id: Int,
+  stage_names: [StageName],
   conditions: [Condition],
   facts: Facts,
 ) -> List<PastRun> {
+  runs = access.runs_of(config_id).where("is_finished and stage_names = {stage_names}::text[]")
   matches = query_for(runs, conditions, facts).rows<Match>()
   tx.all<PastRun>("""
     select durations_ms from {runs}

@@ -17,6 +17,18 @@ import ./database
 import ./devices
 import ./operators
 import ./runs
+import ./starting
+
+// Apart from the library, only these functions write to the database. The first two write runs, and
+// the claims on them would miss a third.
+claim never uses Db.write except [
+  starting.insert_run,
+  runs.report_stage,
+  configs.save_config,
+  devices.add_device,
+]
+
+claim never uses starting.insert_run except [starting.add_run]
 
 fn add_routes(edit router: http.Router<Text>) {
   operators.add_routes(edit router)

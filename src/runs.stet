@@ -11,10 +11,10 @@ import server/row
 import server/row_ids { Id }
 import server/verbs { Verbs }
 import ./access { Device, Runs }
-import ./configs { ConfigName, SavedConfig }
-import ./history { Facts, Label }
+import ./history { Facts }
 import ./plan { Millis, Plan, StageName }
 import ./progress { Progress, Refusal }
+import ./starting { Basis, NewRun, add_run }
 import ./widening { Condition }
 
 pub fn add_routes(edit router: http.Router<Text>) {
@@ -26,10 +26,6 @@ pub fn add_routes(edit router: http.Router<Text>) {
     group.read("GET /runs/:id/estimate", show_estimate)
   })
 }
-
-// The filter that found a run's past runs, and the conditions that were removed to get it.
-data Basis { filter: List<Condition>, relaxed: List<Condition>, has_enough_runs: Bool }
-Basis is Json { is_saved = true }
 
 data Run is Row {
   id: Id<Runs>,
@@ -79,8 +75,6 @@ fn Run.estimate(self, now: Moment) -> Estimate {
   }
 }
 
-data NewRun is Json { config: ConfigName, firmware: Label, cold_boot: Bool, storage: Label }
-
 // Runs are kept forever, so this stops a broken or stolen unit from filling the database. It allows
 // a boot every six seconds.
 const starts_per_key = rate.Rate { name: "run_starts", n: 600, per: 1h }
@@ -113,43 +107,6 @@ fn key_of(request: Request, device: Device, new: NewRun) -> repeats.Key? {
   text = try request.header("idempotency-key")
   if text.is_empty() { return none }
   repeats.key(request, whose: "device {device.id}", text, compared: new)
-}
-
-fn add_run(edit tx: Tx, device: Device, new: NewRun, now: Moment) -> Id<Runs> {
-  saved = tx.one<SavedConfig>(
-    "select * from {access.configs_for(device)} where name = {new.config}"
-  ) else fail error.new(404, "This fleet has no config of that name.", code: "unknown_config")
-
-  config = saved.body.value
-  facts = Facts {
-    firmware: new.firmware,
-    cold_boot: new.cold_boot,
-    storage: new.storage,
-    device_id: device.id,
-  }
-
-  // A config's stages can be edited, and a run's timings only apply to the stages that it had.
-  stage_names = config.stages.map(stage => stage.name)
-  candidates = access.runs_of(saved.id).where("is_finished and stage_names = {stage_names}::text[]")
-  found = widening.widen(config.policy(), conditions => {
-    history.latest_matching(edit tx, candidates, conditions, facts)
-  })
-
-  run_plan = Plan(config.stages, found.runs)
-  basis = Basis {
-    filter: found.filter,
-    relaxed: found.relaxed,
-    has_enough_runs: found.runs.size >= config.min_runs,
-  }
-
-  row.required(tx.execute_one<Id<Runs>>("""
-    insert into {access.own_runs(device)}
-      (device_id, config_id, firmware, cold_boot, storage, stage_names, plan, basis, stage_began_at)
-    values (
-      {device.id}, {saved.id}, {facts.firmware}, {facts.cold_boot}, {facts.storage},
-      {stage_names}::text[], {json.AsText(run_plan)}, {json.AsText(basis)}, {now})
-    returning id
-    """))
 }
 
 fn show_estimate(caller: SignedIn<Text>, id: Id<Runs>) -> Estimate {

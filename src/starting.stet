@@ -1,0 +1,143 @@
+// Adds a run: finds the past runs that back it, and saves its plan and the filter that found them.
+import error
+import json { Json }
+import server/db { Tx }
+import server/row
+import server/row_ids { Id }
+import ./access { Device, Runs }
+import ./configs { Config, ConfigName, SavedConfig }
+import ./history { Facts, Label }
+import ./plan { Plan, StageName }
+import ./widening { Condition }
+
+pub data NewRun is Json { config: ConfigName, firmware: Label, cold_boot: Bool, storage: Label }
+
+// The filter that found a run's past runs, and the conditions that were removed to get it.
+pub data Basis { filter: List<Condition>, relaxed: List<Condition>, has_enough_runs: Bool }
+pub Basis is Json { is_saved = true }
+
+pub fn add_run(edit tx: Tx, device: Device, new: NewRun, now: Moment) -> Id<Runs> {
+  // The run is saved for this device, with the facts that it sent, under its own fleet's config.
+  claim before insert_run(_, owner, run) {
+    owner.id == device.id
+      and run.facts.device_id == device.id
+      and run.facts.firmware == new.firmware
+      and run.facts.cold_boot == new.cold_boot
+      and run.facts.storage == new.storage
+  }
+
+  claim before insert_run(_, _, run) {
+    last find_config(_, asker, name) returned saved
+      and asker.id == device.id
+      and name == new.config
+      and run.config_id == saved.id
+      and run.has_stages_of(saved.body.value)
+  }
+
+  // Its stated filter, its count and its typical durations are those of the last search, which was
+  // among runs of the same config and stages, by its own facts.
+  claim before insert_run(_, _, run) {
+    last history.latest_matching(_, config_id, stage_names, conditions, facts) returned found
+      and config_id == run.config_id
+      and stage_names == run.stage_names
+      and facts == run.facts
+      and conditions == run.basis.filter
+      and found.size == run.plan.past_runs
+      and every at, stage in run.plan.stages { plan.is_typical(stage.typical_ms, found, at) }
+  }
+
+  // It says what that filter lacks of the config's, and whether the runs were enough.
+  claim before insert_run(_, _, run) {
+    last find_config(_, _, _) returned saved and run.is_widened_by(saved.body.value)
+  }
+
+  // No condition is removed while enough runs match, and there is a search for each that goes.
+  claim before history.latest_matching(_, _, _, _, _) {
+    last find_config(_, _, _) returned saved
+      and every history.latest_matching(_, _, _, _, _) returned found {
+        found.size < saved.body.value.min_runs
+      }
+  }
+
+  claim before insert_run(_, _, run) {
+    history.latest_matching.calls.size == run.basis.relaxed.size + 1
+  }
+
+  claim if succeeds {
+    insert_run.calls.size == 1 and last insert_run(_, _, _) returned id and id == result
+  }
+
+  saved = find_config(edit tx, device, new.config)
+  config = saved.body.value
+  facts = Facts {
+    firmware: new.firmware,
+    cold_boot: new.cold_boot,
+    storage: new.storage,
+    device_id: device.id,
+  }
+
+  stage_names = config.stages.map(stage => stage.name)
+  found = widening.widen(config.policy(), conditions => {
+    history.latest_matching(edit tx, saved.id, stage_names, conditions, facts)
+  })
+
+  insert_run(edit tx, device, StartedRun {
+    config_id: saved.id,
+    facts,
+    stage_names,
+    plan: Plan(config.stages, found.runs),
+    basis: Basis {
+      filter: found.filter,
+      relaxed: found.relaxed,
+      has_enough_runs: found.runs.size >= config.min_runs,
+    },
+    now,
+  })
+}
+
+fn find_config(edit tx: Tx, device: Device, name: ConfigName) -> SavedConfig {
+  tx.one<SavedConfig>("select * from {access.configs_for(device)} where name = {name}")
+    else fail error.new(404, "This fleet has no config of that name.", code: "unknown_config")
+}
+
+data StartedRun {
+  config_id: Int,
+  facts: Facts,
+  stage_names: List<StageName>,
+  plan: Plan,
+  basis: Basis,
+  now: Moment,
+}
+
+// The plan says when the run is at 100%, and the names say when it has finished, so they have to
+// agree.
+spec fn StartedRun.has_stages_of(self, config: Config) -> Bool {
+  @plan.stages.size == config.stages.size
+    and @stage_names.size == config.stages.size
+    and every at, stage in config.stages {
+      @stage_names[at] == stage.name
+        and @plan.stages[at].name == stage.name
+        and @plan.stages[at].weight == stage.weight
+    }
+}
+
+spec fn StartedRun.is_widened_by(self, config: Config) -> Bool {
+  relaxed = @basis.relaxed
+  relaxed.size <= config.relax.size
+    and relaxed == config.relax[..relaxed.size]
+    and @basis.filter == config.filter.filter(condition => not relaxed.has(condition))
+    and @basis.has_enough_runs == (@plan.past_runs >= config.min_runs)
+    and (@basis.has_enough_runs or relaxed == config.relax)
+}
+
+fn insert_run(edit tx: Tx, device: Device, run: StartedRun) -> Id<Runs> {
+  facts = run.facts
+  row.required(tx.execute_one<Id<Runs>>("""
+    insert into {access.own_runs(device)}
+      (device_id, config_id, firmware, cold_boot, storage, stage_names, plan, basis, stage_began_at)
+    values (
+      {facts.device_id}, {run.config_id}, {facts.firmware}, {facts.cold_boot}, {facts.storage},
+      {run.stage_names}::text[], {json.AsText(run.plan)}, {json.AsText(run.basis)}, {run.now})
+    returning id
+    """))
+}
