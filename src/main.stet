@@ -23,12 +23,13 @@ import ./starting
 // the claims on them would miss a third.
 claim never uses Db.write except [
   starting.insert_run,
-  runs.report_stage,
+  runs.save_run,
   configs.save_config,
   devices.add_device,
 ]
 
 claim never uses starting.insert_run except [starting.add_run]
+claim never uses runs.save_run except [runs.report_stage]
 
 fn add_routes(edit router: http.Router<Text>) {
   operators.add_routes(edit router)

@@ -58,6 +58,8 @@ fn Run.estimate(self, now: Moment) -> Estimate {
   claim result.percent == @plan.value.percent_after(@durations_ms.size)
   claim result.past_runs == @plan.value.past_runs
   claim result.filter == @basis.value.filter and result.relaxed == @basis.value.relaxed
+  claim result.has_enough_runs == @basis.value.has_enough_runs
+  claim result.run_id == @id and result.facts == @facts
 
   // The stage may have begun on a server whose clock is ahead of this one's.
   in_stage_ms = max((now - @stage_began_at).ms(), 0)
@@ -73,6 +75,36 @@ fn Run.estimate(self, now: Moment) -> Estimate {
     past_runs: progress.plan.past_runs,
     has_enough_runs: basis.has_enough_runs,
   }
+}
+
+// This is just what `run.estimate` returned.
+spec fn Estimate.is_made_from(self, run: Run) -> Bool {
+  last Run.estimate(shown, _) returned estimate and identical(shown, run) and estimate == self
+}
+
+// An update may only add durations and restart the stage's clock. The database checks that too.
+spec fn Run.follows(self, earlier: Run) -> Bool {
+  @id == earlier.id
+    and @facts == earlier.facts
+    and identical(@plan.value, earlier.plan.value)
+    and @basis.value == earlier.basis.value
+    and earlier.durations_ms.size <= @durations_ms.size
+    and @durations_ms[..earlier.durations_ms.size] == earlier.durations_ms
+}
+
+// So an estimate from a later read of a run is never lower, whatever the clocks say, and it's 100
+// just when every stage has been reported. This is only here to be proved.
+pub fn estimates_climb(earlier: Run, later: Run, then: Moment, now: Moment) -> Bool {
+  proved require later.follows(earlier)
+
+  claim result
+
+  (first, second) = (earlier.estimate(then).percent, later.estimate(now).percent)
+  proof plan.percent_never_falls(
+    later.plan.value, earlier.durations_ms.size, later.durations_ms.size,
+  )
+  is_finished = later.durations_ms.size == later.plan.value.stages.size
+  0 <= first <= second <= 100 and (second == 100) == is_finished
 }
 
 // Runs are kept forever, so this stops a broken or stolen unit from filling the database. It allows
@@ -91,6 +123,20 @@ Booting is verbs.Caller<Text> {
 
 // A key remembers only which run it started, so a repeat gets that run's estimate as it is now.
 fn start_run(booting: Booting, edit tx: Tx, request: Request, new: NewRun) -> Created<Estimate> {
+  // Whether or not it's a repeat, the reply is made from the run as this request read it.
+  claim if succeeds {
+    last find_run(_, _, _) returned run and result.value.is_made_from(run)
+  }
+
+  claim before find_run(_, _, id) {
+    every add_run(_, _, _, _) returned added { added == id }
+  }
+
+  // A run is only added for the device whose key has been locked.
+  claim before add_run(_, owner, sent, _) {
+    last access.lock_device(_, _) returned locked and locked.id == owner.id and sent == new
+  }
+
   device = access.lock_device(edit tx, booting.caller)
   now = Clock.now()
   id = match tx.once(key_of(request, device, new), same => add_run(edit same, device, new, now)) {
@@ -99,7 +145,7 @@ fn start_run(booting: Booting, edit tx: Tx, request: Request, new: NewRun) -> Cr
     :running => fail repeats.still_running()
   }
 
-  Created(row.required(tx.find<Run>(access.own_runs(device), id)).estimate(now))
+  Created(find_run(edit tx, device, id).estimate(now))
 }
 
 // It belongs to the device, so it still finds the run after the device's own key is replaced.
@@ -110,14 +156,49 @@ fn key_of(request: Request, device: Device, new: NewRun) -> repeats.Key? {
 }
 
 fn show_estimate(caller: SignedIn<Text>, id: Id<Runs>) -> Estimate {
-  error.found(db.find<Run>(access.own_runs(access.device_of(caller)), id)).estimate(Clock.now())
+  claim if succeeds {
+    last read_run(_, asked) returned run and asked == id and result.is_made_from(run)
+  }
+
+  read_run(access.device_of(caller), id).estimate(Clock.now())
 }
 
 data Report is Json { stage: StageName, duration_ms: Millis }
 
 fn report_stage(caller: SignedIn<Text>, edit tx: Tx, id: Id<Runs>, report: Report) -> Estimate {
-  runs = access.own_runs(access.lock_device(edit tx, caller))
-  run = error.found(tx.find_for_update<Run>(runs, id))
+  // It only saves the run that it has locked, under a key that it has locked, and only adds this
+  // duration, for the stage that's next.
+  claim before save_run(_, owner, was, saved) {
+    last access.lock_device(_, _) returned device
+      and device.id == owner.id
+      and last lock_run(_, asker, asked) returned run
+      and asker.id == device.id
+      and asked == id
+      and identical(was, run)
+      and saved.follows(run)
+      and saved.durations_ms == run.durations_ms + [report.duration_ms]
+      and run.plan.value.stages.get(run.durations_ms.size)?.name == report.stage
+  }
+
+  // The next stage is always saved, if the run is the device's own.
+  claim after lock_run(_, _, _) returned run {
+    if run.plan.value.stages.find_where(stage => stage.name == report.stage)
+        == run.durations_ms.size {
+      save_run called
+    }
+  }
+
+  // The reply is made from the run as it's left, which has the duration that was reported.
+  claim if succeeds {
+    (last save_run(_, _, _, saved) returned _ and result.is_made_from(saved))
+      or (not save_run called
+        and last lock_run(_, _, _) returned run
+        and result.is_made_from(run)
+        and run.holds(report))
+  }
+
+  device = access.lock_device(edit tx, caller)
+  run = lock_run(edit tx, device, id)
   next = run.progress().after_report(report.stage, report.duration_ms) catch refusal {
     fail explain(refusal)
   }
@@ -127,8 +208,14 @@ fn report_stage(caller: SignedIn<Text>, edit tx: Tx, id: Id<Runs>, report: Repor
   if is_repeat { return run.estimate(now) }
 
   updated = Run { ..run, durations_ms: next.durations_ms, stage_began_at: now }
-  tx.save(runs, run, updated)
+  save_run(edit tx, device, run, updated)
   updated.estimate(now)
+}
+
+spec fn Run.holds(self, report: Report) -> Bool {
+  any at, stage in @plan.value.stages {
+    stage.name == report.stage and @durations_ms.get(at) == report.duration_ms
+  }
 }
 
 fn explain(refusal: Refusal) -> error.Error {
@@ -139,4 +226,23 @@ fn explain(refusal: Refusal) -> error.Error {
       error.conflict("That stage was reported with another duration.", code: "already_reported")
     }
   }
+}
+
+// ## Statements
+// Each has a function of its own so that a claim can name it. What it does is only tested.
+
+fn find_run(edit tx: Tx, device: Device, id: Id<Runs>) -> Run {
+  row.required(tx.find<Run>(access.own_runs(device), id))
+}
+
+fn read_run(device: Device, id: Id<Runs>) -> Run {
+  error.found(db.find<Run>(access.own_runs(device), id))
+}
+
+fn lock_run(edit tx: Tx, device: Device, id: Id<Runs>) -> Run {
+  error.found(tx.find_for_update<Run>(access.own_runs(device), id))
+}
+
+fn save_run(edit tx: Tx, device: Device, was: Run, updated: Run) {
+  tx.save(access.own_runs(device), was, updated)
 }
