@@ -153,3 +153,79 @@ test "an odd condition is either refused when it's saved, or works at boot" {
     }
   })
 }
+
+// Says whether a past run of the firmware `past` meets a condition, for a boot of `booting`.
+fn meets(fleet: (TestClient, TestClient), past: Str, condition: Condition, booting: Str) -> Bool {
+  (operator, device) = fleet
+  stages: List<Stage> = [Stage { name: "app", weight: 1 }]
+  expect put_kiosk(operator, Config { stages }).status() == 204
+  run = begin_run(device, Boot { firmware: past })
+  expect post_report(device, run, "app", 5).status() == 200
+
+  expect put_kiosk(operator, Config { stages, filter: ["id = {run}", condition] }).status() == 204
+  post_run(device, Boot { firmware: booting }).int_at("past_runs") == 1
+}
+
+test "contains, starts_with and like ignore the case of A to Z, and nothing else does" {
+  with_server(() => {
+    fleet = new_fleet("ann")
+    for operator in ["contains", "starts_with", "like"] {
+      expect meets(fleet, "Beta", "firmware {operator} \"bETA\"", "1.0")
+      expect meets(fleet, "Beta", "firmware {operator} $firmware", "bETA")
+      expect meets(fleet, "Été", "firmware {operator} $firmware", "ÉTé")
+      expect not meets(fleet, "Été", "firmware {operator} $firmware", "été")
+    }
+
+    expect meets(fleet, "Beta", "firmware = $firmware", "Beta")
+    expect not meets(fleet, "Beta", "firmware = $firmware", "beta")
+    expect not meets(fleet, "Beta", `firmware = "beta"`, "Beta")
+    expect meets(fleet, "Beta", "firmware != $firmware", "beta")
+    expect meets(fleet, "Beta", `firmware in ("Alpha", "Beta")`, "1.0")
+    expect not meets(fleet, "Beta", `firmware in ("alpha", "beta")`, "1.0")
+  })
+}
+
+test "texts are ordered by their bytes, so firmware 2.10 comes before 2.9" {
+  with_server(() => {
+    fleet = new_fleet("ann")
+    for (past, is_met) in [
+      ("2.8", false),
+      ("2.9", true),
+      ("2.10", false),
+      ("3.0", true),
+      ("10.0", false),
+    ] {
+      expect meets(fleet, past, `firmware >= "2.9"`, "1.0") == is_met
+      expect meets(fleet, past, "firmware < $firmware", "2.9") == not is_met
+    }
+
+    expect meets(fleet, "2.10", `firmware > "2.09"`, "1.0")
+    expect not meets(fleet, "2.9", `firmware > "2.9"`, "1.0")
+    expect meets(fleet, "2.9", `firmware <= "2.9"`, "1.0")
+    expect meets(fleet, "Z", `firmware < "a"`, "1.0")
+
+    // A number isn't taken for a firmware, though it looks like one.
+    expect put_kiosk(fleet.0, Config { stages: kiosk.stages, filter: ["firmware >= 2.9"] }).status()
+      == 400
+  })
+}
+
+test "% and _ are only wildcards in like, which has to match the whole text" {
+  with_server(() => {
+    fleet = new_fleet("ann")
+    expect meets(fleet, "2.10-rc", `firmware like "2.%"`, "1.0")
+    expect meets(fleet, "2.9", `firmware like "2._"`, "1.0")
+    expect not meets(fleet, "2.10", `firmware like "2._"`, "1.0")
+    expect not meets(fleet, "12.9", `firmware like "2.%"`, "1.0")
+    expect meets(fleet, "2.9", "firmware like $firmware", "%")
+
+    expect meets(fleet, "12.9", `firmware contains "2."`, "1.0")
+    expect not meets(fleet, "12.9", `firmware starts_with "2."`, "1.0")
+    for operator in ["=", "contains", "starts_with"] {
+      for wild in ["%", "2_9", `2\.9`] {
+        expect not meets(fleet, "2.9", "firmware {operator} $firmware", wild)
+        expect meets(fleet, wild, "firmware {operator} $firmware", wild)
+      }
+    }
+  })
+}
