@@ -1,0 +1,241 @@
+// Runs generated histories on the server and on a plain model, which is written from SPEC.md,
+// README.md and NOTES.md and shares no code with the server.
+import json
+import keys
+import server/scenarios { Reply, TestClient, kill, start }
+import ./scenes { Boot, fake_keys, new_device, new_fleet, post_report, post_run, with_server }
+
+with scenarios
+with Keys, keys.KeyChecks = fake_keys()
+
+// ## The model
+
+table Unit | fleet: Int {
+  lobby    | 0
+  gate     | 0
+  stranger | 1
+}
+
+data Facts { unit: Unit, is_beta: Bool, is_cold: Bool, is_sd: Bool }
+
+table Condition | spelling: Str {
+  firmware      | "firmware = $firmware"
+  cold_boot     | "cold_boot = $cold_boot"
+  storage       | "storage = $storage"
+  device        | "device_id = $device_id"
+}
+
+fn Condition.is_met(self, past: Facts, booting: Facts) -> Bool {
+  match self {
+    :firmware => past.is_beta == booting.is_beta
+    :cold_boot => past.is_cold == booting.is_cold
+    :storage => past.is_sd == booting.is_sd
+    :device => past.unit == booting.unit
+  }
+}
+
+data Config {
+  names: List<Text> = ["kernel", "network", "app"],
+  weights: List<Int> = [1, 3, 6],
+  filter: List<Condition> = [:firmware, :cold_boot, :storage],
+  relax: List<Condition> = [:storage, :firmware],
+  min_runs: Int = 2,
+}
+
+// `config`, `relaxed` and `past` are as they were when it started.
+data Run {
+  id: Int,
+  facts: Facts,
+  config: Config,
+  relaxed: List<Condition> = [],
+  past: List<List<Int>> = [],
+  durations: List<Int> = [],
+}
+
+fn Run.is_finished(self) -> Bool { @durations.size == @config.names.size }
+
+fn Run.filter(self) -> List<Condition> { @config.filter.filter(kept => not @relaxed.has(kept)) }
+
+fn Run.is_backed_by(self, other: Run) -> Bool {
+  other.facts.unit.fleet == @facts.unit.fleet
+    and other.is_finished()
+    and other.config.names == @config.names
+    and @filter().all(condition => condition.is_met(other.facts, @facts))
+}
+
+fn started(id: Int, facts: Facts, config: Config, runs: [Run]) -> Run {
+  var run = Run { id, facts, config }
+  for condition in config.relax {
+    if runs.count(other => run.is_backed_by(other)) >= config.min_runs { break }
+    run.relaxed.push(condition)
+  }
+
+  run.past = runs.filter(other => run.is_backed_by(other)).map(other => other.durations)
+  run
+}
+
+fn Run.medians(self) -> List<Int> {
+  List.filled_by(@config.names.size, stage => {
+    var times = @past.map(durations => durations[stage]).sorted()
+    while times.size > 2 { times = copy times[1..times.size - 1] }
+    if times.is_empty() { 0 } else { times.sum() / times.size }
+  })
+}
+
+fn Run.percent(self) -> Int {
+  (done, count, medians) = (@durations.size, @past.size, @medians())
+  (weight, done_weight) = (@config.weights.sum(), @config.weights[..done].sum())
+  (time, done_time) = (medians.sum(), medians[..done].sum())
+  if time == 0 { return 100 * done_weight / weight }
+  100 * (done_weight * time + count * done_time * weight) / ((1 + count) * weight * time)
+}
+
+// ## The server
+
+fn spelled(conditions: [Condition]) -> List<Text> { conditions.map(each => "{each.spelling}") }
+
+fn Config.body(self) -> Text {
+  stages = List.filled_by(@names.size, at => {
+    json.object().put("name", @names[at]).put("weight", @weights[at]).finish()
+  })
+
+  (filter, relax) = (json.encode(spelled(@filter)), json.encode(spelled(@relax)))
+  "\{\"stages\":[{stages.join(",")}],\"filter\":{filter},\"relax\":{relax},\"min_runs\":{@min_runs}\}"
+}
+
+fn Facts.boot(self) -> Boot {
+  Boot {
+    firmware: if @is_beta { "2.0" } else { "1.0" },
+    cold_boot: @is_cold,
+    storage: if @is_sd { "sd" } else { "emmc" },
+  }
+}
+
+fn expect_estimate(reply: Reply, run: Run) {
+  expect reply.int_at("run_id") == run.id
+  expect reply.int_at("percent") == run.percent()
+  expect reply.json_at("next_stage") == json.encode(run.config.names.get(run.durations.size))
+  expect reply.json_at("filter") == json.encode(spelled(run.filter()))
+  expect reply.json_at("relaxed") == json.encode(spelled(run.relaxed))
+  expect reply.int_at("past_runs") == run.past.size
+  expect reply.json_at("has_enough_runs") == "{run.past.size >= run.config.min_runs}"
+}
+
+type Both {
+  ann: TestClient,
+  units: List<TestClient>,
+  config: Config = Config {},
+  runs: List<Run> = [],
+}
+
+fn Both.send_start(self, facts: Facts, number: Int) -> Reply {
+  post_run(@units[Int(facts.unit)].with_header("idempotency-key", "boot {number}"), facts.boot())
+}
+
+fn Both.begin(edit self, facts: Facts) {
+  reply = @send_start(facts, @runs.size)
+  config = if facts.unit.fleet == 0 { @config } else { Config {} }
+  run = started(reply.int_at("run_id"), facts, config, @runs)
+  expect @runs.all(other => other.id != run.id)
+  expect_estimate(reply, run)
+  if not run.past.is_empty() { expect reply.int_at("time_left_ms") == run.medians().sum() }
+  @runs.push(run)
+}
+
+fn Both.report(edit self, number: Int, stage: Int, ms: Int) {
+  edit run = @runs[number]
+  name = run.config.names.get(stage) else "unknown"
+  reply = post_report(@units[Int(run.facts.unit)], run.id, name, ms)
+  if name == "unknown" {
+    expect reply.status() == 400
+    return
+  }
+
+  if stage == run.durations.size { run.durations.push(ms) }
+  if run.durations.get(stage) == ms {
+    expect_estimate(reply, run)
+  } else {
+    expect reply.status() == 409
+  }
+}
+
+// With so few values, runs often match, and durations often tie or are all 0.
+type Small = Int where 0 <= it <= 3
+type Conditions = List<Condition> where it.size <= 4
+
+// A Small that names a run counts back from the latest.
+type Action =
+  | begin(Facts)
+  | whole_boot(Facts, Small, Small, Small)
+  | report_next(Small, Small)
+  | report_any(Small, Small, Small)
+  | repeat_start(Small)
+  | set_filter(Conditions, Conditions, Small)
+  | set_weights(Small, Small, Small)
+  | reverse_stages
+  | crash
+
+type Actions = List<Action> where 8 <= it.size <= 24
+
+fn Both.recent(self, back: Small) -> Int { (@runs.size - 1 - back).floor_mod(@runs.size) }
+
+fn Both.configure(edit self, config: Config) {
+  expect @ann.put("/configs/kiosk", config.body()).status() == 204
+  @config = config
+}
+
+fn Both.act(edit self, action: Action) {
+  match action {
+    :begin(facts) => @begin(facts)
+    :whole_boot(facts, a, b, c) => {
+      @begin(facts)
+      for stage, size in [a, b, c] { @report(@runs.size - 1, stage, 333 * size) }
+    }
+    :report_next(back, size) => {
+      number = @recent(back)
+      @report(number, @runs[number].durations.size, 333 * size)
+    }
+    :report_any(back, stage, size) => @report(@recent(back), stage, 333 * size)
+    :repeat_start(back) => {
+      number = @recent(back)
+      expect_estimate(@send_start(@runs[number].facts, number), @runs[number])
+    }
+    :set_filter(kept, relaxed, more) => {
+      relax = Set.of(relaxed).keys()
+      @configure(Config { ..@config, filter: kept + relax.reversed(), relax, min_runs: 1 + more })
+    }
+    :set_weights(a, b, c) => @configure(Config { ..@config, weights: [1 + a, 1 + 7 * b, 1 + c] })
+    :reverse_stages => @configure(Config { ..@config, names: @config.names.reversed() })
+    :crash => {
+      kill()
+      start([])
+    }
+  }
+}
+
+test "every estimate agrees with a plain model" (actions: Actions) {
+  set_time_limit(5m)
+  with_server(() => {
+    (ann, lobby) = new_fleet("ann")
+    var both = Both { ann, units: [lobby, new_device(ann, "gate"), new_fleet("bo").1] }
+
+    // Each history begins with something to widen to, and a run that's under way.
+    usual = Facts { unit: :lobby, is_beta: false, is_cold: false, is_sd: false }
+    both.act(:whole_boot(usual, 3, 1, 0))
+    both.act(:whole_boot(Facts { ..usual, unit: :gate, is_sd: true }, 2, 0, 1))
+    both.act(:begin(usual))
+    for action in actions { both.act(action) }
+
+    for run in both.runs {
+      expect_estimate(both.units[Int(run.facts.unit)].get("/runs/{run.id}/estimate"), run)
+    }
+
+    listed = ann.get("/configs/kiosk/runs")
+    kept = both.runs.filter(run => run.facts.unit.fleet == 0).reversed()
+    expect listed.int_at("items.size") == kept.size
+    for at, run in kept {
+      expect listed.json_at("items.{at}.durations_ms") == json.encode(run.durations)
+      expect listed.json_at("items.{at}.is_finished") == "{run.is_finished()}"
+    }
+  })
+}
