@@ -1,6 +1,7 @@
 # Notes
 
 ## Open questions about the spec
+- **May ids show how busy the other fleets are?** Today they do, which falls short of rule 6. All fleets' devices are numbered by one counter, and their runs by another, so the gaps in my ids tell me how many the others have added in all. With two operators, that's the other's count. They also shift which of my future runs meet a condition such as `id < 500`. Closing this means either long ids, which units in the field may not hold, or a counter for each fleet, for which its starts would have to take turns.
 - **How do weights and past timings combine?** The spec doesn't say. Here the weights count as one more past run. So they decide the percentage alone when no run matches, and matter less as more do.
 - **What if too few runs match even when nothing is left to relax?** The estimate uses the runs that do match, even if there are none, and says that they weren't enough. A condition that isn't listed in `relax` is never removed.
 - **May a device skip a stage, or report out of order?** Here it may not. It gets 409, and reports a stage that it skipped with a duration of 0.
