@@ -5,9 +5,10 @@ import tasks
 import server/access_test { Customer }
 import server/request_search
 import server/scenarios { TestClient }
+import ./configs { Config }
 import ./scenes {
   Boot, begin_run, complete_run, fake_keys, kiosk, new_device, new_fleet, percent_of, post_report,
-  post_run, with_server,
+  post_run, put_kiosk, with_server,
 }
 
 with scenarios
@@ -42,6 +43,48 @@ test "when two reports of one stage race, one is kept and the other is refused" 
 
     winner = if statuses[0] == 200 { "[100]" } else { "[101]" }
     expect ann.get("/configs/kiosk/runs").json_at("items.0.durations_ms") == winner
+  })
+}
+
+// This needs the run's lock, or a copy would find that the run had changed and be refused.
+test "when a report races with its own repeats, they're all accepted" {
+  with_server(() => {
+    (ann, device) = new_fleet("ann")
+    run = begin_run(device)
+    for (stage, percent) in [("kernel", 10), ("network", 40), ("app", 100)] {
+      replies = tasks.map_index(4, _ => post_report(device, run, stage, 5))
+      expect replies.all(reply => reply.status() == 200 and reply.int_at("percent") == percent)
+    }
+
+    expect ann.get("/configs/kiosk/runs").json_at("items.0.durations_ms") == "[5,5,5]"
+  })
+}
+
+test "no route's percentage falls while the stages are reported and the config is edited" {
+  with_server(() => {
+    (ann, device) = new_fleet("ann")
+    retrying = device.with_header("idempotency-key", "boot 1")
+    run = begin_run(retrying)
+    _ = post_report(device, run, "kernel", 5)
+
+    _ = tasks.map_index(3, task => match task {
+      0 => for stage in ["network", "app"] {
+        expect post_report(device, run, stage, 5).status() == 200
+      }
+      1 => expect put_kiosk(ann, Config { stages: kiosk.stages.reversed() }).status() == 204
+      else => {
+        var seen: List<Int> = [10]
+        for _ in 0..3 {
+          seen.push(post_run(retrying).int_at("percent"))
+          seen.push(percent_of(device, run))
+          seen.push(post_report(device, run, "kernel", 5).int_at("percent"))
+        }
+
+        expect seen.is_sorted() and seen.all(percent => percent is 10 | 40 | 100)
+      }
+    })
+
+    expect post_run(retrying).int_at("percent") == 100
   })
 }
 
@@ -85,6 +128,7 @@ test "a device that retries through faults has one run, with each stage once" {
     })
 
     expect post_report(device, begin_run(retrying), "kernel", 5).int_at("percent") == 10
+    expect post_run(retrying).int_at("percent") == 10
     kept = ann.get("/configs/kiosk/runs")
     expect kept.int_at("items.size") == 1 and kept.json_at("items.0.durations_ms") == "[5]"
   })
