@@ -26,5 +26,5 @@
 - For a day, a start that a device repeats under its `idempotency-key` gets the same run, with its current estimate, even if the device has a new key. So use a new `idempotency-key` for each boot. One that's reused with other facts gets 409.
 - A run that never finishes is kept, and can still be continued. Configs, devices and operators can't be deleted.
 - A device has one key at a time, and it outlasts its operator's sessions and password. The admin can't see other operators' fleets.
-- Each copy of the server lets a key start 600 runs an hour, and then replies 429.
+- Each copy of the server lets a key start 600 runs an hour, counting repeats, and then replies 429.
 - A config has 1 to 100 stages with different names, whole weights from 1 to 1,000,000, up to 20 conditions of up to 500 characters, and a `min_runs` from 1 to 1,000. A stage lasts up to a day. A name has up to 100 characters, and a firmware or a storage type up to 200.

@@ -54,19 +54,35 @@ All three reply with an estimate. This fleet has no past runs yet, so both condi
 | Operator | `POST /devices`, `GET /devices` | Adds or lists devices |
 | Operator | `POST /devices/:id/key`, `DELETE /devices/:id/key` | Replaces or revokes a device's key. A new key needs `password`, from ten minutes after the login |
 | Device | `GET /device` | Returns the device's `id`, to check a key |
-| Device | `POST /runs` | Starts a run. Send an `idempotency-key` header so that a retry doesn't start another |
+| Device | `POST /runs` | Starts a run. Send an `idempotency-key` header, and a retry gets the same run with its current estimate |
 | Device | `POST /runs/:id/stages` | Reports the next stage. It's safe to repeat |
 | Device | `GET /runs/:id/estimate` | Returns the estimate |
 
 A list has up to 100 `items`. Pass its `next` as `?after=` for the rest.
 
 ## What's proved, and what's tested
-Proved, for every plan (a run's stages, weights and past timings) and every order of reports:
-- The percentage is from 0 to 100, and no report lowers it. It's 100 exactly when every stage has been reported, and only the final stage's report takes it there.
-- A report of the next stage is accepted, given that no two stages share a name, which is checked when a config is saved. No report changes an earlier duration.
-- The time left is never negative, and is 0 at 100%.
-- Widening starts with the whole filter, and removes only the listed conditions, one at a time and in order. It stops as soon as enough runs are found or none is left to remove, and returns the filter that found them.
+**Proved,** for every plan (a run's stages, weights and past timings) and every order of reports:
+- The percentage is from 0 to 100, and is the blend that's described above. No report lowers it. It's 100 exactly when every stage has been reported, and only the final stage's report takes it there.
+- A start, a repeated start, a report and a request for the estimate each reply with the percentage, filter and count of the run as that request read or saved it. A later state of a run never gives a lower percentage.
+- A report is only saved once the device's key and the run have been locked. It adds its own duration to the next stage, and changes neither the earlier ones nor the run's facts, plan or filter. A report of the next stage is always sent to be saved, given that no two stages share a name, which is checked when a config is saved.
+- Widening starts with the config's whole filter, and removes only the listed conditions, one at a time and in order. It stops as soon as enough runs are found or none is left to remove.
+- A new run is saved with the facts that its device sent, and its config's stages and weights. Its filter and its count are those of the last search, which asked for that config, those stages and those facts. `relaxed` is what was removed, and `has_enough_runs` says whether the count reached `min_runs`.
+- Each stage's typical duration is a median of the runs that the search found: at most half of them were quicker, and at most half were slower.
+- The time left that's worked out for a run is never negative, and is 0 at 100%. With past runs, it's the remaining stages' typical durations, less the time spent in the current stage, up to that stage's own.
 
-The database checks on every write that a run isn't deleted, and that its plan, its stated filter and its reported durations don't change.
+The compiler also checks that only four listed functions of this program write to the database, so a new way to write a run has to be added to that list, in src/main.stet.
 
-The rest is only tested. That includes the blend of weights and timings, the amount of time left, finding the runs that meet a condition, saving a run's plan and filter and reading them back, and that keys and fleets are kept apart. The tests include races, retries through crashes, the largest config, and 64 devices that boot at once.
+**The proofs stop** at the SQL statements and at what a handler returns. They know which values were passed to the function that sends a statement, and what it returned, but not what the statement does. They don't rule out a panic, which fails just that request. Nor do they say in which order replies arrive, so a device that has several requests under way should keep the highest percentage.
+
+**Checked by the database on every write,** whoever makes it:
+- A run isn't deleted. Its device, config, facts, stage names, start time, plan, stated filter and reported durations don't change.
+- A run has no more durations than stages, and each is from 0 to a day.
+- A device or a config stays with its operator, and a config keeps its name.
+
+**Only tested:**
+- That the statements find the right config and the latest runs that meet a condition, take their locks, and save and read back a run. That includes how text is compared.
+- That a repeated start finds its run, and that no stored reply is sent in place of a new one.
+- The time left in a reply, including the time spent in the current stage and the pace of a run that has no past runs, and that the median of an even number of runs is halfway between the middle two.
+- That only a device's own key reaches its runs, and that fleets are kept apart. Every route is called with and without a change to another fleet, and has to give the same replies. **One thing does leak:** the gaps in new ids show how many devices and runs the other fleets have in all (NOTES.md).
+
+The tests also compare the server with a plain model over generated histories, and include races, retries through crashes, the largest config, and 64 devices that boot at once.
