@@ -1,0 +1,83 @@
+# Steps that the scripts share. They run the built server over a real socket, so they need its path
+# in PROGRAM, a free port in PORT, and an empty database in DATABASE_URL.
+import contextlib
+import http.client
+import json
+import os
+import socket
+import subprocess
+import time
+
+PORT = int(os.environ["PORT"])
+ADMIN = {"name": "admin", "password": "the admin's password for tests"}
+
+
+def start_server():
+    settings = {"ADMIN_NAME": ADMIN["name"], "ADMIN_PASSWORD": ADMIN["password"]}
+    with open("server.log", "a") as log:
+        server = subprocess.Popen([os.environ["PROGRAM"]], env={**os.environ, **settings}, stderr=log)
+    while server.poll() is None:
+        try:
+            socket.create_connection(("127.0.0.1", PORT)).close()
+            return server
+        except ConnectionRefusedError:
+            time.sleep(0.05)
+    raise AssertionError("the server didn't start: " + open("server.log").read())
+
+
+@contextlib.contextmanager
+def running_server():
+    server = start_server()
+    try:
+        yield
+    finally:
+        server.kill()
+        server.wait()
+
+
+def sql(statement):
+    """Runs a statement behind the server's back, and returns what it selects."""
+    command = ["psql", "-qAt", os.environ["DATABASE_URL"], "-c", statement]
+    return subprocess.run(command, check=True, stdout=subprocess.PIPE, text=True).stdout.strip()
+
+
+def call(token, method, path, body=None):
+    """Returns the JSON of a response, which has to be a success."""
+    headers = {"Content-Type": "application/json"}
+    if token:
+        headers["Authorization"] = f"Bearer {token}"
+    connection = http.client.HTTPConnection("127.0.0.1", PORT, timeout=60)
+    connection.request(method, path, None if body is None else json.dumps(body, ensure_ascii=False).encode(), headers)
+    response = connection.getresponse()
+    text = response.read()
+    connection.close()
+    assert response.status < 300, (method, path, response.status, text)
+    return json.loads(text) if text else None
+
+
+def add_device(operator, name):
+    device = call(operator, "POST", "/devices", {"name": name})
+    return call(operator, "POST", f"/devices/{device['id']}/key", {})["key"]
+
+
+def start_run(key, config, **facts):
+    return call(key, "POST", "/runs", {"config": config, "firmware": "1.0", "cold_boot": True, "storage": "emmc", **facts})
+
+
+def boot(key, config, duration_ms, **facts):
+    """Reports every stage, and checks that the percentage climbs to 100 at the last one."""
+    estimate = start_run(key, config, **facts)
+    while estimate["next_stage"] is not None:
+        before = estimate["percent"]
+        assert 0 <= before < 100, estimate
+        report = {"stage": estimate["next_stage"], "duration_ms": duration_ms}
+        estimate = call(key, "POST", f"/runs/{estimate['run_id']}/stages", report)
+        assert estimate["percent"] >= before, estimate
+    assert (estimate["percent"], estimate["time_left_ms"]) == (100, 0), estimate
+    return estimate["run_id"]
+
+
+def copy_run(run_id, copies):
+    """Adds past runs behind the server's back, since booting that often would take minutes."""
+    columns = "device_id, config_id, firmware, cold_boot, storage, stage_names, plan, basis, durations_ms, stage_began_at"
+    sql(f"insert into run ({columns}) select {columns} from run, generate_series(1, {copies}) where id = {run_id}")
