@@ -1,0 +1,71 @@
+#!/usr/bin/env python3
+# Runs are kept forever, so a start mustn't get slower as they pile up. This counts the rows that
+# Postgres reads, which unlike a time doesn't depend on the machine.
+import time
+
+from harness import ADMIN, add_device, boot, call, running_server, sql, start_run
+
+STAGES = [{"name": "kernel", "weight": 1}, {"name": "app", "weight": 1}]
+EDITED_STAGES = STAGES + [{"name": "login", "weight": 1}]
+CONDITIONS = ["firmware = $firmware", "cold_boot = $cold_boot", "storage = $storage", "device_id = $device_id"]
+
+# The fleet has booted in each of these ways in turn, as (firmware, cold_boot, storage).
+ERAS = [("1.0", True, "emmc"), ("2.0", True, "sd"), ("3.0", False, "sd")]
+RUNS_PER_ERA = 40_000
+
+# A search finds up to 1,000 runs, and then reads their durations.
+MOST_ROWS_PER_START = 2_200
+
+
+def add_past_runs(count, config_id, stage_names, firmware, cold_boot, storage):
+    """Each argument but the first is SQL, in which n numbers the runs. 2,000 devices share them."""
+    sql(f"""
+        insert into run (device_id, config_id, stage_names, firmware, cold_boot, storage, plan, basis, durations_ms, stage_began_at)
+        select 1 + n % 2000, {config_id}, {stage_names}, {firmware}, {cold_boot}, {storage}, plan, basis, durations_ms, now()
+        from run, generate_series(1, {count}) n where id = 1""")
+
+
+def set_up():
+    """Returns an operator and a device of theirs. Their config kiosk has a long history, as do 20 others."""
+    with running_server():
+        operator = call(None, "POST", "/login", ADMIN)["token"]
+        for name in ["kiosk", *range(20)]:
+            call(operator, "PUT", f"/configs/{name}", {"stages": STAGES})
+        key = add_device(operator, "lobby")
+        boot(key, "kiosk", 50)
+
+    sql("insert into device (operator_id, name) select operator_id, n from device, generate_series(2, 2000) n")
+    for firmware, cold_boot, storage in ERAS:
+        add_past_runs(RUNS_PER_ERA, 1, "stage_names", f"'{firmware}'", cold_boot, f"'{storage}'")
+        add_past_runs(2 * RUNS_PER_ERA, "2 + n % 20", "array['kernel', 'app ' || n % 20]", "n % 7", "n % 3 = 0", "n % 2")
+    sql("analyze")
+    return operator, key
+
+
+def rows_read_so_far():
+    """Call this while no server is running, since a connection may only report its counts as it ends."""
+    while sql("select count(*) from pg_stat_activity where datname = current_database() and usename = current_user") != "1":
+        time.sleep(0.02)
+    return int(sql("""
+        select seq_tup_read + (select sum(idx_tup_read) from pg_stat_user_indexes where relname = 'run')
+        from pg_stat_user_tables where relname = 'run'"""))
+
+
+def rows_per_start(operator, key, stages, conditions, boots):
+    before = rows_read_so_far()
+    with running_server():
+        call(operator, "PUT", "/configs/kiosk", {"stages": stages, "filter": conditions})
+        for firmware, cold_boot, storage in boots:
+            start_run(key, "kiosk", firmware=firmware, cold_boot=cold_boot, storage=storage)
+    rows = rows_read_so_far() - before
+    assert rows > 0, "Postgres isn't counting"
+    return rows // len(boots)
+
+
+def test_first_boot_after_the_stages_are_edited(operator, key):
+    rows = rows_per_start(operator, key, EDITED_STAGES, CONDITIONS[:3], ERAS[:1])
+    assert rows <= MOST_ROWS_PER_START, f"it read {rows} rows"
+
+
+operator, key = set_up()
+test_first_boot_after_the_stages_are_edited(operator, key)
