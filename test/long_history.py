@@ -1,6 +1,7 @@
 #!/usr/bin/env python3
 # Runs are kept forever, so a start mustn't get slower as they pile up. This counts the rows that
 # Postgres reads, which unlike a time doesn't depend on the machine.
+import itertools
 import time
 
 from harness import ADMIN, add_device, boot, call, running_server, sql, start_run
@@ -12,6 +13,9 @@ CONDITIONS = ["firmware = $firmware", "cold_boot = $cold_boot", "storage = $stor
 # The fleet has booted in each of these ways in turn, as (firmware, cold_boot, storage).
 ERAS = [("1.0", True, "emmc"), ("2.0", True, "sd"), ("3.0", False, "sd")]
 RUNS_PER_ERA = 40_000
+
+# No past run is like these. The last three have only facts that are common, but never together.
+NEW_BOOTS = [("4.0", True, "sd"), ("3.0", False, "nvme"), ("2.0", False, "sd"), ("2.0", True, "emmc"), ("1.0", False, "emmc")]
 
 # A search finds up to 1,000 runs, and then reads their durations.
 MOST_ROWS_PER_START = 2_200
@@ -67,5 +71,17 @@ def test_first_boot_after_the_stages_are_edited(operator, key):
     assert rows <= MOST_ROWS_PER_START, f"it read {rows} rows"
 
 
+def test_any_boot_by_any_choice_of_facts(operator, key):
+    """Each boot is made twice, since Postgres may settle on one plan after a statement's fifth use."""
+    too_slow = []
+    for size in range(len(CONDITIONS) + 1):
+        for conditions, stages in itertools.product(itertools.combinations(CONDITIONS, size), [STAGES, EDITED_STAGES]):
+            rows = rows_per_start(operator, key, stages, conditions, 2 * (ERAS + NEW_BOOTS))
+            if rows > MOST_ROWS_PER_START:
+                too_slow.append(f"{rows} rows for each start, with {len(stages)} stages and the filter {conditions}")
+    assert not too_slow, "\n".join([f"{len(too_slow)} configs read too much:", *too_slow])
+
+
 operator, key = set_up()
 test_first_boot_after_the_stages_are_edited(operator, key)
+test_any_boot_by_any_choice_of_facts(operator, key)
