@@ -38,6 +38,7 @@ All three reply with an estimate. This fleet has no past runs yet, so both condi
 ## How it estimates
 - **The filter.** A past run is comparable if it meets every condition. A condition can use a past run's `firmware`, `cold_boot`, `storage`, `device_id` and `id`. With a `$`, the first four are those of the run that's starting, which the answer gives as `facts`. It can use `=`, `!=`, `<`, `<=`, `>`, `>=`, `in`, `contains`, `starts_with`, `like`, `and`, `or` and `not`, as in `firmware starts_with "2."`.
 - **Comparing text.** `contains`, `starts_with` and `like` ignore the case of the letters A to Z, and the other comparisons don't. In a `like`, `%` is any run of characters and `_` is one. Texts are ordered by their bytes and not as versions, so `firmware >= "2.9"` leaves out 2.10 and 10.0. List the versions with `in`, or have devices pad their numbers, as in 2.09.
+- **What a filter costs.** If its conditions just ask for the same facts, as those above do, a start stays quick however many runs have been kept. With any other, such as `starts_with` or `id < 500`, a search that finds under 1,000 runs may read the config's whole history, at about half a second for each million runs.
 - **Widening.** While fewer than `min_runs` match (5 by default), the next condition in `relax` is removed. Spell each as it is in `filter`.
 - **The percentage** is the share of the boot that has been reported, rounded down. A stage's share is the average of its share of the weight, which counts once, and its share of the stages' median durations, which counts once for each past run.
 - **The time left** is the sum of the remaining stages' median durations, and counts down during the current stage. With no past runs, it comes from the weights and this run's pace, and is null until a stage has been reported.
@@ -85,4 +86,4 @@ The compiler also checks that only four listed functions of this program write t
 - The time left in a reply, including the time spent in the current stage and the pace of a run that has no past runs, and that the median of an even number of runs is halfway between the middle two.
 - That only a device's own key reaches its runs, and that fleets are kept apart. Every route is called with and without a change to another fleet, and has to give the same replies. **One thing does leak:** the gaps in new ids show how many devices and runs the other fleets have in all (NOTES.md).
 
-The tests also compare the server with a plain model over generated histories, and include races, retries through crashes, the largest config, and 64 devices that boot at once.
+The tests also compare the server with a plain model over generated histories, and include races, retries through crashes, the largest config, how many rows a start reads from a long history, and 64 devices that boot at once.

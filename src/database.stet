@@ -73,7 +73,7 @@ pub Migrations is db.Schema {
         and new.durations_ms[1:cardinality(old.durations_ms)] = old.durations_ms
         """,
     ),
-    // Without these, each boot of a new firmware would read all of its config's runs.
+    // Only a build that lacks the past_run indexes, below, needs these.
     db.step(
       "index_run_by_facts",
       """
@@ -115,5 +115,74 @@ pub Migrations is db.Schema {
       "config",
       "new.operator_id = old.operator_id and new.name = old.name",
     ).ignorable(),
+    // A search wants the latest runs that share some of a boot's facts, and any of those may be
+    // relaxed. An index only gives them in order if it has just those facts, so there's one for
+    // each choice. The stages' names are hashed, since they can be too long for an index.
+    db.step(
+      "index_past_run_by_stages",
+      """
+        create index concurrently if not exists past_run_by_stages
+        on run (config_id, hash_array(stage_names), id) where is_finished
+        """,
+    ),
+    db.step(
+      "index_past_run_by_firmware",
+      """
+        create index concurrently if not exists past_run_by_firmware
+        on run (config_id, hash_array(stage_names), firmware, id) where is_finished
+        """,
+    ),
+    db.step(
+      "index_past_run_by_cold_boot",
+      """
+        create index concurrently if not exists past_run_by_cold_boot
+        on run (config_id, hash_array(stage_names), cold_boot, id) where is_finished
+        """,
+    ),
+    db.step(
+      "index_past_run_by_storage",
+      """
+        create index concurrently if not exists past_run_by_storage
+        on run (config_id, hash_array(stage_names), storage, id) where is_finished
+        """,
+    ),
+    db.step(
+      "index_past_run_by_firmware_cold_boot",
+      """
+        create index concurrently if not exists past_run_by_firmware_cold_boot
+        on run (config_id, hash_array(stage_names), firmware, cold_boot, id) where is_finished
+        """,
+    ),
+    db.step(
+      "index_past_run_by_firmware_storage",
+      """
+        create index concurrently if not exists past_run_by_firmware_storage
+        on run (config_id, hash_array(stage_names), firmware, storage, id) where is_finished
+        """,
+    ),
+    db.step(
+      "index_past_run_by_cold_boot_storage",
+      """
+        create index concurrently if not exists past_run_by_cold_boot_storage
+        on run (config_id, hash_array(stage_names), cold_boot, storage, id) where is_finished
+        """,
+    ),
+    db.step(
+      "index_past_run_by_firmware_cold_boot_storage",
+      """
+        create index concurrently if not exists past_run_by_firmware_cold_boot_storage
+        on run (config_id, hash_array(stage_names), firmware, cold_boot, storage, id) where is_finished
+        """,
+    ),
+    // One device has few enough runs to read them all.
+    db.step(
+      "index_past_run_by_device",
+      """
+        create index concurrently if not exists past_run_by_device
+        on run (config_id, hash_array(stage_names), device_id, id) where is_finished
+        """,
+    ),
+    // Postgres knows nothing about an index's expression until it next looks at the table.
+    db.step("analyze_run", "analyze run").ignorable(),
   ]
 }

@@ -28,11 +28,19 @@ pub fn latest_matching(
   conditions: [Condition],
   facts: Facts,
 ) -> List<PastRun> {
-  runs = access.runs_of(config_id).where("is_finished and stage_names = {stage_names}::text[]")
-  matches = query_for(runs, conditions, facts).rows<Match>()
+  // Postgres takes the config, the stages and their hash to be unrelated, so it expects far too few
+  // matches and would read them all. Three things keep it to the right index, and
+  // test/long_history.py checks that they do: `coalesce` stops it from counting the stages twice,
+  // a limit in a subquery makes it plan to stop early, and `array` has it look up just those ids.
+  runs = access.runs_of(config_id)
+  finished = runs.where("""
+    is_finished and hash_array(stage_names) = hash_array({stage_names}::text[])
+    and coalesce(stage_names = {stage_names}::text[], false)
+    """)
+  matches = query_for(finished, conditions, facts).rows<Match>()
   tx.all<PastRun>("""
     select durations_ms from {runs}
-    where id in (select id from {matches} order by id desc limit {max_past_runs})
+    where id = any(array(select id from {matches} order by id desc limit (select {max_past_runs})))
     """)
 }
 

@@ -15,7 +15,7 @@ ADMIN = {"name": "admin", "password": "the admin's password for tests"}
 def start_server():
     settings = {"ADMIN_NAME": ADMIN["name"], "ADMIN_PASSWORD": ADMIN["password"]}
     with open("server.log", "a") as log:
-        server = subprocess.Popen([os.environ["PROGRAM"]], env={**os.environ, **settings}, stderr=log)
+        server = subprocess.Popen([os.environ["PROGRAM"]], env={**os.environ, **settings}, stdout=log, stderr=log)
     while server.poll() is None:
         try:
             socket.create_connection(("127.0.0.1", PORT)).close()

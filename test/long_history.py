@@ -42,7 +42,7 @@ def set_up():
     for firmware, cold_boot, storage in ERAS:
         add_past_runs(RUNS_PER_ERA, 1, "stage_names", f"'{firmware}'", cold_boot, f"'{storage}'")
         add_past_runs(2 * RUNS_PER_ERA, "2 + n % 20", "array['kernel', 'app ' || n % 20]", "n % 7", "n % 3 = 0", "n % 2")
-    sql("analyze")
+    sql("analyze run, device")
     return operator, key
 
 
