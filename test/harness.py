@@ -41,8 +41,8 @@ def sql(statement):
     return subprocess.run(command, check=True, stdout=subprocess.PIPE, text=True).stdout.strip()
 
 
-def call(token, method, path, body=None):
-    """Returns the JSON of a response, which has to be a success."""
+def send(token, method, path, body=None):
+    """Returns the status and the body of a response."""
     headers = {"Content-Type": "application/json"}
     if token:
         headers["Authorization"] = f"Bearer {token}"
@@ -51,7 +51,13 @@ def call(token, method, path, body=None):
     response = connection.getresponse()
     text = response.read()
     connection.close()
-    assert response.status < 300, (method, path, response.status, text)
+    return response.status, text
+
+
+def call(token, method, path, body=None):
+    """Returns the JSON of a response, which has to be a success."""
+    status, text = send(token, method, path, body)
+    assert status < 300, (method, path, status, text)
     return json.loads(text) if text else None
 
 
