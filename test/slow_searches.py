@@ -29,15 +29,35 @@ class Fleet:
         self.keys = [add_device(self.operator, f"unit {n}") for n in range(20)]
         for config in ["kiosk", "slow"]:
             call(self.operator, "PUT", f"/configs/{config}", {"stages": STAGES})
+        self.device = call(self.keys[0], "GET", "/device")["id"]
         self.run = boot(self.keys[0], "kiosk", 50)
 
         copy_run(boot(self.keys[0], "slow", 50, firmware=200 * "a"), 900)
         slow = {"stages": STAGES, "filter": SLOW_FILTER, "relax": SLOW_FILTER, "min_runs": 1000}
         call(self.operator, "PUT", "/configs/slow", slow)
 
+    def calls(self):
+        """Returns calls to the fleet's routes that need no password. The last two end the first device's key."""
+        key, operator = self.keys[0], self.operator
+        return [
+            (key, "GET", "/device"),
+            (key, "POST", f"/runs/{self.run}/stages", {"stage": "app", "duration_ms": 50}),
+            (key, "GET", f"/runs/{self.run}/estimate"),
+            (operator, "PUT", "/configs/kiosk", {"stages": STAGES}),
+            (operator, "GET", "/configs/kiosk"),
+            (operator, "GET", "/configs/kiosk/runs"),
+            (operator, "GET", "/configs"),
+            (operator, "POST", "/devices", {"name": "spare"}),
+            (operator, "GET", "/devices"),
+            (operator, "POST", f"/devices/{self.device}/key", {}),
+            (operator, "DELETE", f"/devices/{self.device}/key"),
+        ]
 
-def wait_for_a_search():
-    while sql(f"select count(*) {OTHER_CONNECTIONS} and state = 'active' and now() - query_start > '0.5s'") == "0":
+
+def wait_until_a_connection(condition):
+    deadline = time.monotonic() + 30
+    while sql(f"select count(*) {OTHER_CONNECTIONS} and {condition}") == "0":
+        assert time.monotonic() < deadline, f"no connection has {condition}"
         time.sleep(0.05)
 
 
@@ -54,7 +74,7 @@ def busy_server():
 
 def start_slowly(pool, keys):
     starts = [pool.submit(send, key, "POST", "/runs", SLOW_BOOT) for key in keys]
-    wait_for_a_search()
+    wait_until_a_connection("state = 'active' and now() - query_start > '0.5s'")
     return starts
 
 
@@ -75,4 +95,50 @@ def test_another_fleet_can_boot():
             boot(bo.keys[0], "kiosk", 50)
 
 
+def test_nothing_that_a_slow_fleet_sends_holds_up_another():
+    """It has more starts waiting than the server runs requests at once, and repeats each other call."""
+    with busy_server() as pool:
+        cy, di = Fleet("cy"), Fleet("di")
+        slow_starts = start_slowly(pool, cy.keys[:1]) + start_slowly(pool, 30 * cy.keys[1:])
+        for request in reversed(cy.calls()):
+            for _ in range(20):
+                pool.submit(send, *request)
+        time.sleep(1)
+
+        with promptly("another fleet's work", slow_starts):
+            call(None, "POST", "/login", di.login)
+            boot(di.keys[0], "kiosk", 50)
+            for request in di.calls():
+                call(*request)
+
+
+def test_only_starts_wait_however_many_fleets_are_slow():
+    with busy_server() as pool:
+        fleets = [Fleet(f"fleet{n}") for n in range(5)]
+        slow_starts = start_slowly(pool, [key for fleet in fleets for key in fleet.keys])
+        for request in fleets[0].calls():
+            with promptly(f"{request[1]} {request[2]}", slow_starts):
+                call(*request)
+
+
+def test_a_key_is_revoked_during_its_search():
+    """The search waits for a lock here, so that it can be let go, and its start then has to fail."""
+    with busy_server() as pool:
+        ed = Fleet("ed")
+        runs_before = sql("select count(*) from run")
+        pool.submit(sql, "do $$ begin lock table run; perform pg_sleep(60); exception when query_canceled then end $$")
+        wait_until_a_connection("wait_event = 'PgSleep'")
+        start = pool.submit(send, ed.keys[0], "POST", "/runs", {**SLOW_BOOT, "config": "kiosk"})
+        wait_until_a_connection("wait_event = 'relation'")
+        with promptly("revoking the key", [start]):
+            call(ed.operator, "DELETE", f"/devices/{ed.device}/key")
+
+        sql(f"select pg_cancel_backend(pid) {OTHER_CONNECTIONS} and wait_event = 'PgSleep'")
+        assert start.result()[0] == 401, start.result()
+        assert sql("select count(*) from run") == runs_before
+
+
 test_another_fleet_can_boot()
+test_nothing_that_a_slow_fleet_sends_holds_up_another()
+test_only_starts_wait_however_many_fleets_are_slow()
+test_a_key_is_revoked_during_its_search()
