@@ -3,7 +3,7 @@
 An HTTP service that tells a booting kiosk or set-top unit how far along it is, and how long is left. It goes by the weights of the boot's stages, and by the timings of comparable past runs. If too few runs are comparable, it widens its filter, and each answer says which filter it used.
 
 ## Running it
-It keeps its data in Postgres 14 or later. Build it with `stet release`, which writes it to out/, and give it DATABASE_URL. It listens on HOST and PORT, by default 127.0.0.1:8080. ADMIN_NAME and ADMIN_PASSWORD add the first operator. To try it on a development database:
+It keeps its data in Postgres 14 or later. Build it with `stet release`, which writes it to out/, and give it DATABASE_URL. It listens on HOST and PORT, by default 127.0.0.1:8080. It needs its 16 connections to keep one fleet from holding up another, so don't lower SQL_POOL. ADMIN_NAME and ADMIN_PASSWORD add the first operator. To try it on a development database:
 
     export ADMIN_NAME=admin ADMIN_PASSWORD='choose a long secret'
     stet run
@@ -38,7 +38,7 @@ All three reply with an estimate. This fleet has no past runs yet, so both condi
 ## How it estimates
 - **The filter.** A past run is comparable if it meets every condition. A condition can use a past run's `firmware`, `cold_boot`, `storage`, `device_id` and `id`. With a `$`, the first four are those of the run that's starting, which the answer gives as `facts`. It can use `=`, `!=`, `<`, `<=`, `>`, `>=`, `in`, `contains`, `starts_with`, `like`, `and`, `or` and `not`, as in `firmware starts_with "2."`.
 - **Comparing text.** `contains`, `starts_with` and `like` ignore the case of the letters A to Z, and the other comparisons don't. In a `like`, `%` is any run of characters and `_` is one. Texts are ordered by their bytes and not as versions, so `firmware >= "2.9"` leaves out 2.10 and 10.0. List the versions with `in`, or have devices pad their numbers, as in 2.09.
-- **What a filter costs.** If its conditions just ask for the same facts, as those above do, a start stays quick however many runs have been kept. With any other, such as `starts_with` or `id < 500`, a search that finds under 1,000 runs may read the config's whole history, at about half a second for each million runs.
+- **What a filter costs.** If its conditions just ask for the same facts, as those above do, a start stays quick however many runs have been kept. With any other, such as `starts_with`, a search may read the config's whole history, at about a second for each million runs.
 - **Widening.** While fewer than `min_runs` match (5 by default), the next condition in `relax` is removed. Spell each as it is in `filter`.
 - **The percentage** is the share of the boot that has been reported, rounded down. A stage's share is the average of its share of the weight, which counts once, and its share of the stages' median durations, which counts once for each past run.
 - **The time left** is the sum of the remaining stages' median durations, and counts down during the current stage. With no past runs, it comes from the weights and this run's pace, and is null until a stage has been reported.
@@ -67,7 +67,7 @@ A list has up to 100 `items`. Pass its `next` as `?after=` for the rest.
 - A start, a repeated start, a report and a request for the estimate each reply with the percentage, filter and count of the run as that request read or saved it. A later state of a run never gives a lower percentage.
 - A report is only saved once the device's key and the run have been locked. It adds its own duration to the next stage, and changes neither the earlier ones nor the run's facts, plan or filter. A report of the next stage is always sent to be saved, given that no two stages share a name, which is checked when a config is saved.
 - Widening starts with the config's whole filter, and removes only the listed conditions, one at a time and in order. It stops as soon as enough runs are found or none is left to remove.
-- A new run is saved with the facts that its device sent, and its config's stages and weights. Its filter and its count are those of the last search, which asked for that config, those stages and those facts. `relaxed` is what was removed, and `has_enough_runs` says whether the count reached `min_runs`.
+- A new run is planned with the facts that its device sent, and its config's stages and weights. Its filter and its count are those of the last search, which asked for that config, those stages and those facts. `relaxed` is what was removed, and `has_enough_runs` says whether the count reached `min_runs`. A start saves only the run that the router hands it from that planning, at most once, and after the device's key has been locked.
 - Each stage's typical duration is a median of the runs that the search found: at most half of them were quicker, and at most half were slower.
 - The time left that's worked out for a run is never negative, and is 0 at 100%. With past runs, it's the remaining stages' typical durations, less the time spent in the current stage, up to that stage's own.
 
@@ -82,6 +82,7 @@ The compiler also checks that only four listed functions of this program write t
 
 **Only tested:**
 - That the statements find the right config and the latest runs that meet a condition, take their locks, and save and read back a run. That includes how text is compared.
+- That a slow search holds up nothing but starts, and that a key which is revoked during one saves no run.
 - That a repeated start finds its run, and that no stored reply is sent in place of a new one.
 - The time left in a reply, including the time spent in the current stage and the pace of a run that has no past runs, and that the median of an even number of runs is halfway between the middle two.
 - That only a device's own key reaches its runs, and that fleets are kept apart. Every route is called with and without a change to another fleet, and has to give the same replies. **One thing does leak:** the gaps in new ids show how many devices and runs the other fleets have in all (NOTES.md).

@@ -7,6 +7,7 @@ import server/auth
 import server/db { Tx }
 import server/http { SignedIn }
 import server/members_sql
+import server/row
 import server/row_ids
 import server/tables
 import ./database
@@ -58,6 +59,11 @@ pub Devices is row_ids.Table {
 
 pub fn devices(operator: Operator) -> sql.Writable<Devices, sql.Everyone> {
   Devices.rows().restrict_to("operator_id = {operator.id}")
+}
+
+// Returns the id of the device's operator.
+pub fn fleet_of(device: Device) -> Text {
+  row.required(db.one<Text>("select operator_id from {Devices.rows()} where id = {device.id}"))
 }
 
 pub type Configs {}

@@ -2,10 +2,11 @@
 import filters
 import json { Json }
 import sql { Row }
-import server/db { Tx }
+import server/db
 import server/db_query
 import ./access { Runs }
 import ./plan { PastRun, StageName, max_past_runs }
+import ./turns { Turn }
 import ./widening { Condition }
 
 pub type Label = Text where 1 <= it.char_count() <= 200
@@ -22,7 +23,7 @@ data Match is Row { id: Int }
 // rest on. A config's stages can be edited, and a run's timings only apply to the stages that it
 // had.
 pub fn latest_matching(
-  edit tx: Tx,
+  _turn: Turn,
   config_id: Int,
   stage_names: [StageName],
   conditions: [Condition],
@@ -38,7 +39,7 @@ pub fn latest_matching(
     and coalesce(stage_names = {stage_names}::text[], false)
     """)
   matches = query_for(finished, conditions, facts).rows<Match>()
-  tx.all<PastRun>("""
+  db.all<PastRun>("""
     select durations_ms from {runs}
     where id = any(array(select id from {matches} order by id desc limit (select {max_past_runs})))
     """)

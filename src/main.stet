@@ -28,7 +28,7 @@ claim never uses Db.write except [
   devices.add_device,
 ]
 
-claim never uses starting.insert_run except [starting.add_run]
+claim never uses starting.insert_run except [runs.start_run]
 claim never uses runs.save_run except [runs.report_stage]
 
 fn add_routes(edit router: http.Router<Text>) {

@@ -14,14 +14,22 @@ import ./access { Device, Runs }
 import ./history { Facts }
 import ./plan { Millis, Plan, StageName }
 import ./progress { Progress, Refusal }
-import ./starting { Basis, NewRun, add_run }
+import ./starting { Basis, NewRun, PlannedRun, insert_run, plan_run }
+import ./turns
 import ./widening { Condition }
+
+// With a time limit of its own, a start that's waiting its turn takes none of the server's slots
+// for short requests.
+const may_wait: http.Options = http.Options { time_limit: 30s }
 
 pub fn add_routes(edit router: http.Router<Text>) {
   router.with(access.for_devices, group => {
     // No reply is stored for a repeat, since it could have a lower percentage than one that the
     // device has seen since. A start looks at its own key, and a report is safe to run again.
-    group.change("POST /runs", start_run, key: :ignored)
+    group.with(may_wait, starts => {
+      starts.change_after("POST /runs", prepare_start, start_run, key: :ignored)
+    })
+
     group.change("POST /runs/:id/stages", report_stage, key: :ignored)
     group.read("GET /runs/:id/estimate", show_estimate)
   })
@@ -118,28 +126,51 @@ Booting is verbs.Caller<Text> {
 
   fn enter(by: SignedIn<Text>, _request: http.Request) { rate.enforce(starts_per_key, by.id) }
 
-  fn admit(take by: SignedIn<Text>, _given: (), edit _tx: Tx) -> Booting { Booting { caller: by } }
+  fn admit(take by: SignedIn<Text>, _given: (), edit _tx: verbs.NoDatabase) -> Booting {
+    Booting { caller: by }
+  }
+}
+
+data Start { key: repeats.Key?, run: PlannedRun }
+
+// This comes before the start's transaction, so that a slow search doesn't hold the device's key.
+fn prepare_start(booting: Booting, take _: http.CallKey, request: Request, new: NewRun) -> Start {
+  // The run is the one that was planned for the caller, from what it sent.
+  claim if succeeds {
+    last access.device_of(_) returned device
+      and last plan_run(_, owner, sent) returned run
+      and owner.id == device.id
+      and sent == new
+      and identical(result.run, run)
+  }
+
+  device = access.device_of(booting.caller)
+  run = turns.take_turn(device, turn => plan_run(turn, device, new))
+  Start { key: key_of(request, device, new), run }
 }
 
 // A key remembers only which run it started, so a repeat gets that run's estimate as it is now.
-fn start_run(booting: Booting, edit tx: Tx, request: Request, new: NewRun) -> Created<Estimate> {
+fn start_run(booting: Booting, edit tx: Tx, start: Start) -> Created<Estimate> {
   // Whether or not it's a repeat, the reply is made from the run as this request read it.
   claim if succeeds {
     last find_run(_, _, _) returned run and result.value.is_made_from(run)
   }
 
   claim before find_run(_, _, id) {
-    every add_run(_, _, _, _) returned added { added == id }
+    every insert_run(_, _, _, _) returned added { added == id }
   }
 
-  // A run is only added for the device whose key has been locked.
-  claim before add_run(_, owner, sent, _) {
-    last access.lock_device(_, _) returned locked and locked.id == owner.id and sent == new
+  // It only adds the run that was planned, once, for the device whose key has been locked.
+  claim insert_run.calls.size <= 1
+  claim before insert_run(_, owner, run, _) {
+    last access.lock_device(_, _) returned locked
+      and locked.id == owner.id
+      and identical(run, start.run)
   }
 
   device = access.lock_device(edit tx, booting.caller)
   now = Clock.now()
-  id = match tx.once(key_of(request, device, new), same => add_run(edit same, device, new, now)) {
+  id = match tx.once(start.key, same => insert_run(edit same, device, start.run, now)) {
     :first(id) | :repeat(id) => id
     :different => fail error.conflict("That key was used for another boot.", code: "key_reused")
     :running => fail repeats.still_running()

@@ -1,4 +1,4 @@
-// Adds a run: finds the past runs that back it, and saves its plan and the filter that found them.
+// Plans a run from the past runs that back it, and saves that with the filter that found them.
 import error
 import json { Json }
 import server/db { Tx }
@@ -8,6 +8,7 @@ import ./access { Device, Runs }
 import ./configs { Config, ConfigName, SavedConfig }
 import ./history { Facts, Label }
 import ./plan { Plan, StageName }
+import ./turns { Turn }
 import ./widening { Condition }
 
 pub data NewRun is Json { config: ConfigName, firmware: Label, cold_boot: Bool, storage: Label }
@@ -16,58 +17,53 @@ pub data NewRun is Json { config: ConfigName, firmware: Label, cold_boot: Bool, 
 pub data Basis { filter: List<Condition>, relaxed: List<Condition>, has_enough_runs: Bool }
 pub Basis is Json { is_saved = true }
 
-pub fn add_run(edit tx: Tx, device: Device, new: NewRun, now: Moment) -> Id<Runs> {
-  // The run is saved for this device, with the facts that it sent, under its own fleet's config.
-  claim before insert_run(_, owner, run) {
-    owner.id == device.id
-      and run.facts.device_id == device.id
-      and run.facts.firmware == new.firmware
-      and run.facts.cold_boot == new.cold_boot
-      and run.facts.storage == new.storage
+pub fn plan_run(turn: Turn, device: Device, new: NewRun) -> PlannedRun {
+  // The run is this device's, with the facts that it sent, under its own fleet's config.
+  claim if succeeds {
+    result.facts.device_id == device.id
+      and result.facts.firmware == new.firmware
+      and result.facts.cold_boot == new.cold_boot
+      and result.facts.storage == new.storage
   }
 
-  claim before insert_run(_, _, run) {
-    last find_config(_, asker, name) returned saved
+  claim if succeeds {
+    last find_config(asker, name) returned saved
       and asker.id == device.id
       and name == new.config
-      and run.config_id == saved.id
-      and run.has_stages_of(saved.body.value)
+      and result.config_id == saved.id
+      and result.has_stages_of(saved.body.value)
   }
 
   // Its stated filter, its count and its typical durations are those of the last search, which was
   // among runs of the same config and stages, by its own facts.
-  claim before insert_run(_, _, run) {
+  claim if succeeds {
     last history.latest_matching(_, config_id, stage_names, conditions, facts) returned found
-      and config_id == run.config_id
-      and stage_names == run.stage_names
-      and facts == run.facts
-      and conditions == run.basis.filter
-      and found.size == run.plan.past_runs
-      and every at, stage in run.plan.stages { plan.is_typical(stage.typical_ms, found, at) }
+      and config_id == result.config_id
+      and stage_names == result.stage_names
+      and facts == result.facts
+      and conditions == result.basis.filter
+      and found.size == result.plan.past_runs
+      and every at, stage in result.plan.stages { plan.is_typical(stage.typical_ms, found, at) }
   }
 
   // It says what that filter lacks of the config's, and whether the runs were enough.
-  claim before insert_run(_, _, run) {
-    last find_config(_, _, _) returned saved and run.is_widened_by(saved.body.value)
+  claim if succeeds {
+    last find_config(_, _) returned saved and result.is_widened_by(saved.body.value)
   }
 
   // No condition is removed while enough runs match, and there is a search for each that goes.
   claim before history.latest_matching(_, _, _, _, _) {
-    last find_config(_, _, _) returned saved
+    last find_config(_, _) returned saved
       and every history.latest_matching(_, _, _, _, _) returned found {
         found.size < saved.body.value.min_runs
       }
   }
 
-  claim before insert_run(_, _, run) {
-    history.latest_matching.calls.size == run.basis.relaxed.size + 1
-  }
-
   claim if succeeds {
-    insert_run.calls.size == 1 and last insert_run(_, _, _) returned id and id == result
+    history.latest_matching.calls.size == result.basis.relaxed.size + 1
   }
 
-  saved = find_config(edit tx, device, new.config)
+  saved = find_config(device, new.config)
   config = saved.body.value
   facts = Facts {
     firmware: new.firmware,
@@ -78,10 +74,10 @@ pub fn add_run(edit tx: Tx, device: Device, new: NewRun, now: Moment) -> Id<Runs
 
   stage_names = config.stages.map(stage => stage.name)
   found = widening.widen(config.policy(), conditions => {
-    history.latest_matching(edit tx, saved.id, stage_names, conditions, facts)
+    history.latest_matching(turn, saved.id, stage_names, conditions, facts)
   })
 
-  insert_run(edit tx, device, StartedRun {
+  PlannedRun {
     config_id: saved.id,
     facts,
     stage_names,
@@ -91,27 +87,26 @@ pub fn add_run(edit tx: Tx, device: Device, new: NewRun, now: Moment) -> Id<Runs
       relaxed: found.relaxed,
       has_enough_runs: found.runs.size >= config.min_runs,
     },
-    now,
-  })
+  }
 }
 
-fn find_config(edit tx: Tx, device: Device, name: ConfigName) -> SavedConfig {
-  tx.one<SavedConfig>("select * from {access.configs_for(device)} where name = {name}")
+fn find_config(device: Device, name: ConfigName) -> SavedConfig {
+  db.one<SavedConfig>("select * from {access.configs_for(device)} where name = {name}")
     else fail error.new(404, "This fleet has no config of that name.", code: "unknown_config")
 }
 
-data StartedRun {
+// Its fields are private, so other modules can only get one from `plan_run`.
+pub type PlannedRun {
   config_id: Int,
   facts: Facts,
   stage_names: List<StageName>,
   plan: Plan,
   basis: Basis,
-  now: Moment,
 }
 
 // The plan says when the run is at 100%, and the names say when it has finished, so they have to
 // agree.
-spec fn StartedRun.has_stages_of(self, config: Config) -> Bool {
+spec fn PlannedRun.has_stages_of(self, config: Config) -> Bool {
   @plan.stages.size == config.stages.size
     and @stage_names.size == config.stages.size
     and every at, stage in config.stages {
@@ -121,7 +116,7 @@ spec fn StartedRun.has_stages_of(self, config: Config) -> Bool {
     }
 }
 
-spec fn StartedRun.is_widened_by(self, config: Config) -> Bool {
+spec fn PlannedRun.is_widened_by(self, config: Config) -> Bool {
   relaxed = @basis.relaxed
   relaxed.size <= config.relax.size
     and relaxed == config.relax[..relaxed.size]
@@ -130,14 +125,14 @@ spec fn StartedRun.is_widened_by(self, config: Config) -> Bool {
     and (@basis.has_enough_runs or relaxed == config.relax)
 }
 
-fn insert_run(edit tx: Tx, device: Device, run: StartedRun) -> Id<Runs> {
+pub fn insert_run(edit tx: Tx, device: Device, run: PlannedRun, now: Moment) -> Id<Runs> {
   facts = run.facts
   row.required(tx.execute_one<Id<Runs>>("""
     insert into {access.own_runs(device)}
       (device_id, config_id, firmware, cold_boot, storage, stage_names, plan, basis, stage_began_at)
     values (
       {facts.device_id}, {run.config_id}, {facts.firmware}, {facts.cold_boot}, {facts.storage},
-      {run.stage_names}::text[], {json.AsText(run.plan)}, {json.AsText(run.basis)}, {run.now})
+      {run.stage_names}::text[], {json.AsText(run.plan)}, {json.AsText(run.basis)}, {now})
     returning id
     """))
 }

@@ -1,0 +1,24 @@
+// Shares the database among the fleets' searches for past runs. An operator's filter can make one
+// slow, so a start waits for its turn here, where it holds no connection and no lock.
+import error
+import server/slots
+import ./access { Device }
+
+// A server has 16 connections. So it takes three slow fleets to delay another's start, and four
+// connections are always left for other work.
+const searches_per_fleet = 4
+const searches_in_all = 12
+
+// A search needs one of these, and only `take_turn` makes them.
+pub check Turn {}
+
+pub fn take_turn<R>(device: Device, search: fn(Turn) -> R fails error.Error) -> R {
+  in_slot("searches of {access.fleet_of(device)}", searches_per_fleet, () => {
+    in_slot("searches", searches_in_all, () => search(Turn {}))
+  })
+}
+
+fn in_slot<R>(name: Str, count: Int, f: fn() -> R fails error.Error) -> R {
+  slots.run_when_free(name, () => count, 25s, f: f)
+    else fail error.new(503, "Too many searches are under way.", code: "busy")
+}
