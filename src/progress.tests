@@ -1,4 +1,4 @@
-import ./plan { PastRun, Stage }
+import ./plan { PastRun, RunCount, Stage, Weight }
 
 const kiosk_stages: List<Stage> = [
   Stage { name: "kernel", weight: 1 },
@@ -53,4 +53,22 @@ test "the longest time left doesn't overflow" {
   stages[0].weight = 1
   progress = Progress { plan: Plan(stages, []), durations_ms: [86_400_000] }
   expect progress.time_left_ms(0) == 86_400_000 * 99_000_000
+}
+
+// The sums' guards aren't proved. They grow with each weight and duration, so these are the worst.
+test "nothing overflows at any stage of the largest boots" {
+  (past_runs, reported_weight): (RunCount, Weight) = (each(0, 1_000), each(1, 1_000_000))
+  for done in 1..100 {
+    stages = List.filled_by(100, at => PlannedStage {
+      name: "stage {at}",
+      weight: if at < done { reported_weight } else { 1_000_000 },
+      typical_ms: 86_400_000,
+    })
+
+    durations_ms = List<Millis>.filled(done, 86_400_000)
+    progress = Progress { plan: Plan { stages, past_runs }, durations_ms }
+    pace = if past_runs == 0 { 1_000_000 / reported_weight } else { 1 }
+    expect progress.time_left_ms(0) == (100 - done) * 86_400_000 * pace
+    expect progress.percent() <= done
+  }
 }
