@@ -65,11 +65,12 @@ A list has up to 100 `items`. Pass its `next` as `?after=` for the rest.
 **Proved,** for every plan (a run's stages, weights and past timings) and every order of reports:
 - The percentage is from 0 to 100, and is the blend that's described above. No report lowers it. It's 100 exactly when every stage has been reported, and only the final stage's report takes it there.
 - A start, a repeated start, a report and a request for the estimate each reply with the percentage, filter and count of the run as that request read or saved it. A later state of a run never gives a lower percentage.
-- A report is only saved once the device's key and the run have been locked. It adds its own duration to the next stage, and changes neither the earlier ones nor the run's facts, plan or filter. A report of the next stage is always sent to be saved, given that no two stages share a name, which is checked when a config is saved.
+- A report is only saved once the device's key and the run have been locked. It adds its own duration to the next stage, and changes neither the earlier ones nor the run's facts, plan or filter. A report of the next stage is always sent to be saved, given that no two stages share a name, which is checked when a config is saved. The rule for reports always accepts a repeat with the same duration, however late.
 - Widening starts with the config's whole filter, and removes only the listed conditions, one at a time and in order. It stops as soon as enough runs are found or none is left to remove.
 - A new run is planned with the facts that its device sent, and its config's stages and weights. Its filter and its count are those of the last search, which asked for that config, those stages and those facts. `relaxed` is what was removed, and `has_enough_runs` says whether the count reached `min_runs`. A start saves only the run that the router hands it from that planning, at most once, and after the device's key has been locked.
+- Once a start has its turn, planning its run only fails if looking up its config or a search does.
 - Each stage's typical duration is a median of the runs that the search found: at most half of them were quicker, and at most half were slower.
-- The time left that's worked out for a run is never negative, and is 0 at 100%. With past runs, it's the remaining stages' typical durations, less the time spent in the current stage, up to that stage's own.
+- A reply names the first stage that hasn't been reported. Its time left is never negative, and is 0 at 100%. With past runs, it's the remaining stages' typical durations, less the time since the current stage is recorded to have begun, up to that stage's own.
 
 The compiler also checks that only four listed functions of this program write to the database, so a new way to write a run has to be added to that list, in src/main.stet.
 
@@ -84,7 +85,7 @@ The compiler also checks that only four listed functions of this program write t
 - That the statements find the right config and the latest runs that meet a condition, take their locks, and save and read back a run. That includes how text is compared.
 - That a slow search holds up nothing but starts, and that a key which is revoked during one saves no run.
 - That a repeated start finds its run, and that no stored reply is sent in place of a new one.
-- The time left in a reply, including the time spent in the current stage and the pace of a run that has no past runs, and that the median of an even number of runs is halfway between the middle two.
+- That a stage's clock starts when the one before it is reported, the time left of a run that has no past runs, and that the median of an even number of runs is halfway between the middle two.
 - That only a device's own key reaches its runs, and that fleets are kept apart. Every route is called with and without a change to another fleet, and has to give the same replies. **One thing does leak:** the gaps in new ids show how many devices and runs the other fleets have in all (NOTES.md).
 
 The tests also compare the server with a plain model over generated histories, and include races, retries through crashes, the largest config, how many rows a start reads from a long history, and 64 devices that boot at once.

@@ -65,6 +65,9 @@ pub fn Progress.after_report(self, stage: Str, duration_ms: Millis) -> Progress 
     fails or result.durations_ms == @durations_ms
   }
 
+  // However late a report is sent again, it's accepted.
+  claim if @position_of(stage) is some(at) and @durations_ms.get(at) == duration_ms { succeeds }
+
   // A report that's accepted is never lost: the run then has that duration for that stage.
   claim if succeeds {
     any at, planned in @plan.stages {

@@ -62,12 +62,20 @@ Estimate is Json { writes_null = true }
 Estimate is row_ids.Searchable { skip facts }  // They're part of the run's own row.
 
 fn Run.estimate(self, now: Moment) -> Estimate {
-  // What the device is sent depends only on the plan and on how many stages it has reported.
+  // The percentage depends only on the plan and on how many stages have been reported.
   claim result.percent == @plan.value.percent_after(@durations_ms.size)
   claim result.past_runs == @plan.value.past_runs
   claim result.filter == @basis.value.filter and result.relaxed == @basis.value.relaxed
   claim result.has_enough_runs == @basis.value.has_enough_runs
   claim result.run_id == @id and result.facts == @facts
+
+  // It names the first stage that hasn't been reported, and counts down from when that began.
+  claim result.next_stage == @plan.value.stages.get(@durations_ms.size)?.name
+  claim if now >= @stage_began_at {
+    result.time_left_ms == @progress().time_left_ms((now - @stage_began_at).ms())
+  }
+
+  claim if result.time_left_ms is some(ms) { ms >= 0 and (ms == 0 or result.percent < 100) }
 
   // The stage may have begun on a server whose clock is ahead of this one's.
   in_stage_ms = max((now - @stage_began_at).ms(), 0)

@@ -18,6 +18,9 @@ pub data Basis { filter: List<Condition>, relaxed: List<Condition>, has_enough_r
 pub Basis is Json { is_saved = true }
 
 pub fn plan_run(turn: Turn, device: Device, new: NewRun) -> PlannedRun {
+  // A boot is only refused if its config can't be found, or a search fails.
+  claim if fails { find_config failed _ or history.latest_matching failed _ }
+
   // The run is this device's, with the facts that it sent, under its own fleet's config.
   claim if succeeds {
     result.facts.device_id == device.id
