@@ -95,6 +95,30 @@ test "the database refuses to move a device or a config to another fleet, or to 
   })
 }
 
+fn copy_of_run(device_id: Int, config_id: Int) -> sql.Statement {
+  """
+    insert into run (device_id, config_id, firmware, cold_boot, storage, stage_names, plan, basis,
+      durations_ms, stage_began_at)
+    select {device_id}, {config_id}, firmware, cold_boot, storage, stage_names, plan, basis,
+      durations_ms, stage_began_at
+    from run where id = 1
+    """
+}
+
+test "the database only takes a run whose device and config are in the same fleet" {
+  with_two_fleets(() => {
+    for device_id in 1..=3 {
+      for config_id in 1..=3 {
+        if (device_id == 3) == (config_id == 3) {
+          expect send(copy_of_run(device_id, config_id)) == 1
+        } else {
+          expect is_refused_by("run_is_in_one_fleet", copy_of_run(device_id, config_id))
+        }
+      }
+    }
+  })
+}
+
 // The tests above cover each of these but stage_began_at, which may change. If you add a column,
 // decide whether it needs a rule too.
 test "a run has no column that the rules were written without" {
