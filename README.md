@@ -79,6 +79,7 @@ The compiler also checks that only four listed functions of this program write t
 **Checked by the database on every write,** whoever makes it:
 - A run isn't deleted. Its device, config, facts, stage names, start time, plan, stated filter and reported durations don't change.
 - A run has no more durations than stages, and each is from 0 to a day.
+- A run's device and config have the same operator.
 - A device or a config stays with its operator, and a config keeps its name.
 
 **Only tested:**

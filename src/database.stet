@@ -106,8 +106,7 @@ pub Migrations is db.Schema {
     ).ignorable(),
     db.step("validate_run_durations", "alter table run validate constraint run_durations_fit")
       .ignorable(),
-    // A run belongs to a fleet through its device and its config. No rule compares the two when a
-    // run is added, since all starts would then have to take turns.
+    // A run belongs to a fleet through its device and its config.
     db_rules.on_update("device_stays_in_its_fleet", "device", "new.operator_id = old.operator_id")
       .ignorable(),
     db_rules.on_update(
@@ -184,5 +183,27 @@ pub Migrations is db.Schema {
     ),
     // Postgres knows nothing about an index's expression until it next looks at the table.
     db.step("analyze_run", "analyze run").ignorable(),
+    // With db_rules, all starts would have to take turns. This needs no lock, since the rules above
+    // keep each device and config in its fleet.
+    db.step(
+      "run_is_in_one_fleet",
+      """
+        create function run_is_in_one_fleet() returns trigger language plpgsql as $$
+        begin
+          if exists (
+            select from added
+            join device on device.id = added.device_id
+            join config on config.id = added.config_id
+            where device.operator_id != config.operator_id
+          ) then
+            raise 'the device and the config have different operators'
+              using errcode = 'check_violation', constraint = 'run_is_in_one_fleet';
+          end if;
+          return null;
+        end $$;
+        create trigger run_is_in_one_fleet after insert on run referencing new table as added
+          for each statement execute function run_is_in_one_fleet()
+        """,
+    ).ignorable(),
   ]
 }

@@ -112,7 +112,11 @@ test "the database only takes a run whose device and config are in the same flee
         if (device_id == 3) == (config_id == 3) {
           expect send(copy_of_run(device_id, config_id)) == 1
         } else {
-          expect is_refused_by("run_is_in_one_fleet", copy_of_run(device_id, config_id))
+          expect is_refused_by(
+            "run_is_in_one_fleet",
+            copy_of_run(device_id, config_id),
+            status: 400,
+          )
         }
       }
     }
