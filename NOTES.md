@@ -1,7 +1,9 @@
 # Notes
 
 ## Open questions about the spec
-- **May ids show how busy the other fleets are?** Today they do, which falls short of rule 6. All fleets' devices are numbered by one counter, and their runs by another, so the gaps in my ids tell me how many the others have added in all. With two operators, that's the other's count. They also shift which of my future runs meet a condition such as `id < 500`. Closing this means either long ids, which units in the field may not hold, or a counter for each fleet, for which its starts would have to take turns.
+- **May ids show how busy the other fleets are?** Today they do, which falls short of rule 6. All fleets' devices are numbered by one counter, and their runs by another, so the gaps in my ids tell me how many the others have added in all. With two operators, that's the other's count. They also shift which of my future runs meet a condition such as `id < 500`. Closing this means long ids, which units in the field may not hold, or a counter for each fleet, for which its starts would have to take turns, or numbering each device's runs by themselves. The last is cheap, but a run's id would no longer be unique in a list, and saved conditions on `id` would change their meaning.
+- **Should one device be able to decide its whole fleet's estimates?** Today every run counts alike. So a broken or stolen unit that reports 501 false boots, which takes it under an hour, sets the medians of the latest 1,000. They still count once its key is revoked, until newer runs replace them or the operator adds a condition such as `device_id != 7`. The alternative is to count only a few runs of each device, which would leave a small fleet with fewer.
+- **May an operator store without limit?** Today they may, since the admin chose them. Only each key's starts are limited, and nothing limits devices or configs. Nor can the admin disable an operator or reset a password. The alternative is a quota for each fleet, whose size the spec doesn't give.
 - **How do weights and past timings combine?** The spec doesn't say. Here the weights count as one more past run. So they decide the percentage alone when no run matches, and matter less as more do.
 - **What if too few runs match even when nothing is left to relax?** The estimate uses the runs that do match, even if there are none, and says that they weren't enough. A condition that isn't listed in `relax` is never removed.
 - **May a device skip a stage, or report out of order?** Here it may not. It gets 409, and reports a stage that it skipped with a duration of 0.

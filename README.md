@@ -47,7 +47,7 @@ All three reply with an estimate. This fleet has no past runs yet, so both condi
 | Caller | Route | What it does |
 |-|-|-|
 | Anyone | `POST /login` | Takes `name` and `password`, and returns a `token` |
-| Anyone | `GET /healthz` | Says whether the server is ready |
+| Anyone | `GET /healthz` | Says whether this server is up, and doesn't check the database |
 | Admin | `POST /operators` | Adds an operator, with `name` and `password` |
 | Operator | `POST /password`, `POST /logout` | Changes `password` to `new_password`, or ends the session |
 | Operator | `PUT /configs/:name`, `GET /configs/:name`, `GET /configs` | Saves, shows or lists boot configs |
