@@ -30,9 +30,9 @@ pub fn latest_matching(
   facts: Facts,
 ) -> List<PastRun> {
   // Postgres takes the config, the stages and their hash to be unrelated, so it expects far too few
-  // matches and would read them all. Three things keep it to the right index, and
-  // test/long_history.py checks that they do: `coalesce` stops it from counting the stages twice,
-  // a limit in a subquery makes it plan to stop early, and `array` has it look up just those ids.
+  // matches and would read them all. A limit in a subquery makes it plan to stop early, and `array`
+  // has it look up just those ids. `coalesce` stops it from counting the stages twice, which only
+  // shows in test/long_history.py if the other configs are given ten times as many runs.
   runs = access.runs_of(config_id)
   finished = runs.where("""
     is_finished and hash_array(stage_names) = hash_array({stage_names}::text[])
