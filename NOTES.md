@@ -1,32 +1,25 @@
 # Notes
 
-## Open questions about the spec
-- **May ids show how busy the other fleets are?** Today they do, which falls short of rule 6. All fleets' devices are numbered by one counter, and their runs by another, so the gaps in my ids tell me how many the others have added in all. With two operators, that's the other's count. They also shift which of my future runs meet a condition such as `id < 500`. Closing this means long ids, which units in the field may not hold, or a counter for each fleet, for which its starts would have to take turns, or numbering each device's runs by themselves. The last is cheap, but a run's id would no longer be unique in a list, and saved conditions on `id` would change their meaning.
-- **Should one device be able to decide its whole fleet's estimates?** Today every run counts alike. So a broken or stolen unit that reports 501 false boots, which takes it under an hour, sets the medians of the latest 1,000. They still count once its key is revoked, until newer runs replace them or the operator adds a condition such as `device_id != 7`. The alternative is to count only a few runs of each device, which would leave a small fleet with fewer.
-- **May an operator store without limit?** Today they may, since the admin chose them. Only each key's starts are limited, and nothing limits devices or configs. Nor can the admin disable an operator or reset a password. The alternative is a quota for each fleet, whose size the spec doesn't give.
-- **How do weights and past timings combine?** The spec doesn't say. Here the weights count as one more past run. So they decide the percentage alone when no run matches, and matter less as more do.
-- **What if too few runs match even when nothing is left to relax?** The estimate uses the runs that do match, even if there are none, and says that they weren't enough. A condition that isn't listed in `relax` is never removed.
-- **May a device skip a stage, or report out of order?** Here it may not. It gets 409, and reports a stage that it skipped with a duration of 0.
-- **Which facts can a filter compare?** The three that the spec names (firmware, cold boot and storage type), and which device it was.
-- **Who are the operators?** An admin adds them, and each has a fleet that is kept apart from the others.
-
 ## Rules that must always hold
 1. My splash screen shows a percentage from 0 to 100, and it never goes down during a boot.
 2. It shows 100 once the final stage has been reported, and never before.
 3. My filter loses only conditions that I said may be relaxed, in my order, and no more of them than it takes to find enough runs.
 4. The answer names the filter that was really used, and how many runs backed it.
 5. A run is never lost, and a stage's duration never changes once it has been reported.
-6. Only my device's own key can report its stages, and no other operator can see my fleet or sway its estimates.
+6. Only my device's own key can report its stages, and no other operator can see my fleet or sway its estimates. Ids are short and all fleets share them, so their gaps do show how many devices and runs the other fleets have in all, and shift which new runs meet a condition such as `id < 500`.
 
 ## Other rules
+- If too few runs match when nothing is left to relax, the estimate uses those that do, even if there are none, and says that they weren't enough.
 - A run's filter, past runs and weights are fixed when it starts. Runs that finish later, and edits to its config, only affect later boots.
 - A past run counts only if it finished, under the same config name and with the same stage names in the same order. So changing weights or the filter keeps the history, and changing the stages starts a new one.
 - If more than 1,000 runs match, the 1,000 that started last are used, and `past_runs` says 1,000.
 - If the past runs' median durations are all 0, the weights alone decide the percentage.
 - The percentage only moves when a stage is reported. A stage that's overdue is expected to end now, so the time left can be 0 before the boot has finished, and can rise at a report if there are no past runs.
+- A device reports its stages in order, and one that it skipped with a duration of 0. A report that's out of order gets 409.
 - Reporting a stage again with another duration gets 409, and an unknown stage gets 400.
 - For a day, a start that a device repeats under its `idempotency-key` gets the same run, with its current estimate, even if the device has a new key. So use a new `idempotency-key` for each boot. One that's reused with other facts gets 409.
 - A run that never finishes is kept, and can still be continued. Configs, devices and operators can't be deleted.
+- The admin adds the operators, and chooses whom to trust. There's no quota on what an operator stores, and an operator can't be disabled or have their password reset.
 - A device has one key at a time, and it outlasts its operator's sessions and password. The admin can't see other operators' fleets.
 - Each copy of the server lets a key start 600 runs an hour, counting repeats, and then replies 429.
 - Each copy of the server searches for 4 of a fleet's starts at a time, and 12 in all. The others wait, and one that isn't done within 30 s gets 503 and can be tried again. A repeated start waits and searches too. So a slow filter only delays its own fleet's starts, unless three fleets are slow at once, though all fleets share the database's processors.

@@ -87,6 +87,6 @@ The compiler also checks that only four listed functions of this program write t
 - That a slow search holds up nothing but starts, and that a key which is revoked during one saves no run.
 - That a repeated start finds its run, and that no stored reply is sent in place of a new one.
 - That a stage's clock starts when the one before it is reported, the time left of a run that has no past runs, and that the median of an even number of runs is halfway between the middle two.
-- That only a device's own key reaches its runs, and that fleets are kept apart. Every route is called with and without a change to another fleet, and has to give the same replies. **One thing does leak:** the gaps in new ids show how many devices and runs the other fleets have in all (NOTES.md).
+- That only a device's own key reaches its runs, and that fleets are kept apart. Every route is called with and without a change to another fleet, and has to give the same replies. **One thing does leak:** the gaps in new ids show how many devices and runs the other fleets have in all (rule 6 in NOTES.md).
 
 The tests also compare the server with a plain model over generated histories, and include races, retries through crashes, the largest config, how many rows a start reads from a long history, and 64 devices that boot at once.

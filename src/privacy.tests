@@ -20,7 +20,7 @@ fn outsiders() -> List<TestClient> {
 }
 
 // All fleets share the counters that ids come from, so a new id does tell how many devices or runs
-// there are in all. That's an open question in NOTES.md, and the next test covers those two routes.
+// there are in all. Rule 6 in NOTES.md says so, and the next test covers those two routes.
 test "nobody else can tell that a fleet has another config, device or run, except by a new id" {
   set_time_limit(5m)
   two_worlds.run(
