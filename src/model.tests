@@ -3,7 +3,9 @@
 import json
 import keys
 import server/scenarios { Reply, TestClient, kill, start }
-import ./scenes { Boot, fake_keys, new_device, new_fleet, post_report, post_run, with_server }
+import ./scenes {
+  Boot, copy_run, fake_keys, new_device, new_fleet, post_report, post_run, with_server,
+}
 
 with scenarios
 with Keys, keys.KeyChecks = fake_keys()
@@ -65,12 +67,19 @@ fn Run.is_backed_by(self, other: Run) -> Bool {
 
 fn started(id: Int, facts: Facts, config: Config, runs: [Run]) -> Run {
   var run = Run { id, facts, config }
+
+  // Every matching run counts here, since the share mustn't widen a filter any further.
   for condition in config.relax {
     if runs.count(other => run.is_backed_by(other)) >= config.min_runs { break }
     run.relaxed.push(condition)
   }
 
-  run.past = runs.filter(other => run.is_backed_by(other)).map(other => other.durations)
+  considered = copy runs.filter(other => run.is_backed_by(other)).last_items(10_000)
+  counted = Unit.all.flat_map(unit => {
+    copy considered.filter(other => other.facts.unit == unit).last_items(max(10, config.min_runs))
+  })
+
+  run.past = counted.sorted_by(other => other.id).last_items(1_000).map(other => other.durations)
   run
 }
 
@@ -237,5 +246,58 @@ test "every estimate agrees with a plain model" (actions: Actions) {
       expect listed.json_at("items.{at}.durations_ms") == json.encode(run.durations)
       expect listed.json_at("items.{at}.is_finished") == "{run.is_finished()}"
     }
+  })
+}
+
+// ## Reboot loops
+
+table Repeats | count: Int {
+  once        | 1
+  nine        | 9
+  ten         | 10
+  eleven      | 11
+  dozens      | 40
+  hundreds    | 700
+}
+
+table Enough | min_runs: Int {
+  one        | 1
+  five       | 5
+  eleven     | 11
+  dozens     | 30
+  hundreds   | 600
+  most       | 1_000
+}
+
+// A unit boots again and again in the same way, and may hang before its last stage each time.
+data Loop { facts: Facts, repeats: Repeats, size: Small, hangs: Bool }
+type Loops = List<Loop> where 2 <= it.size <= 6
+
+fn Both.reboot(edit self, again: Loop) {
+  @begin(again.facts)
+  for stage in 0..if again.hangs { 2 } else { 3 } {
+    @report(@runs.size - 1, stage, 1_000 * again.size + @runs.size)
+  }
+
+  first = copy @runs[@runs.size - 1]
+  copy_run(first.id, again.repeats.count - 1)
+  for later in 1..again.repeats.count {
+    @runs.push(Run { ..first, id: first.id + later, past: [] })
+  }
+}
+
+test "every estimate agrees with the model, however often each unit boots" (
+  loops: Loops,
+  relaxed: Conditions,
+  enough: Enough,
+) {
+  set_time_limit(5m)
+  with_server(() => {
+    (ann, lobby) = new_fleet("ann")
+    var both = Both { ann, units: [lobby, new_device(ann, "gate"), new_fleet("bo").1] }
+    relax = Set.of(relaxed).keys()
+    both.configure(Config { filter: relax, relax, min_runs: enough.min_runs })
+    for again in loops { both.reboot(again) }
+    for again in loops { both.begin(again.facts) }
   })
 }

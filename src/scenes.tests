@@ -2,7 +2,7 @@
 // simulated network and clock.
 import json
 import keys { FakeKeys }
-import server/db { Schema }
+import server/db { Db, Schema }
 import server/scenarios { Reply, TestClient, anonymous, as_user }
 import server/test_db
 import ./configs { Config }
@@ -106,4 +106,18 @@ pub fn post_report(device: TestClient, run: Int, stage: Str, duration_ms: Int) -
 
 pub fn percent_of(device: TestClient, run: Int) -> Int {
   device.get("/runs/{run}/estimate").int_at("percent")
+}
+
+// Adds copies of a run behind the server's back, since a key may only start 600 in an hour.
+pub fn copy_run(run: Int, copies: Int) {
+  with db.Pool = db.new_pool(), Db = test_db.of_scene() {
+    added = db.execute("""
+      insert into run (device_id, config_id, firmware, cold_boot, storage, stage_names, plan, basis,
+        durations_ms, stage_began_at)
+      select device_id, config_id, firmware, cold_boot, storage, stage_names, plan, basis,
+        durations_ms, stage_began_at
+      from run, generate_series(1, {copies}::int) where id = {run}
+      """)
+    expect added == copies
+  }
 }
