@@ -7,12 +7,14 @@
 4. The answer names the filter that was really used, and how many runs backed it.
 5. A run is never lost, and a stage's duration never changes once it has been reported.
 6. Only my device's own key can report its stages, and no other operator can see my fleet or sway its estimates. Ids are short and all fleets share them, so their gaps do show how many devices and runs the other fleets have in all, and shift which new runs meet a condition such as `id < 500`.
+7. One unit's runs never fill more than its share of the runs behind an estimate, however often it boots. Its share is 10, or `min_runs` if that's more.
+8. The share never makes my filter widen further than it would have without it.
 
 ## Other rules
 - If too few runs match when nothing is left to relax, the estimate uses those that do, even if there are none, and says that they weren't enough.
 - A run's filter, past runs and weights are fixed when it starts. Runs that finish later, and edits to its config, only affect later boots.
 - A past run counts only if it finished, under the same config name and with the same stage names in the same order. So changing weights or the filter keeps the history, and changing the stages starts a new one.
-- If more than 1,000 runs match, the 1,000 that started last are used, and `past_runs` says 1,000.
+- Of two runs, the one with the higher id started last, whichever finished first.
 - If the past runs' median durations are all 0, the weights alone decide the percentage.
 - The percentage only moves when a stage is reported. A stage that's overdue is expected to end now, so the time left can be 0 before the boot has finished, and can rise at a report if there are no past runs.
 - A device reports its stages in order, and one that it skipped with a duration of 0. A report that's out of order gets 409.

@@ -39,6 +39,8 @@ All three reply with an estimate. This fleet has no past runs yet, so both condi
 - **The filter.** A past run is comparable if it meets every condition. A condition can use a past run's `firmware`, `cold_boot`, `storage`, `device_id` and `id`. With a `$`, the first four are those of the run that's starting, which the answer gives as `facts`. It can use `=`, `!=`, `<`, `<=`, `>`, `>=`, `in`, `contains`, `starts_with`, `like`, `and`, `or` and `not`, as in `firmware starts_with "2."`.
 - **Comparing text.** `contains`, `starts_with` and `like` ignore the case of the letters A to Z, and the other comparisons don't. In a `like`, `%` is any run of characters and `_` is one. Texts are ordered by their bytes and not as versions, so `firmware >= "2.9"` leaves out 2.10 and 10.0. List the versions with `in`, or have devices pad their numbers, as in 2.09.
 - **What a filter costs.** If its conditions just ask for the same facts, as those above do, a start stays quick however many runs have been kept. With any other, such as `starts_with`, a search may read the config's whole history, at about a second for each million runs.
+- **Which runs are used.** A search considers the latest 10,000 finished runs that match the filter being tried, where "latest" means started last. Of those, each device counts with only its latest 10, or its latest `min_runs` if that's more. Of what's left, the latest 1,000 are used, and `past_runs` says how many were. That goes for every device alike, including the one that's booting and one whose key is revoked. A run that isn't used is still kept and listed.
+- **A unit can still dominate** while the others have few runs among those 10,000. A condition such as `device_id != 7` leaves it out altogether.
 - **Widening.** While fewer than `min_runs` match (5 by default), the next condition in `relax` is removed. Spell each as it is in `filter`.
 - **The percentage** is the share of the boot that has been reported, rounded down. A stage's share is the average of its share of the weight, which counts once, and its share of the stages' median durations, which counts once for each past run.
 - **The time left** is the sum of the remaining stages' median durations, and counts down during the current stage. With no past runs, it comes from the weights and this run's pace, and is null until a stage has been reported.
@@ -69,7 +71,8 @@ A list has up to 100 `items`. Pass its `next` as `?after=` for the rest.
 - Widening starts with the config's whole filter, and removes only the listed conditions, one at a time and in order. It stops as soon as enough runs are found or none is left to remove.
 - A new run is planned with the facts that its device sent, and its config's stages and weights. Its filter and its count are those of the last search, which asked for that config, those stages and those facts. `relaxed` is what was removed, and `has_enough_runs` says whether the count reached `min_runs`. A start saves only the run that the router hands it from that planning, at most once, and after the device's key has been locked.
 - Once a start has its turn, planning its run only fails if looking up its config or a search does.
-- Each stage's typical duration is a median of the runs that the search found: at most half of them were quicker, and at most half were slower.
+- Of the matching runs that a search found, it reads the durations of just those that the rule above picks. No device has more than its share of those, and if `min_runs` matched then at least that many are picked, so the share never widens a filter. Finding the latest 10,000, and reading the durations, are only tested.
+- Each stage's typical duration is a median of the runs that were used: at most half of them were quicker, and at most half were slower.
 - A reply names the first stage that hasn't been reported. Its time left is never negative, and is 0 at 100%. With past runs, it's the remaining stages' typical durations, less the time since the current stage is recorded to have begun, up to that stage's own.
 
 The compiler also checks that only four listed functions of this program write to the database, so a new way to write a run has to be added to that list, in src/main.stet.

@@ -5,9 +5,10 @@ import sql { Row }
 import server/db
 import server/db_query
 import ./access { Runs }
-import ./plan { PastRun, StageName, max_past_runs }
+import ./plan { PastRun, StageName }
+import ./shares { Match }
 import ./turns { Turn }
-import ./widening { Condition }
+import ./widening { Condition, MinRuns }
 
 pub type Label = Text where 1 <= it.char_count() <= 200
 
@@ -17,31 +18,61 @@ pub data Facts { firmware: Label, cold_boot: Bool, storage: Label, device_id: In
 pub Facts is Json
 pub Facts is Row
 
-data Match is Row { id: Int }
+// How far back a search looks, so that it doesn't slow down as a unit keeps rebooting.
+const max_matches = 10_000
 
-// Returns the config's latest finished runs that meet every condition, up to as many as a plan can
-// rest on. A config's stages can be edited, and a run's timings only apply to the stages that it
-// had.
+// Returns the runs that a plan should rest on, from the config's latest that meet every condition.
 pub fn latest_matching(
+  turn: Turn,
+  config_id: Int,
+  stage_names: [StageName],
+  conditions: [Condition],
+  facts: Facts,
+  min_runs: MinRuns,
+) -> List<PastRun> {
+  // It picks from all that this search found, and returns the durations of just those it picked.
+  claim if succeeds {
+    last find_matches(_, config, stages, filter, booting) returned matches
+      and (config, booting) == (config_id, facts)
+      and stages == stage_names
+      and filter == conditions
+      and last read_durations(owner, picked) returned runs
+      and owner == config_id
+      and picked == shares.pick(matches, min_runs)
+      and runs == result
+  }
+
+  matches = find_matches(turn, config_id, stage_names, conditions, facts)
+  read_durations(config_id, shares.pick(matches, min_runs))
+}
+
+// Returns finished runs, with the latest first. A config's stages can be edited, and a run's
+// timings only apply to the stages that it had.
+fn find_matches(
   _turn: Turn,
   config_id: Int,
   stage_names: [StageName],
   conditions: [Condition],
   facts: Facts,
-) -> List<PastRun> {
+) -> List<Match> {
   // Postgres takes the config, the stages and their hash to be unrelated, so it expects far too few
-  // matches and would read them all. A limit in a subquery makes it plan to stop early, and `array`
-  // has it look up just those ids. `coalesce` stops it from counting the stages twice, which only
-  // shows in test/long_history.py if the other configs are given ten times as many runs.
-  runs = access.runs_of(config_id)
-  finished = runs.where("""
+  // matches and would read them all. A limit in a subquery makes it plan to stop early. `coalesce`
+  // stops it from counting the stages twice, which only shows in test/long_history.py if the other
+  // configs are given ten times as many runs.
+  finished = access.runs_of(config_id).where("""
     is_finished and hash_array(stage_names) = hash_array({stage_names}::text[])
     and coalesce(stage_names = {stage_names}::text[], false)
     """)
   matches = query_for(finished, conditions, facts).rows<Match>()
+  db.all<Match>("select id, device_id from {matches} order by id desc limit (select {max_matches})")
+}
+
+// A finished run is never changed or deleted, so this needn't share a snapshot with the search.
+// `array` hides how many ids there are, so that Postgres always looks up just those.
+fn read_durations(config_id: Int, runs: [Match]) -> List<PastRun> {
   db.all<PastRun>("""
-    select durations_ms from {runs}
-    where id = any(array(select id from {matches} order by id desc limit (select {max_past_runs})))
+    select durations_ms from {access.runs_of(config_id)}
+    where id = any(array(select unnest({runs.map(run => run.id)}::bigint[])))
     """)
 }
 

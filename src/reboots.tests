@@ -4,7 +4,7 @@ import server/scenarios { TestClient }
 import ./configs { Config }
 import ./plan { Stage }
 import ./scenes {
-  Boot, begin_run, fake_keys, new_device, new_operator, post_report, post_run, put_kiosk,
+  Boot, begin_run, copy_run, fake_keys, new_device, new_operator, post_report, post_run, put_kiosk,
   with_server,
 }
 
@@ -24,10 +24,12 @@ fn with_fleet(config: Config, scene: fn(TestClient, TestClient)) {
   })
 }
 
-fn boot(unit: TestClient, kernel_ms: Int, app_ms: Int, facts: Boot = Boot {}) {
+// Boots once, and stores the other times as copies.
+fn boot(unit: TestClient, kernel_ms: Int, app_ms: Int, facts: Boot = Boot {}, times: Int = 1) {
   run = begin_run(unit, facts)
   expect post_report(unit, run, "kernel", kernel_ms).status() == 200
   expect post_report(unit, run, "app", app_ms).status() == 200
+  if times > 1 { copy_run(run, times - 1) }
 }
 
 // Starts a run, and returns how many runs back it and its time left.
@@ -61,5 +63,71 @@ test "a unit that reboots 120 times doesn't change what twenty healthy kiosks ar
       expect told(kiosks[0]) == (110, 40_000)
       expect post_report(kiosks[0], begin_run(kiosks[0]), "kernel", 10_000).int_at("percent") == 25
     }
+  })
+}
+
+test "a unit counts with its latest 10 runs, or its latest min_runs if that's more" {
+  with_fleet(two_stages, (ann, unit) => {
+    for n in 1..=12 { boot(unit, 1_000 * n, 1_000) }
+    expect told(unit) == (10, 8_500)
+
+    _ = put_kiosk(ann, Config { ..two_stages, min_runs: 11 })
+    expect told(unit) == (11, 8_000) and post_run(unit).json_at("has_enough_runs") == "true"
+    _ = put_kiosk(ann, Config { ..two_stages, min_runs: 13 })
+    expect told(unit) == (12, 7_500) and post_run(unit).json_at("has_enough_runs") == "false"
+  })
+}
+
+test "a unit's share is of the runs that match the filter being tried" {
+  same_kind = "cold_boot = $cold_boot"
+  config = Config { ..two_stages, filter: [same_kind], relax: [same_kind], min_runs: 3 }
+  with_fleet(config, (ann, unit) => {
+    boot(unit, 9_000, 9_000, times: 3)
+    for n in 1..=15 { boot(unit, 100 * n, 0, Boot { cold_boot: false }) }
+    expect told(unit) == (3, 18_000) and post_run(unit).json_at("relaxed") == "[]"
+
+    _ = put_kiosk(ann, Config { ..config, min_runs: 4 })
+    expect told(unit) == (10, 1_050) and post_run(unit).int_at("relaxed.size") == 1
+  })
+}
+
+test "boots that never finish take none of a unit's share" {
+  with_fleet(two_stages, (_, unit) => {
+    boot(unit, 1_000, 1_000, times: 10)
+    for _ in 0..10 { _ = post_report(unit, begin_run(unit), "kernel", 50_000) }
+    expect told(unit) == (10, 2_000)
+  })
+}
+
+test "a unit's 1,200 boots don't push the others' out of the 1,000 that are used" {
+  set_time_limit(2m)
+  with_fleet(two_stages, (ann, failing) => {
+    for n in 0..150 { boot(new_device(ann, "kiosk {n}"), 1_000, 1_000) }
+    boot(failing, 50_000, 50_000, times: 1_200)
+    expect told(failing) == (160, 2_000)
+  })
+}
+
+test "a search considers just the latest 10,000 runs" {
+  set_time_limit(2m)
+  with_fleet(two_stages, (ann, failing) => {
+    for n in 0..5 { boot(new_device(ann, "kiosk {n}"), 1_000, 1_000) }
+    boot(failing, 50_000, 50_000, times: 9_995)
+    expect told(failing) == (15, 100_000)
+    boot(failing, 50_000, 50_000)
+    expect told(failing) == (14, 100_000)
+
+    _ = put_kiosk(ann, Config { ..two_stages, filter: ["device_id != 1"] })
+    expect told(failing) == (5, 2_000)
+  })
+}
+
+test "a unit's latest runs are those that started last, whenever they finished" {
+  with_fleet(two_stages, (_, unit) => {
+    early = begin_run(unit)
+    for n in 1..=10 { boot(unit, 1_000 * n, 0) }
+    _ = post_report(unit, early, "kernel", 90_000)
+    _ = post_report(unit, early, "app", 0)
+    expect told(unit) == (10, 5_500)
   })
 }

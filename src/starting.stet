@@ -40,7 +40,7 @@ pub fn plan_run(turn: Turn, device: Device, new: NewRun) -> PlannedRun {
   // Its stated filter, its count and its typical durations are those of the last search, which was
   // among runs of the same config and stages, by its own facts.
   claim if succeeds {
-    last history.latest_matching(_, config_id, stage_names, conditions, facts) returned found
+    last history.latest_matching(_, config_id, stage_names, conditions, facts, _) returned found
       and config_id == result.config_id
       and stage_names == result.stage_names
       and facts == result.facts
@@ -55,11 +55,16 @@ pub fn plan_run(turn: Turn, device: Device, new: NewRun) -> PlannedRun {
   }
 
   // No condition is removed while enough runs match, and there is a search for each that goes.
-  claim before history.latest_matching(_, _, _, _, _) {
+  claim before history.latest_matching(_, _, _, _, _, _) {
     last find_config(_, _) returned saved
-      and every history.latest_matching(_, _, _, _, _) returned found {
+      and every history.latest_matching(_, _, _, _, _, _) returned found {
         found.size < saved.body.value.min_runs
       }
+  }
+
+  // Each device's share is set by the same `min_runs` that decides whether to widen.
+  claim before history.latest_matching(_, _, _, _, _, min_runs) {
+    last find_config(_, _) returned saved and min_runs == saved.body.value.min_runs
   }
 
   claim if succeeds {
@@ -77,7 +82,7 @@ pub fn plan_run(turn: Turn, device: Device, new: NewRun) -> PlannedRun {
 
   stage_names = config.stages.map(stage => stage.name)
   found = widening.widen(config.policy(), conditions => {
-    history.latest_matching(turn, saved.id, stage_names, conditions, facts)
+    history.latest_matching(turn, saved.id, stage_names, conditions, facts, config.min_runs)
   })
 
   PlannedRun {

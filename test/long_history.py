@@ -17,8 +17,8 @@ RUNS_PER_ERA = 40_000
 # No past run is like these. The last three have only facts that are common, but never together.
 NEW_BOOTS = [("4.0", True, "sd"), ("3.0", False, "nvme"), ("2.0", False, "sd"), ("2.0", True, "emmc"), ("1.0", False, "emmc")]
 
-# A search finds up to 1,000 runs, and then reads their durations.
-MOST_ROWS_PER_START = 2_200
+# A search finds up to 10,000 runs, and then reads the durations of up to 1,000.
+MOST_ROWS_PER_START = 11_200
 
 
 def add_past_runs(count, config_id, stage_names, firmware, cold_boot, storage):
