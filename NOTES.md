@@ -25,4 +25,5 @@
 - A device has one key at a time, and it outlasts its operator's sessions and password. The admin can't see other operators' fleets.
 - Each copy of the server lets a key start 600 runs an hour, counting repeats, and then replies 429.
 - Each copy of the server searches for 4 of a fleet's starts at a time, and 12 in all. The others wait, and one that isn't done within 30 s gets 503 and can be tried again. A repeated start waits and searches too. So a slow filter only delays its own fleet's starts, unless three fleets are slow at once, though all fleets share the database's processors.
+- Starts that are waiting for the same search may share one, but never one that began before they arrived.
 - A config has 1 to 100 stages with different names, whole weights from 1 to 1,000,000, up to 20 conditions of up to 500 characters, and a `min_runs` from 1 to 1,000. A stage lasts up to a day. A name has up to 100 characters, and a firmware or a storage type up to 200.

@@ -6,6 +6,7 @@ import server/db
 import server/db_query
 import ./access { Runs }
 import ./plan { PastRun, StageName }
+import ./searches { Question }
 import ./shares { Match }
 import ./turns { Turn }
 import ./widening { Condition, MinRuns }
@@ -49,12 +50,19 @@ pub fn latest_matching(
 // Returns finished runs, with the latest first. A config's stages can be edited, and a run's
 // timings only apply to the stages that it had.
 fn find_matches(
-  _turn: Turn,
+  turn: Turn,
   config_id: Int,
   stage_names: [StageName],
   conditions: [Condition],
   facts: Facts,
 ) -> List<Match> {
+  question = Question { config_id, stage_names, filter: filter_of(conditions, facts) }
+  searches.share(turn.arrival, question, () => search(question))
+}
+
+fn search(question: Question) -> List<Match> {
+  Question { config_id, stage_names, filter } = question
+
   // Postgres takes the config, the stages and their hash to be unrelated, so it expects far too few
   // matches and would read them all. A limit in a subquery makes it plan to stop early. `coalesce`
   // stops it from counting the stages twice, which only shows in test/long_history.py if the other
@@ -63,7 +71,7 @@ fn find_matches(
     is_finished and hash_array(stage_names) = hash_array({stage_names}::text[])
     and coalesce(stage_names = {stage_names}::text[], false)
     """)
-  matches = query_for(finished, conditions, facts).rows<Match>()
+  matches = query_for(finished, filter).rows<Match>()
   db.all<Match>("select id, device_id from {matches} order by id desc limit (select {max_matches})")
 }
 
@@ -79,22 +87,21 @@ fn read_durations(config_id: Int, runs: [Match]) -> List<PastRun> {
 // Fails with a 400 that says why, unless every device could boot by these conditions. Only the
 // kinds of the facts matter, and removing a condition can't make the rest invalid.
 pub fn check_conditions(runs: sql.Rows<Runs>, conditions: [Condition]) {
-  _ = query_for(runs, conditions, Facts {
-    firmware: "any",
-    cold_boot: true,
-    storage: "any",
-    device_id: 1,
-  })
+  facts = Facts { firmware: "any", cold_boot: true, storage: "any", device_id: 1 }
+  _ = query_for(runs, filter_of(conditions, facts))
 }
 
-fn query_for(runs: sql.Rows<Runs>, conditions: [Condition], facts: Facts) -> db_query.Query {
+fn filter_of(conditions: [Condition], facts: Facts) -> filters.Filter {
   parameters: [(Str, filters.Value)] = [
     ("firmware", :text(facts.firmware)),
     ("cold_boot", :bool(facts.cold_boot)),
     ("storage", :text(facts.storage)),
     ("device_id", :int(facts.device_id)),
   ]
-  filter = filters.Filter.all_of(conditions.map(condition => filters.parse(condition, parameters)))
+  filters.Filter.all_of(conditions.map(condition => filters.parse(condition, parameters)))
+}
+
+fn query_for(runs: sql.Rows<Runs>, filter: filters.Filter) -> db_query.Query {
   db_query.build(
     "runs",
     filter,

@@ -17,6 +17,7 @@ import ./database
 import ./devices
 import ./operators
 import ./runs
+import ./searches { Searches }
 import ./starting
 
 // Apart from the library, only these functions write to the database. The first two write runs, and
@@ -59,9 +60,11 @@ pub fn main() {
     members.add_admin_from_env("ADMIN_NAME", "ADMIN_PASSWORD", database.accounts, access.admin_role)
   }
 
-  cores.each(config.core_count(port), _ => {
-    with Db = opened, Sessions = session_sql.in_db() {
-      http.serve(host, port, http_config, access.sign_in, http.json_errors, add_routes)
-    }
-  })
+  with Searches = searches.Recent() {
+    cores.each(config.core_count(port), _ => {
+      with Db = opened, Sessions = session_sql.in_db() {
+        http.serve(host, port, http_config, access.sign_in, http.json_errors, add_routes)
+      }
+    })
+  }
 }

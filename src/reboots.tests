@@ -1,5 +1,6 @@
 // A unit that keeps rebooting mustn't decide what the rest of its fleet is told.
 import keys
+import tasks
 import server/scenarios { TestClient }
 import ./configs { Config }
 import ./plan { Stage }
@@ -129,5 +130,28 @@ test "a unit's latest runs are those that started last, whenever they finished" 
     _ = post_report(unit, early, "kernel", 90_000)
     _ = post_report(unit, early, "app", 0)
     expect told(unit) == (10, 5_500)
+  })
+}
+
+// The histories are long enough for their searches to be shared, and more units boot than have
+// turns.
+test "units that boot at once each get their own kind's runs, and miss none that had finished" {
+  set_time_limit(2m)
+  with_fleet(Config { ..two_stages, filter: ["cold_boot = $cold_boot"] }, (ann, failing) => {
+    boot(failing, 1_000, 0, Boot { cold_boot: true }, times: 1_100)
+    boot(failing, 2_000, 0, Boot { cold_boot: false }, times: 1_100)
+    units = List.filled_by(12, n => new_device(ann, "kiosk {n}"))
+    _ = tasks.map_index(12, n => {
+      (facts, usual_ms) = (Boot { cold_boot: n % 2 == 0 }, 1_000 + 1_000 * (n % 2))
+      var before = told(units[n], facts).0
+      for _ in 0..3 {
+        boot(units[n], usual_ms, 0, facts)
+        (past_runs, time_left_ms) = told(units[n], facts)
+        expect past_runs > before and time_left_ms == usual_ms
+        before = past_runs
+      }
+    })
+
+    expect told(failing) == (10 + 6 * 3, 1_000)
   })
 }

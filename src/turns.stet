@@ -3,6 +3,7 @@
 import error
 import server/slots
 import ./access { Device }
+import ./searches { Arrival }
 
 // A server has 16 connections. So it takes three slow fleets to delay another's start, and four
 // connections are always left for other work.
@@ -10,11 +11,12 @@ const searches_per_fleet = 4
 const searches_in_all = 12
 
 // A search needs one of these, and only `take_turn` makes them.
-pub check Turn {}
+pub check Turn { pub readonly arrival: Arrival }
 
 pub fn take_turn<R>(device: Device, search: fn(Turn) -> R fails error.Error) -> R {
+  arrival = searches.arrive()
   in_slot("searches of {access.fleet_of(device)}", searches_per_fleet, () => {
-    in_slot("searches", searches_in_all, () => search(Turn {}))
+    in_slot("searches", searches_in_all, () => search(Turn { arrival }))
   })
 }
 

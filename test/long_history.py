@@ -3,6 +3,7 @@
 # Postgres reads, which unlike a time doesn't depend on the machine.
 import itertools
 import time
+from concurrent.futures import ThreadPoolExecutor
 
 from harness import ADMIN, add_device, boot, call, running_server, sql, start_run
 
@@ -82,6 +83,21 @@ def test_any_boot_by_any_choice_of_facts(operator, key):
     assert not too_slow, "\n".join([f"{len(too_slow)} configs read too much:", *too_slow])
 
 
+def test_starts_that_wait_together_share_their_searches(operator):
+    """A lock holds up the first searches while the other starts arrive."""
+    before = rows_read_so_far()
+    with running_server(), ThreadPoolExecutor(101) as pool:
+        call(operator, "PUT", "/configs/kiosk", {"stages": STAGES, "filter": CONDITIONS[:3]})
+        keys = [add_device(operator, f"unit {n}") for n in range(100)]
+        lock = pool.submit(sql, "do $$ begin lock table run; perform pg_sleep(3); end $$")
+        while not lock.done() and sql("select count(*) from pg_stat_activity where wait_event = 'PgSleep'") == "0":
+            time.sleep(0.02)
+        assert set(pool.map(lambda key: start_run(key, "kiosk")["past_runs"], keys)) == {1_000}
+    rows = (rows_read_so_far() - before) // len(keys)
+    assert rows <= MOST_ROWS_PER_START // 3, f"each read {rows} rows"
+
+
 operator, key = set_up()
 test_first_boot_after_the_stages_are_edited(operator, key)
 test_any_boot_by_any_choice_of_facts(operator, key)
+test_starts_that_wait_together_share_their_searches(operator)

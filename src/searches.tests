@@ -1,0 +1,42 @@
+with Searches = Recent()
+
+const question = Question { config_id: 1, stage_names: ["app"], filter: filters.everything() }
+
+// Shares a long search whose runs are all by `device_id`, and returns whose runs came back.
+fn ask(arrival: Arrival, device_id: Int, asked: Question = question) -> Int {
+  found = share(arrival, asked, () => List.filled_by(1_001, id => Match { id, device_id }))
+  found[0].device_id
+}
+
+test "starts that were waiting share a search, and one that arrives later has its own" {
+  (first, second) = (arrive(), arrive())
+  expect ask(first, 1) == 1 and ask(second, 2) == 1
+  expect ask(arrive(), 3) == 3
+}
+
+test "a start that arrives during a search doesn't get that one's runs" {
+  var late = arrive()
+  _ = share(arrive(), question, () => {
+    late = arrive()
+    List.filled_by(1_001, id => Match { id, device_id: 1 })
+  })
+
+  expect ask(late, 2) == 2
+}
+
+test "a search isn't shared with another config, other stages or another filter" {
+  other = each(
+    Question { ..question, config_id: 2 },
+    Question { ..question, stage_names: ["kernel"] },
+    Question { ..question, filter: filters.no_rows() },
+  )
+  arrival = arrive()
+  expect ask(arrival, 1) == 1 and ask(arrival, 2, other) == 2 and ask(arrival, 3) == 1
+}
+
+test "only the latest 100 searches are kept" {
+  arrival = arrive()
+  for config_id in 1..=101 { _ = ask(arrival, 1, Question { ..question, config_id }) }
+  expect ask(arrival, 2, Question { ..question, config_id: 2 }) == 1
+  expect ask(arrival, 2, Question { ..question, config_id: 1 }) == 2
+}
