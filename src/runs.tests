@@ -1,6 +1,10 @@
+import json
 import keys
 import tasks
 import server/scenarios { kill, start, wait }
+import ./configs { Config }
+import ./history { Facts, Label }
+import ./plan { Stage }
 import ./scenes {
   Boot, begin_run, complete_run, fake_keys, new_device, new_fleet, percent_of, post_report,
   post_run, with_new_key, with_server,
@@ -26,6 +30,70 @@ test "a boot goes from 0 to 100, even if the server is killed halfway" {
     finished = post_report(device, run, "app", 900)
     expect finished.int_at("percent") == 100 and finished.json_at("next_stage") == "null"
     expect percent_of(device, run) == 100
+  })
+}
+
+test "a run is saved with the facts that its device sent" {
+  with_server(() => {
+    (ann, _) = new_fleet("ann")
+    unit = new_device(ann, "gate")
+    started = post_run(unit, Boot { firmware: "1.0", cold_boot: false, storage: "ufs" })
+    sent = `{"firmware":"1.0","cold_boot":false,"storage":"ufs","device_id":2}`
+    expect started.json_at("facts") == sent
+    expect ann.get("/configs/kiosk/runs").json_at("items.0.facts") == sent
+  })
+}
+
+test "no usual fact is changed on its way into a run, and none changes another" {
+  set_time_limit(2m)
+  with_server(() => {
+    (ann, unit) = new_fleet("ann")
+    for storage in ["ufs", "UFS", "emmc", "sd", "nvme", "ssd", "hdd", "nand", "usb", " ufs "] {
+      for firmware in ["1.0", "1.0.0", "2.0", "V2.10-Beta", " 1.0 ", "é".repeat(200)] {
+        for cold_boot in [false, true] {
+          _ = begin_run(unit, Boot { firmware, cold_boot, storage })
+          saved = ann.get("/configs/kiosk/runs?limit=1").json_at("items.0.facts")
+          expect json.decode<Facts>(saved) == Facts { firmware, cold_boot, storage, device_id: 1 }
+        }
+      }
+    }
+  })
+}
+
+const alike_names: List<Text> = ["kiosk", "Kiosk", "kiosk-2"]
+
+type OneOfThree = Int where 0 <= it <= 2
+data Sent { unit: OneOfThree, config: OneOfThree, firmware: Label, cold_boot: Bool, storage: Label }
+type SentStarts = List<Sent> where 4 <= it.size <= 12
+
+test "any run is saved with just the facts, config and device of its request" (starts: SentStarts) {
+  set_time_limit(5m)
+  with_server(() => {
+    ann = scenes.new_operator("ann")
+    units = List.filled_by(3, n => new_device(ann, "unit {n}"))
+    for name in alike_names {
+      config = Config { stages: [Stage { name: "{name} app", weight: 1 }] }
+      expect ann.put("/configs/{name}", json.encode(config)).status() == 204
+    }
+
+    for sent in starts {
+      Sent { firmware, cold_boot, storage, .. } = sent
+      config = alike_names[sent.config]
+      started = post_run(units[sent.unit], Boot { config, firmware, cold_boot, storage })
+
+      // Postgres can't store a NUL, so such a start is refused, and not saved without it.
+      if (firmware + storage).has(0) {
+        expect started.status() == 400
+        continue
+      }
+
+      facts = Facts { firmware, cold_boot, storage, device_id: sent.unit + 1 }
+      listed = ann.get("/configs/{config}/runs?limit=1")
+      expect started.text_at("next_stage") == "{config} app"
+      expect listed.int_at("items.0.id") == started.int_at("run_id")
+      expect json.decode<Facts>(started.json_at("facts")) == facts
+      expect json.decode<Facts>(listed.json_at("items.0.facts")) == facts
+    }
   })
 }
 
