@@ -9,6 +9,7 @@
 6. Only my device's own key can report its stages, and no other operator can see my fleet or sway its estimates. Ids are short and all fleets share them, so their gaps do show how many devices and runs the other fleets have in all, and shift which new runs meet a condition such as `id < 500`.
 7. One unit's runs never fill more than its share of the runs behind an estimate, however often it boots. Its share is 10, or `min_runs` if that's more.
 8. The share never makes my filter widen further than it would have without it.
+9. A saved run has just the facts, config and device of the request that started it, and the plan that was made for those.
 
 ## Other rules
 - If too few runs match when nothing is left to relax, the estimate uses those that do, even if there are none, and says that they weren't enough.

@@ -69,7 +69,8 @@ A list has up to 100 `items`. Pass its `next` as `?after=` for the rest.
 - A start, a repeated start, a report and a request for the estimate each reply with the percentage, filter and count of the run as that request read or saved it. A later state of a run never gives a lower percentage.
 - A report is only saved once the device's key and the run have been locked. It adds its own duration to the next stage, and changes neither the earlier ones nor the run's facts, plan or filter. A report of the next stage is always sent to be saved, given that no two stages share a name, which is checked when a config is saved. The rule for reports always accepts a repeat with the same duration, however late.
 - Widening starts with the config's whole filter, and removes only the listed conditions, one at a time and in order. It stops as soon as enough runs are found or none is left to remove.
-- A new run is planned with the facts that its device sent, and its config's stages and weights. Its filter and its count are those of the last search, which asked for that config, those stages and those facts. `relaxed` is what was removed, and `has_enough_runs` says whether the count reached `min_runs`. A start saves only the run that the router hands it from that planning, at most once, and after the device's key has been locked.
+- A new run is planned with the facts that its device sent, and its config's stages and weights. Its filter and its count are those of the last search, which asked for that config, those stages and those facts. `relaxed` is what was removed, and `has_enough_runs` says whether the count reached `min_runs`.
+- Whatever a route does in between, a run is only sent to be saved as it was planned in that same request, from the body that the server read and for a device whose key it checked. That happens at most once in a start, and after the key has been locked. That the run is for the locked key's device is checked on every call.
 - Once a start has its turn, planning its run only fails if looking up its config or a search does.
 - Of the matching runs that a search found, it reads the durations of just those that the rule above picks. No device has more than its share of those, and if `min_runs` matched then at least that many are picked, so the share never widens a filter. Finding the latest 10,000, and reading the durations, are only tested.
 - Each stage's typical duration is a median of the runs that were used: at most half of them were quicker, and at most half were slower.
@@ -86,7 +87,7 @@ The compiler also checks that only four listed functions of this program write t
 - A device or a config stays with its operator, and a config keeps its name.
 
 **Only tested:**
-- That the statements find the right config and the latest runs that meet a condition, take their locks, and save and read back a run. That includes how text is compared.
+- That the statements find the right config and the latest runs that meet a condition, take their locks, and save and read back a run with just the values that they were given. That includes how text is compared.
 - That starts only share a search if it's for the same config, stages and filter, and began after they arrived.
 - That a slow search holds up nothing but starts, and that a key which is revoked during one saves no run.
 - That a repeated start finds its run, and that no stored reply is sent in place of a new one.

@@ -5,6 +5,7 @@
 import cores
 import settings
 import system
+import server/api_keys_sql
 import server/config
 import server/db { Db }
 import server/http
@@ -31,6 +32,25 @@ claim never uses Db.write except [
 
 claim never uses starting.insert_run except [runs.start_run]
 claim never uses runs.save_run except [runs.report_stage]
+
+// A run has just the facts, config and device of the request that started it. These go from what
+// the library read to what's inserted, so they cover whatever a route puts in between.
+claim before starting.plan_run(_, _, new) inside http.run_route {
+  http.has_read<starting.NewRun> called
+    and every http.has_read<starting.NewRun>(_, _, sent) returned _ { sent == new }
+}
+
+claim before starting.plan_run(_, device, _) inside http.run_route {
+  last api_keys_sql.device_of(_) returned id and id.to_int() == device.id
+}
+
+claim before starting.insert_run(_, _, run, _) inside http.run_route {
+  last starting.plan_run(_, _, _) returned planned and identical(run, planned)
+}
+
+claim before starting.insert_run(_, device, _, _) inside http.run_route {
+  last api_keys_sql.lock_device(_, _) returned id and id.to_int() == device.id
+}
 
 fn add_routes(edit router: http.Router<Text>) {
   operators.add_routes(edit router)

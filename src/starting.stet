@@ -134,6 +134,8 @@ spec fn PlannedRun.is_widened_by(self, config: Config) -> Bool {
 }
 
 pub fn insert_run(edit tx: Tx, device: Device, run: PlannedRun, now: Moment) -> Id<Runs> {
+  require run.facts.device_id == device.id
+
   facts = run.facts
   row.required(tx.execute_one<Id<Runs>>("""
     insert into {access.own_runs(device)}
