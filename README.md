@@ -38,7 +38,7 @@ All three reply with an estimate. This fleet has no past runs yet, so both condi
 ## How it estimates
 - **The filter.** A past run is comparable if it meets every condition. A condition can use a past run's `firmware`, `cold_boot`, `storage`, `device_id` and `id`. With a `$`, the first four are those of the run that's starting, which the answer gives as `facts`. It can use `=`, `!=`, `<`, `<=`, `>`, `>=`, `in`, `contains`, `starts_with`, `like`, `and`, `or` and `not`, as in `firmware starts_with "2."`.
 - **Comparing text.** `contains`, `starts_with` and `like` ignore the case of the letters A to Z, and the other comparisons don't. In a `like`, `%` is any run of characters and `_` is one. Texts are ordered by their bytes and not as versions, so `firmware >= "2.9"` leaves out 2.10 and 10.0. List the versions with `in`, or have devices pad their numbers, as in 2.09.
-- **What a filter costs.** If its conditions just ask for the same facts, as those above do, a start reads about 11,000 runs at most, however many have been kept, and starts that are waiting for the same search share one. With any other, such as `starts_with`, a search may read the config's whole history, at about a second for each million runs.
+- **What a filter costs.** If its conditions just ask for the same facts, as those above do, a search reads about 11,000 rows at most, however many have been kept, and starts that are waiting for the same search share one. With any other, such as `starts_with`, a search may read the config's whole history, at about a second for each million runs.
 - **Which runs are used.** A search considers the latest 10,000 finished runs that match the filter being tried, where "latest" means started last. Of those, each device counts with only its latest 10, or its latest `min_runs` if that's more. Of what's left, the latest 1,000 are used, and `past_runs` says how many were. That goes for every device alike, including the one that's booting and one whose key is revoked. A run that isn't used is still kept and listed.
 - **A unit can still dominate** while the others have few runs among those 10,000. A condition such as `device_id != 7` leaves it out altogether.
 - **Widening.** While fewer than `min_runs` match (5 by default), the next condition in `relax` is removed. Spell each as it is in `filter`.

@@ -15,8 +15,10 @@ def test_largest_config(operator):
     call(operator, "PUT", "/configs/largest", config)
 
     key = add_device(operator, "largest")
-    copy_run(boot(key, "largest", DAY_MS), 1100)
+    copy_run(boot(key, "largest", DAY_MS), 10_100)
+    began = time.monotonic()
     estimate = start_run(key, "largest")
+    print(f"the largest start took {time.monotonic() - began:.2f} s")
     assert (estimate["filter"], estimate["relaxed"]) == ([], conditions), estimate
     assert (estimate["past_runs"], estimate["time_left_ms"]) == (1000, 100 * DAY_MS), estimate
     assert len(call(operator, "GET", "/configs/largest/runs")["items"]) == 100
