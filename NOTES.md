@@ -1,7 +1,7 @@
 # Notes
 
 ## Rules that must always hold
-1. My splash screen shows a percentage from 0 to 100, and it never goes down during a boot.
+1. My splash screen shows a percentage from 0 to 100, and it never goes down during a boot. That goes for a live bar too, whichever copy of the server answers, and even if their clocks disagree.
 2. It shows 100 once the final stage has been reported, and never before.
 3. My filter loses only conditions that I said may be relaxed, in my order, and no more of them than it takes to find enough runs.
 4. The answer names the filter that was really used, and how many runs backed it.
@@ -10,14 +10,20 @@
 7. One unit's runs never fill more than its share of the runs behind an estimate, however often it boots. Its share is 10, or `min_runs` if that's more.
 8. The share never makes my filter widen further than it would have without it.
 9. A saved run has just the facts, config and device of the request that started it, and the plan that was made for those.
+10. Time alone never completes a stage. A live bar is at least the percentage of the stages reported so far, and stays below that of the next report until it comes, unless the two are equal.
+11. One odd stage never changes the pace of a boot whose other stages take their median times.
 
 ## Other rules
 - If too few runs match when nothing is left to relax, the estimate uses those that do, even if there are none, and says that they weren't enough.
-- A run's filter, past runs and weights are fixed when it starts. Runs that finish later, and edits to its config, only affect later boots.
-- A past run counts only if it finished, under the same config name and with the same stage names in the same order. So changing weights or the filter keeps the history, and changing the stages starts a new one.
+- A run's filter, past runs, weights and whether it's live are fixed when it starts. Runs that finish later, and edits to its config, only affect later boots.
+- A past run counts only if it finished, under the same config name and with the same stage names in the same order. So changing the weights, the filter or `live` keeps the history, and changing the stages starts a new one.
 - Of two runs, the one with the higher id started last, whichever finished first.
 - If the past runs' median durations are all 0, the weights alone decide the percentage.
-- The percentage only moves when a stage is reported. A stage that's overdue is expected to end now, so the time left can be 0 before the boot has finished, and can rise at a report if there are no past runs.
+- Unless a run is live, its percentage only moves when a stage is reported.
+- A stage that's overdue is expected to end now, so the time left can be 0 before the boot has finished. It can rise at a report if the run is live or there are no past runs.
+- A stage's clock is read on the copy of the server that answers, but never reads less than it did when the live bar last moved. So a copy whose clock is behind holds the bar still until it catches up, and copies may disagree about the time left and `is_late`.
+- A finished live run still shows its pace, which counts its final stage too.
+- Asking for the estimate has no rate limit.
 - A device reports its stages in order, and one that it skipped with a duration of 0. A report that's out of order gets 409.
 - Reporting a stage again with another duration gets 409, and an unknown stage gets 400.
 - For a day, a start that a device repeats under its `idempotency-key` gets the same run, with its current estimate, even if the device has a new key. So use a new `idempotency-key` for each boot. One that's reused with other facts gets 409.
