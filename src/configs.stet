@@ -36,6 +36,7 @@ pub data Config {
   filter: Conditions = [],
   relax: Conditions = [],
   min_runs: MinRuns = 5,
+  live: Bool = false,
 }
   where has_no_repeats(relax) and relax.all(condition => filter.has(condition)),
     "may only relax conditions that are spelled as in its filter, and each only once"

@@ -38,3 +38,24 @@ test "a config needs stages with different names and positive weights" {
     expect admin.get("/configs/kiosk").status() == 404
   })
 }
+
+fn with_live(value: Str) -> Text {
+  `{"stages":[{"name":"app","weight":1}],"live":` + "{value}\}"
+}
+
+test "a config is live only if it says true, and any other value than false is refused" {
+  with_server(() => {
+    admin = logged_in("admin")
+    expect admin.put("/configs/kiosk", one_stage).status() == 204
+    expect admin.get("/configs/kiosk").json_at("live") == "false"
+
+    for value in ["false", "true"] {
+      expect admin.put("/configs/kiosk", with_live(value)).status() == 204
+      for wrong in [`"yes"`, `"true"`, `""`, "1", "0", "null", "[]"] {
+        expect admin.put("/configs/kiosk", with_live(wrong)).status() == 400
+      }
+
+      expect admin.get("/configs/kiosk").json_at("live") == value
+    }
+  })
+}

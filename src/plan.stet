@@ -24,16 +24,17 @@ pub PastRun is Row
 // `typical_ms` is the stage's median duration in the plan's past runs, or 0 if there were none.
 pub data PlannedStage { name: StageName, weight: Weight, typical_ms: Millis }
 
-pub data Plan { stages: List<PlannedStage>, past_runs: RunCount }
+// A live run's bar moves between reports, and its time left follows its own pace.
+pub data Plan { stages: List<PlannedStage>, past_runs: RunCount, is_live: Bool = false }
   where 1 <= stages.size <= max_stages
 
 pub Plan is Json { is_saved = true }
 
-pub fn Plan.new(stages: [Stage], runs: [PastRun]) -> Plan {
+pub fn Plan.new(stages: [Stage], runs: [PastRun], is_live: Bool = false) -> Plan {
   require 1 <= stages.size <= max_stages, runs.size <= max_past_runs
   require every run in runs { run.durations_ms.size == stages.size }
 
-  claim result.past_runs == runs.size, result.stages.size == stages.size
+  claim result.past_runs == runs.size, result.stages.size == stages.size, result.is_live == is_live
   claim every at, stage in stages {
     result.stages[at].name == stage.name and result.stages[at].weight == stage.weight
   }
@@ -46,7 +47,7 @@ pub fn Plan.new(stages: [Stage], runs: [PastRun]) -> Plan {
     PlannedStage { name: stages[at].name, weight: stages[at].weight, typical_ms }
   })
 
-  Plan { stages: planned, past_runs: runs.size }
+  Plan { stages: planned, past_runs: runs.size, is_live }
 }
 
 // At most half of the runs were quicker than `ms` in the stage at `at`, and at most half were

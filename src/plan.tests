@@ -53,3 +53,8 @@ test "at most half of the durations are on each side of the median" (durations: 
   expect 2 * durations.count(ms => ms < middle) <= durations.size
   expect 2 * durations.count(ms => ms > middle) <= durations.size
 }
+
+test "a plan that was stored before there were live runs isn't live" {
+  stored = `{"stages":[{"name":"app","weight":1,"typical_ms":5}],"past_runs":1}`
+  expect not json.decode<Plan>(stored).is_live
+}

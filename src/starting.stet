@@ -35,6 +35,7 @@ pub fn plan_run(turn: Turn, device: Device, new: NewRun) -> PlannedRun {
       and name == new.config
       and result.config_id == saved.id
       and result.has_stages_of(saved.body.value)
+      and result.plan.is_live == saved.body.value.live
   }
 
   // Its stated filter, its count and its typical durations are those of the last search, which was
@@ -89,7 +90,7 @@ pub fn plan_run(turn: Turn, device: Device, new: NewRun) -> PlannedRun {
     config_id: saved.id,
     facts,
     stage_names,
-    plan: Plan(config.stages, found.runs),
+    plan: Plan(config.stages, found.runs, config.live),
     basis: Basis {
       filter: found.filter,
       relaxed: found.relaxed,
