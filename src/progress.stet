@@ -1,4 +1,5 @@
 // How far a run has got, and which stage it may report next.
+import ./pace { Pace, pace_of }
 import ./plan { Millis, Plan, PlannedStage, typical_ms_of, weight_of }
 
 // `durations_ms` has the stages that have been reported, which are always the first ones of the
@@ -18,6 +19,11 @@ pub fn Progress.percent(self) -> Int {
 // Returns none once the run has finished.
 pub fn Progress.next_stage(self) -> Text? { @plan.stages.get(@durations_ms.size)?.name }
 
+// Returns none unless the run is live, and has past runs to compare itself with.
+pub fn Progress.pace_percent(self) -> Pace? {
+  if @plan.is_live and @plan.past_runs > 0 { pace_of(@plan.stages, @durations_ms) } else { none }
+}
+
 // Returns how much longer the boot should take, when its current stage has lasted `in_stage_ms`. A
 // stage that's overdue is expected to end now, and takes nothing off the ones after it.
 pub fn Progress.time_left_ms(self, in_stage_ms: Size) -> Int? {
@@ -25,11 +31,18 @@ pub fn Progress.time_left_ms(self, in_stage_ms: Size) -> Int? {
   claim if result is some(ms) { ms >= 0 and (ms == 0 or @percent() < 100) }
 
   // With past runs, it's the typical time of the stages that are left, less what has passed of the
-  // current one's.
+  // current one's. In a live run, each of those is scaled by the pace, and rounded down.
   spec left = @plan.stages[@durations_ms.size..]
-  claim if @plan.past_runs > 0 and not left.is_empty() {
+  claim if @plan.past_runs > 0 and not @plan.is_live and not left.is_empty() {
     result is some(ms)
       and ms == left.sum(stage => stage.typical_ms) - min(in_stage_ms, left[0].typical_ms)
+  }
+
+  claim if @pace_percent() is some(pace) and not left.is_empty() {
+    result is some(ms)
+      and ms
+        == left.sum(stage => stage.typical_ms * pace / 100)
+          - min(in_stage_ms, left[0].typical_ms * pace / 100)
   }
 
   if @plan.past_runs == 0 and @durations_ms.is_empty() { return none }
@@ -45,6 +58,7 @@ fn Progress.expected_ms(self, stages: [PlannedStage]) -> Int {
 
   claim result >= 0
 
+  if @pace_percent() is some(pace) { return stages.sum(stage => stage.typical_ms * pace / 100) }
   if @plan.past_runs > 0 { return typical_ms_of(stages) }
   @durations_ms.sum() * weight_of(stages) / weight_of(@plan.stages[..@durations_ms.size])
 }

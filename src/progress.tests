@@ -48,6 +48,14 @@ test "with no past runs, the time left follows this run's pace, once it has one"
   expect progress.after_report("network", 300).time_left_ms(0) == 1_200
 }
 
+test "a live run rounds each stage's expected time down, and counts down by the current one's" {
+  stages = List.filled_by(4, at => Stage { name: "stage {at}", weight: 1 })
+  past = [PastRun { durations_ms: [100, 100, 3, 7] }]
+  progress = Progress { plan: Plan(stages, past, is_live: true), durations_ms: [150, 150] }
+  expect progress.time_left_ms(0) == 4 + 10
+  expect progress.time_left_ms(4) == 10 and progress.time_left_ms(5) == 10
+}
+
 test "the longest time left doesn't overflow" {
   var stages = List.filled(100, Stage { name: "stage", weight: 1_000_000 })
   stages[0].weight = 1

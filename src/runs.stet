@@ -50,6 +50,7 @@ data Estimate {
   run_id: Id<Runs>,
   percent: Int,
   time_left_ms: Int?,
+  pace_percent: Int?,
   next_stage: Text?,
   filter: List<Condition>,
   relaxed: List<Condition>,
@@ -84,6 +85,7 @@ fn Run.estimate(self, now: Moment) -> Estimate {
     run_id: @id,
     percent: progress.percent(),
     time_left_ms: progress.time_left_ms(in_stage_ms),
+    pace_percent: progress.pace_percent(),
     next_stage: progress.next_stage(),
     filter: basis.filter,
     relaxed: basis.relaxed,

@@ -1,0 +1,130 @@
+// The live bar, as a device sees it. The server's clock is stopped and only moved by hand, so that
+// each time is exact.
+import json
+import keys
+import server/scenarios { Reply, TestClient, main_host, move_clock }
+import ./configs { Config }
+import ./plan { Stage }
+import ./scenes {
+  fake_keys, new_device, new_operator, post_report, post_run, put_kiosk, with_server,
+}
+
+with scenarios
+with Keys, keys.KeyChecks = fake_keys()
+
+const live_kiosk = Config {
+  stages: [
+    Stage { name: "kernel", weight: 1 },
+    Stage { name: "mount", weight: 1 },
+    Stage { name: "network", weight: 3 },
+    Stage { name: "app", weight: 5 },
+  ],
+  live: true,
+}
+
+const usual_ms: List<Int> = [2_000, 2_000, 6_000, 10_000]
+
+// Returns the operator and the device of a fleet that has booted five times in `past_ms`, or never
+// if that's empty.
+fn live_fleet(past_ms: [Int] = usual_ms, config: Config = live_kiosk) -> (TestClient, TestClient) {
+  ann = new_operator("ann")
+  expect put_kiosk(ann, config).status() == 204
+  device = new_device(ann, "lobby")
+  if not past_ms.is_empty() {
+    for _ in 0..5 { _ = Screen(device).report_all(past_ms) }
+  }
+
+  main_host().set_clock_speed(0)
+  (ann, device)
+}
+
+data Shown { percent: Int, time_left_ms: Int?, pace_percent: Int? }
+Shown is json.Json
+
+fn shown(reply: Reply) -> Shown { json.decode<Shown>(reply.body) }
+
+fn bar(percent: Int, left_ms: Int?, pace: Int?) -> Shown {
+  Shown { percent, time_left_ms: left_ms, pace_percent: pace }
+}
+
+// One boot's splash screen.
+data Screen { device: TestClient, started: Reply, run: Int }
+
+fn Screen.new(device: TestClient) -> Screen {
+  started = post_run(device)
+  Screen { device, started, run: started.int_at("run_id") }
+}
+
+fn Screen.report(self, stage: Str, ms: Int) -> Shown {
+  shown(post_report(@device, @run, stage, ms))
+}
+
+// Reports the first stages, and returns the last reply.
+fn Screen.report_all(self, durations_ms: [Int]) -> Shown {
+  var latest = shown(@started)
+  for at, ms in durations_ms { latest = @report(live_kiosk.stages[at].name, ms) }
+  latest
+}
+
+fn Screen.ask(self) -> Shown { shown(@device.get("/runs/{@run}/estimate")) }
+
+fn Screen.ask_after(self, time: Duration) -> Shown {
+  move_clock(time)
+  @ask()
+}
+
+test "a slow unit is told its own time left, once two stages agree" {
+  with_server(() => {
+    screen = Screen(live_fleet().1)
+    expect screen.report("kernel", 4_000) == bar(10, 18_000, pace: 100)
+    expect screen.report("mount", 4_000) == bar(20, 32_000, pace: 200)
+    expect screen.ask_after(6s).time_left_ms == 26_000
+    expect screen.report("network", 18_000) == bar(50, 20_000, pace: 200)
+  })
+}
+
+test "one slow stage doesn't stretch the boot, and a quick unit has less time left" {
+  with_server(() => {
+    (_, device) = live_fleet()
+    expect Screen(device).report_all([2_000, 2_000, 60_000]) == bar(50, 10_000, pace: 100)
+
+    quick = Screen(device)
+    expect quick.report_all([1_000, 1_500]) == bar(20, 12_000, pace: 75)
+    expect quick.report("network", 3_000) == bar(50, 7_500, pace: 75)
+  })
+}
+
+test "the pace has limits, and skipped stages don't count" {
+  with_server(() => {
+    (_, device) = live_fleet()
+    expect Screen(device).report_all([20_000, 20_000]) == bar(20, 64_000, pace: 400)
+    expect Screen(device).report_all([100, 100]) == bar(20, 4_000, pace: 25)
+    expect Screen(device).report_all([0, 0]) == bar(20, 16_000, pace: 100)
+  })
+}
+
+test "a run stays live, or not, when its config changes, and the history is kept" {
+  with_server(() => {
+    (ann, device) = live_fleet(config: Config { ..live_kiosk, live: false })
+    expect ann.put("/configs/kiosk", "\{\"stages\":{json.encode(live_kiosk.stages)}\}").status()
+      == 204
+    expect ann.get("/configs/kiosk").json_at("live") == "false"
+
+    still = Screen(device)
+    _ = still.report_all(usual_ms[..3])
+    expect still.ask_after(5s) == bar(50, 5_000, pace: none)
+    expect still.started.json_at("pace_percent") == "null"
+
+    expect put_kiosk(ann, live_kiosk).status() == 204
+    expect still.ask() == bar(50, 5_000, pace: none)
+    moving = Screen(device)
+    expect moving.started.int_at("past_runs") == 5 and moving.started.int_at("pace_percent") == 100
+
+    refused = json.encode(live_kiosk).replace(`"live":true`, `"live":"yes"`)
+    expect ann.put("/configs/kiosk", refused).status() == 400
+    expect ann.get("/configs/kiosk").body == json.encode(live_kiosk)
+
+    expect put_kiosk(ann, Config { ..live_kiosk, live: false }).status() == 204
+    expect moving.ask() == bar(0, 20_000, pace: 100)
+  })
+}
