@@ -38,13 +38,13 @@ fn live_fleet(past_ms: [Int] = usual_ms, config: Config = live_kiosk) -> (TestCl
   (ann, device)
 }
 
-data Shown { percent: Int, time_left_ms: Int?, pace_percent: Int? }
+data Shown { percent: Int, time_left_ms: Int?, pace_percent: Int?, is_late: Bool }
 Shown is json.Json
 
 fn shown(reply: Reply) -> Shown { json.decode<Shown>(reply.body) }
 
-fn bar(percent: Int, left_ms: Int?, pace: Int?) -> Shown {
-  Shown { percent, time_left_ms: left_ms, pace_percent: pace }
+fn bar(percent: Int, left_ms: Int?, pace: Int?, is_late: Bool = false) -> Shown {
+  Shown { percent, time_left_ms: left_ms, pace_percent: pace, is_late }
 }
 
 // One boot's splash screen.
@@ -103,6 +103,28 @@ test "the pace has limits, and skipped stages don't count" {
   })
 }
 
+test "a stage is late after a second more than twice its expected time, at this boot's pace" {
+  with_server(() => {
+    screen = Screen(live_fleet().1)
+    _ = screen.report_all([4_000, 4_000])
+    expect not screen.ask_after(25s).is_late
+    expect screen.ask_after(1ms).is_late
+    expect not screen.report("network", 25_001).is_late
+
+    expect screen.report("app", 5) == bar(100, 0, pace: 200)
+    expect screen.ask_after(24h) == bar(100, 0, pace: 200)
+  })
+}
+
+test "a stage that usually takes no time holds the bar still, and is soon late" {
+  with_server(() => {
+    screen = Screen(live_fleet([2_000, 2_000, 6_000, 0]).1)
+    expect screen.report_all(usual_ms[..3]) == bar(91, 0, pace: 100)
+    expect screen.ask_after(1m) == bar(91, 0, pace: 100, is_late: true)
+    expect screen.report("app", 60_000) == bar(100, 0, pace: 100)
+  })
+}
+
 test "a run stays live, or not, when its config changes, and the history is kept" {
   with_server(() => {
     (ann, device) = live_fleet(config: Config { ..live_kiosk, live: false })
@@ -126,5 +148,7 @@ test "a run stays live, or not, when its config changes, and the history is kept
 
     expect put_kiosk(ann, Config { ..live_kiosk, live: false }).status() == 204
     expect moving.ask() == bar(0, 20_000, pace: 100)
+    expect still.ask_after(1h) == bar(50, 0, pace: none)
+    expect moving.ask().is_late
   })
 }

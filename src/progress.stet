@@ -52,6 +52,19 @@ pub fn Progress.time_left_ms(self, in_stage_ms: Size) -> Int? {
   max(@expected_ms(pending[..1]) - in_stage_ms, 0) + @expected_ms(pending[1..])
 }
 
+// Returns whether a live run's current stage is late, when it has lasted `in_stage_ms`.
+pub fn Progress.is_late(self, in_stage_ms: Size) -> Bool {
+  @plan.is_live and @expected_stage_ms() is some(ms) and in_stage_ms > 2 * ms + 1_000
+}
+
+// Returns how long the current stage should take, or none if there's nothing to go by or the run
+// has finished.
+fn Progress.expected_stage_ms(self) -> Int? {
+  pending = @plan.stages[@durations_ms.size..]
+  if pending.is_empty() or (@plan.past_runs == 0 and @durations_ms.is_empty()) { return none }
+  @expected_ms(pending[..1])
+}
+
 // With no past runs to go by, each unit of weight is expected to take as long as it has so far.
 fn Progress.expected_ms(self, stages: [PlannedStage]) -> Int {
   require @plan.past_runs > 0 or not @durations_ms.is_empty()

@@ -51,6 +51,7 @@ data Estimate {
   percent: Int,
   time_left_ms: Int?,
   pace_percent: Int?,
+  is_late: Bool,
   next_stage: Text?,
   filter: List<Condition>,
   relaxed: List<Condition>,
@@ -86,6 +87,7 @@ fn Run.estimate(self, now: Moment) -> Estimate {
     percent: progress.percent(),
     time_left_ms: progress.time_left_ms(in_stage_ms),
     pace_percent: progress.pace_percent(),
+    is_late: progress.is_late(in_stage_ms),
     next_stage: progress.next_stage(),
     filter: basis.filter,
     relaxed: basis.relaxed,
