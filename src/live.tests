@@ -73,12 +73,49 @@ fn Screen.ask_after(self, time: Duration) -> Shown {
   @ask()
 }
 
+test "the bar moves through each stage, and creeps on once that's overdue" {
+  with_server(() => {
+    screen = Screen(live_fleet().1)
+    expect shown(screen.started) == bar(0, 20_000, pace: 100)
+    expect screen.ask_after(1s) == bar(4, 19_000, pace: 100)
+    expect screen.report_all(usual_ms[..3]) == bar(50, 10_000, pace: 100)
+    expect screen.ask_after(5s) == bar(72, 5_000, pace: 100)
+    expect screen.ask_after(5s) == bar(95, 0, pace: 100)
+    expect screen.ask_after(11s) == bar(97, 0, pace: 100)
+    expect screen.ask_after(1ms) == bar(97, 0, pace: 100, is_late: true)
+    expect screen.ask_after(24h) == bar(99, 0, pace: 100, is_late: true)
+    expect screen.report("app", 10_000) == bar(100, 0, pace: 100)
+  })
+}
+
+test "with no past boots, the bar only moves once a stage has been reported" {
+  with_server(() => {
+    screen = Screen(live_fleet([]).1)
+    expect shown(screen.started) == bar(0, none, pace: none)
+    expect screen.ask_after(1m) == bar(0, none, pace: none)
+    expect screen.report("kernel", 1_000) == bar(10, 9_000, pace: none)
+    expect screen.ask_after(500ms) == bar(14, 8_500, pace: none)
+    expect screen.ask_after(2_501ms) == bar(19, 8_000, pace: none, is_late: true)
+  })
+}
+
+test "a repeated report or start gets the estimate as it is now, and doesn't restart the clock" {
+  with_server(() => {
+    screen = Screen(live_fleet().1.with_header("idempotency-key", "boot 1"))
+    _ = screen.report_all(usual_ms[..3])
+    move_clock(5s)
+    expect screen.report("network", 6_000) == bar(72, 5_000, pace: 100)
+    expect shown(post_run(screen.device)) == bar(72, 5_000, pace: 100)
+    expect screen.ask_after(5s) == bar(95, 0, pace: 100)
+  })
+}
+
 test "a slow unit is told its own time left, once two stages agree" {
   with_server(() => {
     screen = Screen(live_fleet().1)
     expect screen.report("kernel", 4_000) == bar(10, 18_000, pace: 100)
     expect screen.report("mount", 4_000) == bar(20, 32_000, pace: 200)
-    expect screen.ask_after(6s).time_left_ms == 26_000
+    expect screen.ask_after(6s) == bar(33, 26_000, pace: 200)
     expect screen.report("network", 18_000) == bar(50, 20_000, pace: 200)
   })
 }

@@ -16,6 +16,27 @@ pub fn Progress.percent(self) -> Int {
   @plan.percent_after(@durations_ms.size)
 }
 
+// Returns what the bar shows when the current stage has lasted `in_stage_ms`. Only a live run's
+// moves between reports.
+pub fn Progress.percent_at(self, in_stage_ms: Size) -> Int {
+  reported = @percent()
+  if not @plan.is_live { return reported }
+  expected_ms = @expected_stage_ms() else return reported
+  gap = @plan.percent_after(@durations_ms.size + 1) - reported
+  reported + part_of_gap(gap, expected_ms, in_stage_ms)
+}
+
+// A stage fills nine tenths of its part of the bar in the time that's expected, and then creeps
+// through the rest without ever getting to the end.
+fn part_of_gap(gap: Size, expected_ms: Size, in_stage_ms: Size) -> Int {
+  require gap <= 100
+
+  (expected, lasted) = (i128(expected_ms), i128(in_stage_ms))
+  if expected == 0 { return 0 }
+  if lasted <= expected { return Int(gap * 9 * lasted / (10 * expected)) }
+  Int(gap * (10 * lasted - expected) / (10 * lasted))
+}
+
 // Returns none once the run has finished.
 pub fn Progress.next_stage(self) -> Text? { @plan.stages.get(@durations_ms.size)?.name }
 

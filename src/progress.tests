@@ -80,3 +80,11 @@ test "nothing overflows at any stage of the largest boots" {
     expect progress.percent() <= done
   }
 }
+
+test "nothing overflows in the longest live stage, however long it lasts" {
+  stages = [Stage { name: "kernel", weight: 1 }, Stage { name: "app", weight: 1_000_000 }]
+  progress = Progress { plan: Plan(stages, [], is_live: true), durations_ms: [86_400_000] }
+  expected_ms = 86_400_000 * 1_000_000
+  expect progress.percent_at(expected_ms - 1) == 89 and progress.percent_at(expected_ms) == 90
+  expect progress.percent_at(1 << 56) == 99 and progress.is_late(1 << 56)
+}

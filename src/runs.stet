@@ -64,8 +64,9 @@ Estimate is Json { writes_null = true }
 Estimate is row_ids.Searchable { skip facts }  // They're part of the run's own row.
 
 fn Run.estimate(self, now: Moment) -> Estimate {
-  // The percentage depends only on the plan and on how many stages have been reported.
-  claim result.percent == @plan.value.percent_after(@durations_ms.size)
+  // Unless the run is live, the percentage depends only on the plan and on how many stages have
+  // been reported.
+  claim @plan.value.is_live or result.percent == @plan.value.percent_after(@durations_ms.size)
   claim result.past_runs == @plan.value.past_runs
   claim result.filter == @basis.value.filter and result.relaxed == @basis.value.relaxed
   claim result.has_enough_runs == @basis.value.has_enough_runs
@@ -84,7 +85,7 @@ fn Run.estimate(self, now: Moment) -> Estimate {
   (progress, basis) = (@progress(), @basis.value)
   Estimate {
     run_id: @id,
-    percent: progress.percent(),
+    percent: progress.percent_at(in_stage_ms),
     time_left_ms: progress.time_left_ms(in_stage_ms),
     pace_percent: progress.pace_percent(),
     is_late: progress.is_late(in_stage_ms),
