@@ -205,5 +205,12 @@ pub Migrations is db.Schema {
           for each statement execute function run_is_in_one_fleet()
         """,
     ).ignorable(),
+    // This isn't ignorable, since an older build would take a live bar back to its last report.
+    db.step("add_run_shown_ms", "alter table run add column shown_ms bigint not null default 0"),
+    db_rules.on_update(
+      "run_keeps_what_was_shown",
+      "run",
+      "new.shown_ms >= old.shown_ms or new.durations_ms != old.durations_ms",
+    ).ignorable(),
   ]
 }

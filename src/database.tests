@@ -66,6 +66,14 @@ test "the database refuses to change whose run it is, or which boots it backs" {
   })
 }
 
+test "the database only takes back what a bar has shown when the next stage is reported" {
+  with_two_fleets(() => {
+    expect send("update run set shown_ms = 500 where id = 2") == 1
+    expect is_refused_by("run_keeps_what_was_shown", "update run set shown_ms = 499 where id = 2")
+    expect send("update run set shown_ms = 0, durations_ms = array[5, 6] where id = 2") == 1
+  })
+}
+
 fn does_not_fit(statement: sql.Statement) -> Bool {
   is_refused_by("run_durations_fit", statement, status: 400)
 }
@@ -132,6 +140,6 @@ test "a run has no column that the rules were written without" {
       where table_name = 'run' and is_generated = 'NEVER' order by ordinal_position
       """)
     expect columns.filter_map(row => row[0]).join(" ")
-      == "id device_id config_id firmware cold_boot storage stage_names plan basis durations_ms stage_began_at started_at"
+      == "id device_id config_id firmware cold_boot storage stage_names plan basis durations_ms stage_began_at started_at shown_ms"
   })
 }

@@ -2,7 +2,9 @@
 // each time is exact.
 import json
 import keys
-import server/scenarios { Reply, TestClient, main_host, move_clock }
+import tasks
+import server/scenarios { Reply, TestClient, checkpoint, kill, main_host, move_clock, start, wait }
+import server/test_db
 import ./configs { Config }
 import ./plan { Stage }
 import ./scenes {
@@ -187,5 +189,112 @@ test "a run stays live, or not, when its config changes, and the history is kept
     expect moving.ask() == bar(0, 20_000, pace: 100)
     expect still.ask_after(1h) == bar(50, 0, pace: none)
     expect moving.ask().is_late
+  })
+}
+
+// ## Clocks that disagree
+
+// The three ways to get the estimate during `app`, without reporting it.
+type Asking = estimate | repeated_report | repeated_start
+
+fn Screen.ask_by(self, asking: Asking) -> Shown {
+  match asking {
+    :estimate => @ask()
+    :repeated_report => @report("network", 6_000)
+    :repeated_start => shown(post_run(@device))
+  }
+}
+
+fn screen_in_last_stage() -> Screen {
+  screen = Screen(live_fleet().1.with_header("idempotency-key", "boot 1"))
+  _ = screen.report_all(usual_ms[..3])
+  screen
+}
+
+test "a server whose clock is behind holds the bar where another's reply left it" {
+  first = each(Asking.all)
+  with_server(() => {
+    screen = screen_in_last_stage()
+    move_clock(5s)
+    expect screen.ask_by(first) == bar(72, 5_000, pace: 100)
+
+    kill()
+    start([])
+    for behind in [3s, 1h] {
+      move_clock(-behind)
+      for asking in Asking.all { expect screen.ask_by(asking) == bar(72, 5_000, pace: 100) }
+      move_clock(behind)
+    }
+
+    expect screen.ask_after(5s) == bar(95, 0, pace: 100)
+  })
+}
+
+test "a clock that's far ahead completes no stage, and the next stage starts afresh" {
+  with_server(() => {
+    screen = Screen(live_fleet().1)
+    expect screen.ask_after(1h) == bar(9, 18_000, pace: 100, is_late: true)
+    move_clock(-1h)
+    expect screen.report("kernel", 2_000) == bar(10, 18_000, pace: 100)
+    expect screen.ask_after(1s) == bar(14, 17_000, pace: 100)
+  })
+}
+
+test "asking while a stage is reported doesn't carry that stage's time into the next" {
+  with_server(() => {
+    (_, device) = live_fleet()
+    for head_start_ms in 0..40 {
+      screen = Screen(device)
+      move_clock(1s)
+      _ = tasks.map_index(3, task => if task == 0 {
+        expect screen.report("kernel", 2_000).percent == 10
+      } else {
+        wait(Duration.from_ms(head_start_ms))
+        expect screen.ask().percent is 4 | 10
+      })
+
+      expect screen.ask() == bar(10, 18_000, pace: 100)
+    }
+  })
+}
+
+test "the bar never falls while every route asks at once and the clock jumps about" {
+  with_server(() => {
+    screen = screen_in_last_stage()
+    _ = tasks.map_index(3, task => {
+      var seen = List<Int>()
+      for _ in 0..8 {
+        move_clock(3s)
+        seen.push(screen.ask_by(Asking.all[task]).percent)
+        move_clock(-2_700ms)
+        seen.push(screen.ask().percent)
+      }
+
+      expect seen.is_sorted() and 50 < seen[0] < seen[15] < 100
+    })
+  })
+}
+
+// ## Asking often
+
+fn row_version(run: Int) -> Text? {
+  test_db.rows("select xmin::text from run where id = {run}")[0][0]
+}
+
+test "asking ten times a second is never refused or logged, and only writes when the bar moves" {
+  set_time_limit(2m)
+  live = each(false, true)
+  with_server(() => {
+    screen = Screen(live_fleet(config: Config { ..live_kiosk, live }).1)
+    var percent = screen.report_all(usual_ms[..3]).percent, version = row_version(screen.run)
+    since = checkpoint()
+    for _ in 0..700 {
+      (next_percent, next_version) = (screen.ask_after(100ms).percent, row_version(screen.run))
+      expect (next_version != version) == (next_percent != percent)
+      (percent, version) = (next_percent, next_version)
+    }
+
+    expect percent == if live { 99 } else { 50 }
+    expect not since.was_logged("audit")
   })
 }

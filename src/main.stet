@@ -21,17 +21,19 @@ import ./runs
 import ./searches { Searches }
 import ./starting
 
-// Apart from the library, only these functions write to the database. The first two write runs, and
-// the claims on them would miss a third.
+// Apart from the library, only these functions write to the database. The first three write runs,
+// and the claims on them would miss a fourth.
 claim never uses Db.write except [
   starting.insert_run,
   runs.save_run,
+  runs.save_shown,
   configs.save_config,
   devices.add_device,
 ]
 
-claim never uses starting.insert_run except [runs.start_run]
+claim never uses starting.insert_run except [runs.find_or_add_run]
 claim never uses runs.save_run except [runs.report_stage]
+claim never uses runs.save_shown except [runs.show]
 
 // A run has just the facts, config and device of the request that started it. These go from what
 // the library read to what's inserted, so they cover whatever a route puts in between.

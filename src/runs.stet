@@ -26,10 +26,7 @@ pub fn add_routes(edit router: http.Router<Text>) {
   router.with(access.for_devices, group => {
     // No reply is stored for a repeat, since it could have a lower percentage than one that the
     // device has seen since. A start looks at its own key, and a report is safe to run again.
-    group.with(may_wait, starts => {
-      starts.change_after("POST /runs", prepare_start, start_run, key: :ignored)
-    })
-
+    group.with(may_wait, starts => starts.write("POST /runs", start_run))
     group.change("POST /runs/:id/stages", report_stage, key: :ignored)
     group.read("GET /runs/:id/estimate", show_estimate)
   })
@@ -42,9 +39,21 @@ data Run is Row {
   basis: json.AsText<Basis>,
   durations_ms: List<Millis>,
   stage_began_at: Moment,  // when the run started, or last reported a new stage
+  shown_ms: Size,          // how long the current stage had lasted when its live bar last moved
 }
 
 fn Run.progress(self) -> Progress { Progress { plan: @plan.value, durations_ms: @durations_ms } }
+
+// Another server's clock may be ahead of this one's, and a clock may be set back. So a stage has
+// always lasted at least as long as its bar has shown.
+fn Run.in_stage_ms(self, now: Moment) -> Size { max((now - @stage_began_at).ms(), @shown_ms) }
+
+// Returns the least that any reply may show from now on.
+fn Run.kept_percent(self) -> Int { @progress().percent_at(@shown_ms) }
+
+fn Run.has_bar_moved(self, now: Moment) -> Bool {
+  @progress().percent_at(@in_stage_ms(now)) > @kept_percent()
+}
 
 data Estimate {
   run_id: Id<Runs>,
@@ -80,8 +89,7 @@ fn Run.estimate(self, now: Moment) -> Estimate {
 
   claim if result.time_left_ms is some(ms) { ms >= 0 and (ms == 0 or result.percent < 100) }
 
-  // The stage may have begun on a server whose clock is ahead of this one's.
-  in_stage_ms = max((now - @stage_began_at).ms(), 0)
+  in_stage_ms = @in_stage_ms(now)
   (progress, basis) = (@progress(), @basis.value)
   Estimate {
     run_id: @id,
@@ -96,6 +104,13 @@ fn Run.estimate(self, now: Moment) -> Estimate {
     past_runs: progress.plan.past_runs,
     has_enough_runs: basis.has_enough_runs,
   }
+}
+
+// Returns the estimate to reply with, once no later reply can be lower. That takes a write only if
+// a live bar has moved, which is fewer than 100 times in a boot however often the device asks.
+fn show(device: Device, run: Run, now: Moment) -> Estimate {
+  if run.has_bar_moved(now) { save_shown(device, run, run.in_stage_ms(now)) }
+  run.estimate(now)
 }
 
 // This is just what `run.estimate` returned.
@@ -146,8 +161,21 @@ Booting is verbs.Caller<Text> {
 
 data Start { key: repeats.Key?, run: PlannedRun }
 
+// A key remembers only which run it started, so a repeat gets that run's estimate as it is now. A
+// transaction can't write under a key that has been used, so the bar is saved after it.
+fn start_run(booting: Booting, request: Request, new: NewRun) -> Created<Estimate> {
+  // Whether or not it's a repeat, the reply is made from the run as this request read it.
+  claim if succeeds {
+    last find_run(_, _, _) returned run and result.value.is_made_from(run)
+  }
+
+  start = prepare_start(booting, request, new)
+  (run, now) = db.transaction(tx => find_or_add_run(booting, edit tx, start))
+  Created(show(access.device_of(booting.caller), run, now))
+}
+
 // This comes before the start's transaction, so that a slow search doesn't hold the device's key.
-fn prepare_start(booting: Booting, take _: http.CallKey, request: Request, new: NewRun) -> Start {
+fn prepare_start(booting: Booting, request: Request, new: NewRun) -> Start {
   // The run is the one that was planned for the caller, from what it sent.
   claim if succeeds {
     last access.device_of(_) returned device
@@ -162,11 +190,10 @@ fn prepare_start(booting: Booting, take _: http.CallKey, request: Request, new: 
   Start { key: key_of(request, device, new), run }
 }
 
-// A key remembers only which run it started, so a repeat gets that run's estimate as it is now.
-fn start_run(booting: Booting, edit tx: Tx, start: Start) -> Created<Estimate> {
-  // Whether or not it's a repeat, the reply is made from the run as this request read it.
+// Returns the run, and the time of this start.
+fn find_or_add_run(booting: Booting, edit tx: Tx, start: Start) -> (Run, Moment) {
   claim if succeeds {
-    last find_run(_, _, _) returned run and result.value.is_made_from(run)
+    last find_run(_, _, _) returned run and identical(result.0, run)
   }
 
   claim before find_run(_, _, id) {
@@ -189,7 +216,7 @@ fn start_run(booting: Booting, edit tx: Tx, start: Start) -> Created<Estimate> {
     :running => fail repeats.still_running()
   }
 
-  Created(find_run(edit tx, device, id).estimate(now))
+  (find_run(edit tx, device, id), now)
 }
 
 // It belongs to the device, so it still finds the run after the device's own key is replaced.
@@ -204,14 +231,16 @@ fn show_estimate(caller: SignedIn<Text>, id: Id<Runs>) -> Estimate {
     last read_run(_, asked) returned run and asked == id and result.is_made_from(run)
   }
 
-  read_run(access.device_of(caller), id).estimate(Clock.now())
+  device = access.device_of(caller)
+  run = read_run(device, id)
+  show(device, run, Clock.now())
 }
 
 data Report is Json { stage: StageName, duration_ms: Millis }
 
 fn report_stage(caller: SignedIn<Text>, edit tx: Tx, id: Id<Runs>, report: Report) -> Estimate {
   // It only saves the run that it has locked, under a key that it has locked, and only adds this
-  // duration, for the stage that's next.
+  // duration, for the stage that's next. A repeat adds none, and leaves the stage's clock running.
   claim before save_run(_, owner, was, saved) {
     last access.lock_device(_, _) returned device
       and device.id == owner.id
@@ -220,8 +249,13 @@ fn report_stage(caller: SignedIn<Text>, edit tx: Tx, id: Id<Runs>, report: Repor
       and asked == id
       and identical(was, run)
       and saved.follows(run)
-      and saved.durations_ms == run.durations_ms + [report.duration_ms]
-      and run.plan.value.stages.get(run.durations_ms.size)?.name == report.stage
+      and if saved.durations_ms == run.durations_ms {
+        run.plan.value.is_live and run.holds(report) and saved.stage_began_at == run.stage_began_at
+      } else {
+        saved.durations_ms == run.durations_ms + [report.duration_ms]
+          and run.plan.value.stages.get(run.durations_ms.size)?.name == report.stage
+          and saved.shown_ms == 0
+      }
   }
 
   // The next stage is always saved, if the run is the device's own.
@@ -249,9 +283,14 @@ fn report_stage(caller: SignedIn<Text>, edit tx: Tx, id: Id<Runs>, report: Repor
 
   now = Clock.now()
   is_repeat = next.durations_ms == run.durations_ms
-  if is_repeat { return run.estimate(now) }
+  if is_repeat and not run.has_bar_moved(now) { return run.estimate(now) }
 
-  updated = Run { ..run, durations_ms: next.durations_ms, stage_began_at: now }
+  updated = if is_repeat {
+    Run { ..run, shown_ms: run.in_stage_ms(now) }
+  } else {
+    Run { ..run, durations_ms: next.durations_ms, stage_began_at: now, shown_ms: 0 }
+  }
+
   save_run(edit tx, device, run, updated)
   updated.estimate(now)
 }
@@ -289,4 +328,15 @@ fn lock_run(edit tx: Tx, device: Device, id: Id<Runs>) -> Run {
 
 fn save_run(edit tx: Tx, device: Device, was: Run, updated: Run) {
   tx.save(access.own_runs(device), was, updated)
+}
+
+// The run needn't be locked. If it has since gone on to another stage or shown more, its bar is
+// already at least as high, and this changes nothing. So it's harmless to repeat, as a write beside
+// the request has to be. Were the estimate's route a `write`, each call would log an audit line.
+fn save_shown(device: Device, run: Run, shown_ms: Size) {
+  _ = db.beside_the_request(() => db.execute("""
+    update {access.own_runs(device)} set shown_ms = {shown_ms}
+    where id = {run.id} and cardinality(durations_ms) = {run.durations_ms.size}
+      and shown_ms < {shown_ms}
+    """))
 }
