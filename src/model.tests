@@ -2,7 +2,7 @@
 // README.md and NOTES.md and shares no code with the server.
 import json
 import keys
-import server/scenarios { Reply, TestClient, kill, start }
+import server/scenarios { Reply, TestClient, kill, main_host, move_clock, start }
 import ./scenes {
   Boot, copy_run, fake_keys, new_device, new_fleet, post_report, post_run, with_server,
 }
@@ -42,6 +42,7 @@ data Config {
   filter: List<Condition> = [:firmware, :cold_boot, :storage],
   relax: List<Condition> = [:storage, :firmware],
   min_runs: Int = 2,
+  live: Bool = false,
 }
 
 // `config`, `relaxed` and `past` are as they were when it started.
@@ -52,6 +53,9 @@ data Run {
   relaxed: List<Condition> = [],
   past: List<List<Int>> = [],
   durations: List<Int> = [],
+  clock: Int = 0,     // the server's time less that when the current stage began, in ms
+  moved_at: Int = 0,  // how long the stage had lasted when a reply last moved its bar
+  highest: Int = 0,   // the highest percentage in any reply
 }
 
 fn Run.is_finished(self) -> Bool { @durations.size == @config.names.size }
@@ -91,12 +95,63 @@ fn Run.medians(self) -> List<Int> {
   })
 }
 
-fn Run.percent(self) -> Int {
-  (done, count, medians) = (@durations.size, @past.size, @medians())
+fn Run.percent_after(self, done: Int) -> Int {
+  (count, medians) = (@past.size, @medians())
   (weight, done_weight) = (@config.weights.sum(), @config.weights[..done].sum())
   (time, done_time) = (medians.sum(), medians[..done].sum())
   if time == 0 { return 100 * done_weight / weight }
   100 * (done_weight * time + count * done_time * weight) / ((1 + count) * weight * time)
+}
+
+fn Run.pace(self) -> Int? {
+  if not @config.live or @past.is_empty() { return none }
+  var numbers: List<Int> = [100]
+  for stage, ms in @durations {
+    median = @medians()[stage]
+    if ms != 0 and median >= 100 { numbers.push(100 * ms / median) }
+  }
+
+  numbers.sort()
+  while numbers.size > 2 { numbers = copy numbers[1..numbers.size - 1] }
+  numbers.min_by(number => (number - 100).abs()).map(number => max(25, min(number, 400)))
+}
+
+// Returns the expected time of the stages from `first` up to `end`.
+fn Run.expected(self, first: Int, end: Int) -> Int? {
+  if not @past.is_empty() {
+    return @medians()[first..end].sum(ms => ms * (@pace() else 100) / 100)
+  }
+
+  if @durations.is_empty() { return none }
+  @durations.sum() * @config.weights[first..end].sum() / @config.weights[..@durations.size].sum()
+}
+
+fn Run.lasted(self) -> Int { max(@clock, @moved_at) }
+
+data Bar { percent: Int, time_left_ms: Int?, pace_percent: Int?, is_late: Bool = false }
+Bar is json.Json
+
+fn Run.bar(self) -> Bar {
+  (done, t) = (@durations.size, @lasted())
+  var bar = Bar { percent: @percent_after(done), time_left_ms: none, pace_percent: @pace() }
+  if @is_finished() { return Bar { ..bar, time_left_ms: 0 } }
+
+  e = @expected(done, done + 1) else return bar
+  bar.time_left_ms = @expected(done + 1, @config.names.size).map(later => later + e - min(t, e))
+  if not @config.live { return bar }
+
+  // f is `over` ÷ `under`, and the percentage climbs for as long as the next one is within it.
+  (over, under) = if e == 0 {
+    (0, 1)
+  } else if t <= e {
+    (9 * t, 10 * e)
+  } else {
+    (10 * t - e, 10 * t)
+  }
+
+  (a, b) = (bar.percent, @percent_after(done + 1))
+  while (bar.percent + 1 - a) * under <= (b - a) * over { bar.percent += 1 }
+  Bar { ..bar, is_late: t > 2 * e + 1_000 }
 }
 
 // ## The server
@@ -109,7 +164,7 @@ fn Config.body(self) -> Text {
   })
 
   (filter, relax) = (json.encode(spelled(@filter)), json.encode(spelled(@relax)))
-  "\{\"stages\":[{stages.join(",")}],\"filter\":{filter},\"relax\":{relax},\"min_runs\":{@min_runs}\}"
+  "\{\"stages\":[{stages.join(",")}],\"filter\":{filter},\"relax\":{relax},\"min_runs\":{@min_runs},\"live\":{@live}\}"
 }
 
 fn Facts.boot(self) -> Boot {
@@ -120,9 +175,13 @@ fn Facts.boot(self) -> Boot {
   }
 }
 
-fn expect_estimate(reply: Reply, run: Run) {
+fn expect_estimate(reply: Reply, edit run: Run) {
   expect reply.int_at("run_id") == run.id
-  expect reply.int_at("percent") == run.percent()
+  bar = json.decode<Bar>(reply.body)
+  expect bar == run.bar() and bar.percent >= run.highest
+  if bar.percent > run.highest { run.moved_at = run.lasted() }
+  run.highest = bar.percent
+
   expect reply.json_at("next_stage") == json.encode(run.config.names.get(run.durations.size))
   expect reply.json_at("filter") == json.encode(spelled(run.filter()))
   expect reply.json_at("relaxed") == json.encode(spelled(run.relaxed))
@@ -144,9 +203,9 @@ fn Both.send_start(self, facts: Facts, number: Int) -> Reply {
 fn Both.begin(edit self, facts: Facts) {
   reply = @send_start(facts, @runs.size)
   config = if facts.unit.fleet == 0 { @config } else { Config {} }
-  run = started(reply.int_at("run_id"), facts, config, @runs)
+  var run = started(reply.int_at("run_id"), facts, config, @runs)
   expect @runs.all(other => other.id != run.id)
-  expect_estimate(reply, run)
+  expect_estimate(reply, edit run)
   if not run.past.is_empty() { expect reply.int_at("time_left_ms") == run.medians().sum() }
   @runs.push(run)
 }
@@ -160,12 +219,31 @@ fn Both.report(edit self, number: Int, stage: Int, ms: Int) {
     return
   }
 
-  if stage == run.durations.size { run.durations.push(ms) }
+  if stage == run.durations.size {
+    run.durations.push(ms)
+    (run.clock, run.moved_at) = (0, 0)
+  }
+
   if run.durations.get(stage) == ms {
-    expect_estimate(reply, run)
+    expect_estimate(reply, edit run)
   } else {
     expect reply.status() == 409
   }
+}
+
+fn Both.ask(edit self, number: Int) {
+  edit run = @runs[number]
+  expect_estimate(@units[Int(run.facts.unit)].get("/runs/{run.id}/estimate"), edit run)
+}
+
+// A step back is the same as reaching a server whose clock is behind.
+table ClockStep | ms: Int {
+  tick          | 1
+  short         | 150
+  long          | 700
+  overdue       | 3_000
+  back          | -400
+  far_back      | -5_000
 }
 
 // With so few values, runs often match, and durations often tie or are all 0.
@@ -183,6 +261,8 @@ type Action =
   | set_weights(Small, Small, Small)
   | reverse_stages
   | crash
+  | ask(ClockStep, Small)
+  | toggle_live
 
 type Actions = List<Action> where 8 <= it.size <= 24
 
@@ -191,6 +271,11 @@ fn Both.recent(self, back: Small) -> Int { (@runs.size - 1 - back).floor_mod(@ru
 fn Both.configure(edit self, config: Config) {
   expect @ann.put("/configs/kiosk", config.body()).status() == 204
   @config = config
+}
+
+fn Both.step_clock(edit self, step: ClockStep) {
+  move_clock(Duration.from_ms(step.ms))
+  for edit run in @runs { run.clock += step.ms }
 }
 
 fn Both.act(edit self, action: Action) {
@@ -207,8 +292,14 @@ fn Both.act(edit self, action: Action) {
     :report_any(back, stage, size) => @report(@recent(back), stage, 333 * size)
     :repeat_start(back) => {
       number = @recent(back)
-      expect_estimate(@send_start(@runs[number].facts, number), @runs[number])
+      reply = @send_start(@runs[number].facts, number)
+      expect_estimate(reply, edit @runs[number])
     }
+    :ask(step, back) => {
+      @step_clock(step)
+      @ask(@recent(back))
+    }
+    :toggle_live => @configure(Config { ..@config, live: not @config.live })
     :set_filter(kept, relaxed, more) => {
       relax = Set.of(relaxed).keys()
       @configure(Config { ..@config, filter: kept + relax.reversed(), relax, min_runs: 1 + more })
@@ -222,11 +313,13 @@ fn Both.act(edit self, action: Action) {
   }
 }
 
-test "every estimate agrees with a plain model" (actions: Actions) {
+test "every estimate agrees with a plain model" (actions: Actions, live: Bool) {
   set_time_limit(5m)
   with_server(() => {
     (ann, lobby) = new_fleet("ann")
     var both = Both { ann, units: [lobby, new_device(ann, "gate"), new_fleet("bo").1] }
+    both.configure(Config { live })
+    main_host().set_clock_speed(0)
 
     // Each history begins with something to widen to, and a run that's under way.
     usual = Facts { unit: :lobby, is_beta: false, is_cold: false, is_sd: false }
@@ -235,9 +328,7 @@ test "every estimate agrees with a plain model" (actions: Actions) {
     both.act(:begin(usual))
     for action in actions { both.act(action) }
 
-    for run in both.runs {
-      expect_estimate(both.units[Int(run.facts.unit)].get("/runs/{run.id}/estimate"), run)
-    }
+    for number in 0..both.runs.size { both.ask(number) }
 
     listed = ann.get("/configs/kiosk/runs")
     kept = both.runs.filter(run => run.facts.unit.fleet == 0).reversed()
@@ -245,6 +336,43 @@ test "every estimate agrees with a plain model" (actions: Actions) {
     for at, run in kept {
       expect listed.json_at("items.{at}.durations_ms") == json.encode(run.durations)
       expect listed.json_at("items.{at}.is_finished") == "{run.is_finished()}"
+    }
+  })
+}
+
+// ## Live boots
+
+// Each of these is one request in a live boot, after a step of the clock.
+type Request = ask | report_next(StageMs) | repeat_report | repeat_start
+type StageMs = Int where 0 <= it <= 3_000
+type Requests = List<(ClockStep, Request)> where 20 <= it.size <= 40
+type Past = List<[StageMs; 6]> where it.size <= 3
+
+test "every reply in a live boot agrees with the model" (past: Past, requests: Requests) {
+  set_time_limit(5m)
+  with_server(() => {
+    (ann, lobby) = new_fleet("ann")
+    var both = Both { ann, units: [lobby] }
+    names = List.filled_by(6, at => "stage {at}")
+    both.configure(Config { names, weights: [1, 9, 2, 300, 50, 100], live: true })
+    main_host().set_clock_speed(0)
+
+    facts = Facts { unit: :lobby, is_beta: false, is_cold: false, is_sd: false }
+    for number, durations in past {
+      both.begin(facts)
+      for stage, ms in durations { both.report(number, stage, ms) }
+    }
+
+    both.begin(facts)
+    for (step, request) in requests {
+      both.step_clock(step)
+      done = copy both.runs[past.size].durations
+      match request {
+        :ask => both.ask(past.size)
+        :report_next(ms) => both.report(past.size, done.size, ms)
+        :repeat_report => if done.first() is some(ms) { both.report(past.size, 0, ms) }
+        :repeat_start => both.act(:repeat_start(0))
+      }
     }
   })
 }
