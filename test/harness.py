@@ -12,13 +12,13 @@ PORT = int(os.environ["PORT"])
 ADMIN = {"name": "admin", "password": "the admin's password for tests"}
 
 
-def start_server():
-    settings = {"ADMIN_NAME": ADMIN["name"], "ADMIN_PASSWORD": ADMIN["password"]}
+def start_server(port):
+    settings = {"ADMIN_NAME": ADMIN["name"], "ADMIN_PASSWORD": ADMIN["password"], "PORT": str(port)}
     with open("server.log", "a") as log:
         server = subprocess.Popen([os.environ["PROGRAM"]], env={**os.environ, **settings}, stdout=log, stderr=log)
     while server.poll() is None:
         try:
-            socket.create_connection(("127.0.0.1", PORT)).close()
+            socket.create_connection(("127.0.0.1", port)).close()
             return server
         except ConnectionRefusedError:
             time.sleep(0.05)
@@ -26,8 +26,8 @@ def start_server():
 
 
 @contextlib.contextmanager
-def running_server():
-    server = start_server()
+def running_server(port=PORT):
+    server = start_server(port)
     try:
         yield
     finally:
@@ -41,12 +41,12 @@ def sql(statement):
     return subprocess.run(command, check=True, stdout=subprocess.PIPE, text=True).stdout.strip()
 
 
-def send(token, method, path, body=None):
+def send(token, method, path, body=None, port=PORT):
     """Returns the status and the body of a response."""
     headers = {"Content-Type": "application/json"}
     if token:
         headers["Authorization"] = f"Bearer {token}"
-    connection = http.client.HTTPConnection("127.0.0.1", PORT, timeout=60)
+    connection = http.client.HTTPConnection("127.0.0.1", port, timeout=60)
     connection.request(method, path, None if body is None else json.dumps(body, ensure_ascii=False).encode(), headers)
     response = connection.getresponse()
     text = response.read()
@@ -54,9 +54,9 @@ def send(token, method, path, body=None):
     return response.status, text
 
 
-def call(token, method, path, body=None):
+def call(token, method, path, body=None, port=PORT):
     """Returns the JSON of a response, which has to be a success."""
-    status, text = send(token, method, path, body)
+    status, text = send(token, method, path, body, port)
     assert status < 300, (method, path, status, text)
     return json.loads(text) if text else None
 

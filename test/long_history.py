@@ -1,6 +1,6 @@
 #!/usr/bin/env python3
-# Runs are kept forever, so a start mustn't get slower as they pile up. This counts the rows that
-# Postgres reads, which unlike a time doesn't depend on the machine.
+# Runs are kept forever, so neither a start nor an estimate may get slower as they pile up. This
+# counts the rows that Postgres reads, which unlike a time doesn't depend on the machine.
 import itertools
 import time
 from concurrent.futures import ThreadPoolExecutor
@@ -97,7 +97,21 @@ def test_starts_that_wait_together_share_their_searches(operator):
     assert rows <= MOST_ROWS_PER_START // 3, f"each read {rows} rows"
 
 
+def test_asking_reads_only_its_own_run(operator, key):
+    """Each run is asked about twice. Its first stage is long overdue, so the first time saves its bar."""
+    with running_server():
+        call(operator, "PUT", "/configs/kiosk", {"stages": STAGES, "live": True})
+        runs = [start_run(key, "kiosk")["run_id"] for _ in range(20)]
+    sql(f"update run set stage_began_at = now() - interval '1 hour' where id >= {runs[0]}")
+    before = rows_read_so_far()
+    with running_server():
+        assert {call(key, "GET", f"/runs/{run}/estimate")["percent"] for run in 2 * runs} == {49}
+    rows = (rows_read_so_far() - before) // (2 * len(runs))
+    assert 0 < rows <= 10, f"each read {rows} rows"
+
+
 operator, key = set_up()
 test_first_boot_after_the_stages_are_edited(operator, key)
 test_any_boot_by_any_choice_of_facts(operator, key)
 test_starts_that_wait_together_share_their_searches(operator)
+test_asking_reads_only_its_own_run(operator, key)

@@ -3,7 +3,7 @@
 import time
 from concurrent.futures import ThreadPoolExecutor
 
-from harness import ADMIN, add_device, boot, call, copy_run, running_server, start_run
+from harness import ADMIN, add_device, boot, call, copy_run, running_server, sql, start_run
 
 DAY_MS = 86_400_000
 
@@ -28,6 +28,24 @@ def test_largest_config(operator):
     assert start_run(key, "largest")["time_left_ms"] == 100 * 10
 
 
+def test_largest_live_config(operator):
+    stages = [{"name": f"{n:03}".ljust(100, "\N{ROCKET}"), "weight": 1_000_000} for n in range(100)]
+    call(operator, "PUT", "/configs/live", {"stages": stages, "min_runs": 1000, "live": True})
+    key = add_device(operator, "live")
+    copy_run(boot(key, "live", DAY_MS // 4), 1_000)
+
+    run = start_run(key, "live")["run_id"]
+    for stage in stages[:90]:
+        estimate = call(key, "POST", f"/runs/{run}/stages", {"stage": stage["name"], "duration_ms": DAY_MS})
+    assert (estimate["percent"], estimate["pace_percent"], estimate["time_left_ms"]) == (90, 400, 10 * DAY_MS), estimate
+
+    sql(f"update run set stage_began_at = now() - interval '1000 years' where id = {run}")
+    began = time.monotonic()
+    estimate = call(key, "GET", f"/runs/{run}/estimate")
+    print(f"the largest estimate took {time.monotonic() - began:.3f} s")
+    assert (estimate["percent"], estimate["is_late"], estimate["time_left_ms"]) == (90, True, 9 * DAY_MS), estimate
+
+
 def test_fleet_boots_at_once(operator):
     stages = [{"name": name, "weight": 1} for name in ["kernel", "network", "app"]]
     call(operator, "PUT", "/configs/kiosk", {"stages": stages, "filter": ["firmware = $firmware"]})
@@ -43,3 +61,4 @@ with running_server():
     operator = call(None, "POST", "/login", ADMIN)["token"]
     test_fleet_boots_at_once(operator)
     test_largest_config(operator)
+    test_largest_live_config(operator)
