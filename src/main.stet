@@ -32,6 +32,7 @@ claim never uses Db.write except [
 ]
 
 claim never uses starting.insert_run except [runs.find_or_add_run]
+claim never uses runs.find_or_add_run except [runs.start_run]
 claim never uses runs.save_run except [runs.report_stage]
 claim never uses runs.save_shown except [runs.show]
 

@@ -19,17 +19,102 @@ pub fn Progress.percent(self) -> Int {
 // Returns what the bar shows when the current stage has lasted `in_stage_ms`. Only a live run's
 // moves between reports.
 pub fn Progress.percent_at(self, in_stage_ms: Size) -> Int {
+  // Time alone never completes a stage.
+  claim result == @percent()
+    or (@plan.is_live
+      and @durations_ms.size < @plan.stages.size
+      and @percent() < result < @plan.percent_after(@durations_ms.size + 1))
+
+  // A report takes the bar straight to its percentage, and time moves it on from there.
+  claim if in_stage_ms == 0 or @expected_stage_ms() is none { result == @percent() }
+  claim if @plan.is_live and @expected_stage_ms() is some(expected) {
+    result
+      == bar_between(@percent(), @plan.percent_after(@durations_ms.size + 1), expected, in_stage_ms)
+  }
+
   reported = @percent()
   if not @plan.is_live { return reported }
   expected_ms = @expected_stage_ms() else return reported
+  proof plan.percent_never_falls(@plan, @durations_ms.size, @durations_ms.size + 1)
   gap = @plan.percent_after(@durations_ms.size + 1) - reported
+  proof part_of_gap_follows_the_rule(reported, gap, expected_ms, in_stage_ms)
   reported + part_of_gap(gap, expected_ms, in_stage_ms)
+}
+
+// A + (B − A) × f, rounded down, as README.md gives it.
+spec fn bar_between(a: Int, b: Int, e: Int, t: Int) -> Int {
+  if e <= 0 { return a }
+  if t <= e { return (10 * e * a + (b - a) * 9 * t) / (10 * e) }
+  (10 * t * b - (b - a) * e) / (10 * t)
+}
+
+pub proof fn bar_climbs_with_time(progress: Progress, earlier_ms: Size, later_ms: Size) {
+  require earlier_ms <= later_ms
+
+  claim progress.percent_at(earlier_ms) <= progress.percent_at(later_ms)
+
+  expected_ms = progress.expected_stage_ms() else return
+  done = progress.durations_ms.size
+  plan.percent_never_falls(progress.plan, done, done + 1)
+  bar_between_climbs(
+    progress.percent(),
+    progress.plan.percent_after(done + 1),
+    expected_ms,
+    earlier_ms,
+    later_ms,
+  )
+}
+
+proof fn bar_between_climbs(a: Int, b: Int, e: Int, earlier: Int, later: Int) {
+  require 0 <= a <= b <= 100, 0 <= earlier <= later
+  decreases later
+
+  claim bar_between(a, b, e, earlier) <= bar_between(a, b, e, later)
+
+  if e <= 0 { return }
+  if later <= e {
+    rounding_keeps_order(
+      10 * e * a + (b - a) * 9 * earlier,
+      10 * e,
+      10 * e * a + (b - a) * 9 * later,
+      10 * e,
+    )
+  } else if earlier > e {
+    rounding_keeps_order(
+      10 * earlier * b - (b - a) * e,
+      10 * earlier,
+      10 * later * b - (b - a) * e,
+      10 * later,
+    )
+  } else {
+    bar_between_climbs(a, b, e, earlier, e)
+    rounding_keeps_order(
+      10 * e * a + (b - a) * 9 * e,
+      10 * e,
+      10 * later * b - (b - a) * e,
+      10 * later,
+    )
+  }
+}
+
+proof fn rounding_keeps_order(p: Int, q: Int, r: Int, s: Int) {
+  require p >= 0, q > 0, r >= 0, s > 0, p * s <= r * q
+
+  claim p / q <= r / s
+}
+
+proof fn part_of_gap_follows_the_rule(a: Size, gap: Size, e: Size, t: Size) {
+  require gap <= 100
+
+  claim a + part_of_gap(gap, e, t) == bar_between(a, a + gap, e, t)
 }
 
 // A stage fills nine tenths of its part of the bar in the time that's expected, and then creeps
 // through the rest without ever getting to the end.
 fn part_of_gap(gap: Size, expected_ms: Size, in_stage_ms: Size) -> Int {
   require gap <= 100
+
+  claim result == 0 or 0 < result < gap
 
   (expected, lasted) = (i128(expected_ms), i128(in_stage_ms))
   if expected == 0 { return 0 }
@@ -42,6 +127,9 @@ pub fn Progress.next_stage(self) -> Text? { @plan.stages.get(@durations_ms.size)
 
 // Returns none unless the run is live, and has past runs to compare itself with.
 pub fn Progress.pace_percent(self) -> Pace? {
+  claim (result is not none) == (@plan.is_live and @plan.past_runs > 0)
+  claim if result is some(pace) { pace == pace_of(@plan.stages, @durations_ms) }
+
   if @plan.is_live and @plan.past_runs > 0 { pace_of(@plan.stages, @durations_ms) } else { none }
 }
 
@@ -75,12 +163,27 @@ pub fn Progress.time_left_ms(self, in_stage_ms: Size) -> Int? {
 
 // Returns whether a live run's current stage is late, when it has lasted `in_stage_ms`.
 pub fn Progress.is_late(self, in_stage_ms: Size) -> Bool {
+  claim result
+    == (@plan.is_live and @expected_stage_ms() is some(ms) and in_stage_ms - 1_000 > 2 * ms)
+
+  // A stage is never late while its time is still counting down, or once the boot has finished.
+  claim if result {
+    @percent() < 100 and @time_left_ms(in_stage_ms) == @time_left_ms(in_stage_ms - 1_000)
+  }
+
   @plan.is_live and @expected_stage_ms() is some(ms) and in_stage_ms > 2 * ms + 1_000
 }
 
 // Returns how long the current stage should take, or none if there's nothing to go by or the run
 // has finished.
 fn Progress.expected_stage_ms(self) -> Int? {
+  spec done = @durations_ms.size
+  claim (result is none) == (done == @plan.stages.size or (@plan.past_runs == 0 and done == 0))
+  claim if result is some(ms) { ms >= 0 }
+  claim if result is some(ms) and @pace_percent() is some(pace) {
+    ms == @plan.stages[done].typical_ms * pace / 100
+  }
+
   pending = @plan.stages[@durations_ms.size..]
   if pending.is_empty() or (@plan.past_runs == 0 and @durations_ms.is_empty()) { return none }
   @expected_ms(pending[..1])

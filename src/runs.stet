@@ -52,7 +52,7 @@ fn Run.in_stage_ms(self, now: Moment) -> Size { max((now - @stage_began_at).ms()
 fn Run.kept_percent(self) -> Int { @progress().percent_at(@shown_ms) }
 
 fn Run.has_bar_moved(self, now: Moment) -> Bool {
-  @progress().percent_at(@in_stage_ms(now)) > @kept_percent()
+  @plan.value.is_live and @progress().percent_at(@in_stage_ms(now)) > @kept_percent()
 }
 
 data Estimate {
@@ -83,9 +83,12 @@ fn Run.estimate(self, now: Moment) -> Estimate {
 
   // It names the first stage that hasn't been reported, and counts down from when that began.
   claim result.next_stage == @plan.value.stages.get(@durations_ms.size)?.name
-  claim if now >= @stage_began_at {
-    result.time_left_ms == @progress().time_left_ms((now - @stage_began_at).ms())
-  }
+  spec lasted_ms = max((now - @stage_began_at).ms(), @shown_ms)
+  claim result.time_left_ms == @progress().time_left_ms(lasted_ms)
+  claim result.percent == @progress().percent_at(lasted_ms)
+  claim result.is_late == @progress().is_late(lasted_ms)
+  claim result.pace_percent == @progress().pace_percent()
+  claim @plan.value.is_live or (result.pace_percent is none and not result.is_late)
 
   claim if result.time_left_ms is some(ms) { ms >= 0 and (ms == 0 or result.percent < 100) }
 
@@ -109,6 +112,11 @@ fn Run.estimate(self, now: Moment) -> Estimate {
 // Returns the estimate to reply with, once no later reply can be lower. That takes a write only if
 // a live bar has moved, which is fewer than 100 times in a boot however often the device asks.
 fn show(device: Device, run: Run, now: Moment) -> Estimate {
+  claim if succeeds { result.is_made_from(run) and result.is_kept_for(run) }
+  claim before save_shown(owner, shown, _) {
+    owner.id == device.id and identical(shown, run) and run.plan.value.is_live
+  }
+
   if run.has_bar_moved(now) { save_shown(device, run, run.in_stage_ms(now)) }
   run.estimate(now)
 }
@@ -118,7 +126,16 @@ spec fn Estimate.is_made_from(self, run: Run) -> Bool {
   last Run.estimate(shown, _) returned estimate and identical(shown, run) and estimate == self
 }
 
-// An update may only add durations and restart the stage's clock. The database checks that too.
+// Its percentage is one that the run already keeps, or that has since been sent to be saved.
+spec fn Estimate.is_kept_for(self, run: Run) -> Bool {
+  @percent <= run.kept_percent()
+    or (last save_shown(_, shown, shown_ms) returned _
+      and identical(shown, run)
+      and @percent == run.progress().percent_at(shown_ms))
+}
+
+// An update may only add durations and restart the stage's clock, or show more of the same stage.
+// The database checks that too.
 spec fn Run.follows(self, earlier: Run) -> Bool {
   @id == earlier.id
     and @facts == earlier.facts
@@ -126,20 +143,40 @@ spec fn Run.follows(self, earlier: Run) -> Bool {
     and @basis.value == earlier.basis.value
     and earlier.durations_ms.size <= @durations_ms.size
     and @durations_ms[..earlier.durations_ms.size] == earlier.durations_ms
+    and (@durations_ms.size > earlier.durations_ms.size or @shown_ms >= earlier.shown_ms)
 }
 
-// So an estimate from a later read of a run is never lower, whatever the clocks say, and it's 100
-// just when every stage has been reported. This is only here to be proved.
+// So once an estimate is kept, one from a later read of the run is never lower, whatever the clocks
+// say, and it's 100 just when every stage has been reported. This is only here to be proved.
 pub fn estimates_climb(earlier: Run, later: Run, then: Moment, now: Moment) -> Bool {
   proved require later.follows(earlier)
+
+  // If a live bar moved, it was saved, unless the run had already gone on to another stage.
+  proved require not earlier.has_bar_moved(then)
+    or later.shown_ms >= earlier.in_stage_ms(then)
+    or later.durations_ms.size > earlier.durations_ms.size
 
   claim result
 
   (first, second) = (earlier.estimate(then).percent, later.estimate(now).percent)
-  proof plan.percent_never_falls(
-    later.plan.value, earlier.durations_ms.size, later.durations_ms.size,
-  )
-  is_finished = later.durations_ms.size == later.plan.value.stages.size
+  (done, later_done) = (earlier.durations_ms.size, later.durations_ms.size)
+  prove if done < later_done { first <= second } by {
+    plan.percent_never_falls(later.plan.value, done + 1, later_done)
+    plan.percent_never_falls(later.plan.value, done, later_done)
+  }
+
+  prove if done == later_done { first <= second } by {
+    prove identical(earlier.progress(), later.progress())
+    shown_ms = if earlier.has_bar_moved(then) {
+      earlier.in_stage_ms(then)
+    } else {
+      earlier.shown_ms
+    }
+
+    progress.bar_climbs_with_time(later.progress(), shown_ms, later.in_stage_ms(now))
+  }
+
+  is_finished = later_done == later.plan.value.stages.size
   0 <= first <= second <= 100 and (second == 100) == is_finished
 }
 
@@ -166,8 +203,12 @@ data Start { key: repeats.Key?, run: PlannedRun }
 fn start_run(booting: Booting, request: Request, new: NewRun) -> Created<Estimate> {
   // Whether or not it's a repeat, the reply is made from the run as this request read it.
   claim if succeeds {
-    last find_run(_, _, _) returned run and result.value.is_made_from(run)
+    last find_run(_, _, _) returned run
+      and result.value.is_made_from(run)
+      and result.value.is_kept_for(run)
   }
+
+  claim db.transaction.calls.size <= 1
 
   start = prepare_start(booting, request, new)
   (run, now) = db.transaction(tx => find_or_add_run(booting, edit tx, start))
@@ -228,7 +269,10 @@ fn key_of(request: Request, device: Device, new: NewRun) -> repeats.Key? {
 
 fn show_estimate(caller: SignedIn<Text>, id: Id<Runs>) -> Estimate {
   claim if succeeds {
-    last read_run(_, asked) returned run and asked == id and result.is_made_from(run)
+    last read_run(_, asked) returned run
+      and asked == id
+      and result.is_made_from(run)
+      and result.is_kept_for(run)
   }
 
   device = access.device_of(caller)
@@ -268,10 +312,13 @@ fn report_stage(caller: SignedIn<Text>, edit tx: Tx, id: Id<Runs>, report: Repor
 
   // The reply is made from the run as it's left, which has the duration that was reported.
   claim if succeeds {
-    (last save_run(_, _, _, saved) returned _ and result.is_made_from(saved))
+    (last save_run(_, _, _, saved) returned _
+        and result.is_made_from(saved)
+        and result.is_kept_for(saved))
       or (not save_run called
         and last lock_run(_, _, _) returned run
         and result.is_made_from(run)
+        and result.is_kept_for(run)
         and run.holds(report))
   }
 
