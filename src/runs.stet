@@ -166,7 +166,6 @@ pub fn estimates_climb(earlier: Run, later: Run, then: Moment, now: Moment) -> B
   }
 
   prove if done == later_done { first <= second } by {
-    prove identical(earlier.progress(), later.progress())
     shown_ms = if earlier.has_bar_moved(then) {
       earlier.in_stage_ms(then)
     } else {
