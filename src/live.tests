@@ -275,6 +275,44 @@ test "the bar never falls while every route asks at once and the clock jumps abo
   })
 }
 
+test "when replies that read different times are saved at once, the highest is kept" {
+  with_server(() => {
+    screen = screen_in_last_stage()
+    move_clock(10s)
+
+    // The clock runs backward, so a request that's a little later has less to save.
+    percents = tasks.map_index(8, task => if task == 0 {
+      for _ in 0..100 {
+        wait(1ms)
+        move_clock(-100ms)
+      }
+
+      50
+    } else {
+      wait(Duration.from_ms(task))
+      screen.ask().percent
+    })
+
+    expect percents.max() == screen.ask().percent and percents.any(percent => percent > 50)
+  })
+}
+
+test "a percentage that was sent is never lost, whatever fails" {
+  set_time_limit(5m)
+  with_server(() => {
+    screen = screen_in_last_stage()
+    move_clock(1h)
+    var highest = 50
+    simulate(() => {
+      reply = screen.device.get("/runs/{screen.run}/estimate")
+      if reply.end is :status(200) { highest = reply.int_at("percent") }
+    })
+
+    move_clock(-2h)
+    expect screen.ask().percent >= highest
+  })
+}
+
 // ## Asking often
 
 fn row_version(run: Int) -> Text? {
