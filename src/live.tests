@@ -122,6 +122,17 @@ test "a slow unit is told its own time left, once two stages agree" {
   })
 }
 
+test "the example in README.md" {
+  with_server(() => {
+    screen = Screen(live_fleet().1)
+    expect screen.ask_after(1s) == bar(4, 19_000, pace: 100)
+    expect screen.report_all([4_000, 4_000]) == bar(20, 32_000, pace: 200)
+    expect screen.ask_after(12s) == bar(47, 20_000, pace: 200)
+    expect screen.ask_after(14s) == bar(48, 20_000, pace: 200, is_late: true)
+    expect screen.report("network", 26_000) == bar(50, 20_000, pace: 200)
+  })
+}
+
 test "one slow stage doesn't stretch the boot, and a quick unit has less time left" {
   with_server(() => {
     (_, device) = live_fleet()

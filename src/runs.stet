@@ -301,6 +301,11 @@ fn report_stage(caller: SignedIn<Text>, edit tx: Tx, id: Id<Runs>, report: Repor
       }
   }
 
+  // A new report takes the bar straight to its percentage.
+  claim if succeeds and last save_run(_, _, was, saved) returned _ {
+    saved.durations_ms == was.durations_ms or result.percent == saved.progress().percent()
+  }
+
   // The next stage is always saved, if the run is the device's own.
   claim after lock_run(_, _, _) returned run {
     if run.plan.value.stages.find_where(stage => stage.name == report.stage)
