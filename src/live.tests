@@ -288,23 +288,29 @@ test "the bar never falls while every route asks at once and the clock jumps abo
 
 test "when replies that read different times are saved at once, the highest is kept" {
   with_server(() => {
-    screen = screen_in_last_stage()
-    move_clock(10s)
+    (_, device) = live_fleet()
 
-    // The clock runs backward, so a request that's a little later has less to save.
-    percents = tasks.map_index(8, task => if task == 0 {
-      for _ in 0..100 {
-        wait(1ms)
-        move_clock(-100ms)
-      }
+    // The requests only overlap once the server has opened enough connections.
+    for _ in 0..5 {
+      screen = Screen(device)
+      _ = screen.report_all(usual_ms[..3])
+      move_clock(10s)
 
-      50
-    } else {
-      wait(Duration.from_ms(task))
-      screen.ask().percent
-    })
+      // The clock runs backward, so a request that's a little later has less to save.
+      percents = tasks.map_index(8, task => if task == 0 {
+        for _ in 0..100 {
+          wait(1ms)
+          move_clock(-100ms)
+        }
 
-    expect percents.max() == screen.ask().percent and percents.any(percent => percent > 50)
+        50
+      } else {
+        wait(Duration.from_ms(task))
+        screen.ask().percent
+      })
+
+      expect percents.max() == screen.ask().percent and percents.any(percent => percent > 50)
+    }
   })
 }
 
