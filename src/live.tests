@@ -70,8 +70,11 @@ fn Screen.report_all(self, durations_ms: [Int]) -> Shown {
 
 fn Screen.ask(self) -> Shown { shown(@device.get("/runs/{@run}/estimate")) }
 
+// `move_clock` can fall short by part of a millisecond.
 fn Screen.ask_after(self, time: Duration) -> Shown {
+  then = Clock.now() + time
   move_clock(time)
+  if Clock.now() < then { move_clock(1ms) }
   @ask()
 }
 

@@ -53,9 +53,9 @@ data Run {
   relaxed: List<Condition> = [],
   past: List<List<Int>> = [],
   durations: List<Int> = [],
-  clock: Int = 0,     // the server's time less that when the current stage began, in ms
-  moved_at: Int = 0,  // how long the stage had lasted when a reply last moved its bar
-  highest: Int = 0,   // the highest percentage in any reply
+  clock: Duration = 0s,  // the server's time less that when the current stage began
+  moved_at: Int = 0,     // how long the stage had lasted when a reply last moved its bar
+  highest: Int = 0,      // the highest percentage in any reply
 }
 
 fn Run.is_finished(self) -> Bool { @durations.size == @config.names.size }
@@ -126,7 +126,7 @@ fn Run.expected(self, first: Int, end: Int) -> Int? {
   @durations.sum() * @config.weights[first..end].sum() / @config.weights[..@durations.size].sum()
 }
 
-fn Run.lasted(self) -> Int { max(@clock, @moved_at) }
+fn Run.lasted(self) -> Int { max(@clock.ms(), @moved_at) }
 
 data Bar { percent: Int, time_left_ms: Int?, pace_percent: Int?, is_late: Bool = false }
 Bar is json.Json
@@ -221,7 +221,7 @@ fn Both.report(edit self, number: Int, stage: Int, ms: Int) {
 
   if stage == run.durations.size {
     run.durations.push(ms)
-    (run.clock, run.moved_at) = (0, 0)
+    (run.clock, run.moved_at) = (0s, 0)
   }
 
   if run.durations.get(stage) == ms {
@@ -273,9 +273,11 @@ fn Both.configure(edit self, config: Config) {
   @config = config
 }
 
+// `move_clock` can be out by part of a millisecond, so this measures how far it went.
 fn Both.step_clock(edit self, step: ClockStep) {
+  before = Clock.now()
   move_clock(Duration.from_ms(step.ms))
-  for edit run in @runs { run.clock += step.ms }
+  for edit run in @runs { run.clock += Clock.now() - before }
 }
 
 fn Both.act(edit self, action: Action) {
