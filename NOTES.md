@@ -1,7 +1,10 @@
 # Notes
 
+## Open question
+- **What should a live bar do at a retry?** A retry restarts the stage's clock, and by the bar's formula that would take it back to the last report's percentage, against rule 1. So the bar waits at the highest percentage that a reply has given, until the new attempt's clock takes it further. The time left and `is_late` do restart. A unit that retries late in a stage may therefore show a still bar for the rest of it. Would you rather it crept on from where it was?
+
 ## Rules that must always hold
-1. My splash screen shows a percentage from 0 to 100, and it never goes down during a boot. That goes for a live bar too, whichever copy of the server answers, and even if their clocks disagree.
+1. My splash screen shows a percentage from 0 to 100, and it never goes down during a boot. That goes for a live bar too, whichever copy of the server answers, and even if their clocks disagree or a stage is retried.
 2. It shows 100 once the final stage has been reported, and never before.
 3. My filter loses only conditions that I said may be relaxed, in my order, and no more of them than it takes to find enough runs.
 4. The answer names the filter that was really used, and how many runs backed it.
@@ -12,6 +15,9 @@
 9. A saved run has just the facts, config and device of the request that started it, and the plan that was made for those.
 10. Time alone never completes a stage. A live bar is at least the percentage of the stages reported so far, and stays below that of the next report until it comes, unless the two are equal.
 11. One odd stage never changes the pace of a boot whose other stages take their median times.
+12. A retry that's repeated, or arrives after a later one, never restarts a stage's clock.
+13. A retry never changes a reported duration, or which stage is next.
+14. One start saves at most one run.
 
 ## Other rules
 - If too few runs match when nothing is left to relax, the estimate uses those that do, even if there are none, and says that they weren't enough.
@@ -20,10 +26,11 @@
 - Of two runs, the one with the higher id started last, whichever finished first.
 - If the past runs' median durations are all 0, the weights alone decide the percentage.
 - Unless a run is live, its percentage only moves when a stage is reported.
-- A stage that's overdue is expected to end now, so the time left can be 0 before the boot has finished. It can rise at a report if the run is live or there are no past runs.
-- A stage's clock is read on the copy of the server that answers, but never reads less than it did when the live bar last moved. So a copy whose clock is behind holds the bar still until it catches up, and copies may disagree about the time left and `is_late`.
+- A stage that's overdue is expected to end now, so the time left can be 0 before the boot has finished. It can rise at a retry, and at a report if the run is live or there are no past runs.
+- A stage's clock is read on the copy of the server that answers, but never reads less than it did when the live bar last moved in this attempt. So a copy whose clock is behind holds the bar still until it catches up, and copies may disagree about the time left and `is_late`.
 - A finished live run still shows its pace, which counts its final stage too.
-- Asking for the estimate has no rate limit.
+- Asking for the estimate has no rate limit, and nor does a retry.
+- A retry ignores any `idempotency-key`. Its attempt number says whether it's a repeat.
 - A device reports its stages in order, and one that it skipped with a duration of 0. A report that's out of order gets 409.
 - Reporting a stage again with another duration gets 409, and an unknown stage gets 400.
 - For a day, a start that a device repeats under its `idempotency-key` gets the same run, with its current estimate, even if the device has a new key. So use a new `idempotency-key` for each boot. One that's reused with other facts gets 409.
