@@ -98,7 +98,8 @@ A list has up to 100 `items`. Pass its `next` as `?after=` for the rest.
 - A report is only saved once the device's key and the run have been locked. It adds its own duration to the next stage, and changes neither the earlier ones nor the run's facts, plan or filter. A repeat adds nothing, and doesn't restart the stage's clock. A report of the next stage is always sent to be saved, given that no two stages share a name, which is checked when a config is saved. The rule for reports always accepts a repeat with the same duration, however late.
 - Widening starts with the config's whole filter, and removes only the listed conditions, one at a time and in order. It stops as soon as enough runs are found or none is left to remove.
 - A new run is planned with the facts that its device sent, and its config's stages, weights and `live`. Its filter and its count are those of the last search, which asked for that config, those stages and those facts. `relaxed` is what was removed, and `has_enough_runs` says whether the count reached `min_runs`.
-- Whatever a route does in between, a run is only sent to be saved as it was planned in that same request, from the body that the server read and for a device whose key it checked. That happens after the key has been locked. A start has one transaction, and the function that adds its run adds at most one. That the run is for the locked key's device is checked on every call.
+- Whatever a route does in between, a run is only sent to be saved as it was planned in that same request, from the body that the server read and for a device whose key it checked. That happens after the key has been locked. That the run is for the locked key's device is checked on every call.
+- One start saves at most one run. Over the whole request, only one transaction adds a run, and it adds at most one each time that it's tried. That rests on the library only trying a transaction again once it has been rolled back.
 - Once a start has its turn, planning its run only fails if looking up its config or a search does.
 - Of the matching runs that a search found, it reads the durations of just those that the rule above picks. No device has more than its share of those, and if `min_runs` matched then at least that many are picked, so the share never widens a filter. Finding the latest 10,000, and reading the durations, are only tested.
 - Each stage's typical duration is a median of the runs that were used: at most half of them were quicker, and at most half were slower.

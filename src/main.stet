@@ -55,6 +55,11 @@ claim before starting.insert_run(_, device, _, _) inside http.run_route {
   last api_keys_sql.lock_device(_, _) returned id and id.to_int() == device.id
 }
 
+// One start saves at most one run. A run is only added in a transaction, and a request begins no
+// other once it has tried to add one. `runs.start_run` has the claim on the transaction itself.
+claim before starting.insert_run(_, _, _, _) inside db.transaction { true }
+claim before db.transaction(_) inside http.run_route { not starting.insert_run called }
+
 fn add_routes(edit router: http.Router<Text>) {
   operators.add_routes(edit router)
   devices.add_routes(edit router)

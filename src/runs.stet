@@ -207,10 +207,17 @@ fn start_run(booting: Booting, request: Request, new: NewRun) -> Created<Estimat
       and result.value.is_kept_for(run)
   }
 
+  // It saves at most one run, since it has one transaction and that adds at most one.
   claim db.transaction.calls.size <= 1
 
   start = prepare_start(booting, request, new)
-  (run, now) = db.transaction(tx => find_or_add_run(booting, edit tx, start))
+  (run, now) = db.transaction(tx => {
+    // This is only run again once all that it did has been rolled back.
+    claim find_or_add_run.calls.size <= 1, insert_run.calls.size <= 1
+
+    find_or_add_run(booting, edit tx, start)
+  })
+
   Created(show(access.device_of(booting.caller), run, now))
 }
 
