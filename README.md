@@ -31,7 +31,7 @@ The device starts a run as it boots, reports each stage that it finishes, and as
 All three reply with an estimate. This fleet has no past runs yet, so both conditions that could be relaxed were:
 
     {"run_id": 1, "percent": 10, "time_left_ms": 4500,
-     "pace_percent": null, "is_late": false, "next_stage": "network",
+     "pace_percent": null, "is_late": false, "next_stage": "network", "attempt": 1,
      "filter": ["cold_boot = $cold_boot"], "relaxed": ["storage = $storage", "firmware = $firmware"],
      "facts": {"firmware": "1.0", "cold_boot": true, "storage": "emmc", "device_id": 1},
      "past_runs": 0, "has_enough_runs": false}

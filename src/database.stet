@@ -212,5 +212,12 @@ pub Migrations is db.Schema {
       "run",
       "new.shown_ms >= old.shown_ms or new.durations_ms != old.durations_ms",
     ).ignorable(),
+    // Nor is this, since an older build would carry one stage's attempt into the next.
+    db.step("add_run_attempt", "alter table run add column attempt integer not null default 1"),
+    db_rules.on_update(
+      "run_keeps_its_attempt",
+      "run",
+      "new.attempt >= old.attempt or new.durations_ms != old.durations_ms",
+    ).ignorable(),
   ]
 }

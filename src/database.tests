@@ -74,6 +74,14 @@ test "the database only takes back what a bar has shown when the next stage is r
   })
 }
 
+test "the database only takes back an attempt when the next stage is reported" {
+  with_two_fleets(() => {
+    expect send("update run set attempt = 3 where id = 2") == 1
+    expect is_refused_by("run_keeps_its_attempt", "update run set attempt = 2 where id = 2")
+    expect send("update run set attempt = 1, durations_ms = array[5, 6] where id = 2") == 1
+  })
+}
+
 fn does_not_fit(statement: sql.Statement) -> Bool {
   is_refused_by("run_durations_fit", statement, status: 400)
 }
@@ -140,6 +148,6 @@ test "a run has no column that the rules were written without" {
       where table_name = 'run' and is_generated = 'NEVER' order by ordinal_position
       """)
     expect columns.filter_map(row => row[0]).join(" ")
-      == "id device_id config_id firmware cold_boot storage stage_names plan basis durations_ms stage_began_at started_at shown_ms"
+      == "id device_id config_id firmware cold_boot storage stage_names plan basis durations_ms stage_began_at started_at shown_ms attempt"
   })
 }

@@ -32,12 +32,17 @@ pub fn add_routes(edit router: http.Router<Text>) {
   })
 }
 
+const max_attempt = 1_000
+
+type Attempt = Int where 1 <= it <= max_attempt
+
 data Run is Row {
   id: Id<Runs>,
   facts: Facts,
   plan: json.AsText<Plan>,
   basis: json.AsText<Basis>,
   durations_ms: List<Millis>,
+  attempt: Attempt,        // of the current stage
   stage_began_at: Moment,  // when the run started, or last reported a new stage
   shown_ms: Size,          // how long the current stage had lasted when its live bar last moved
 }
@@ -62,6 +67,7 @@ data Estimate {
   pace_percent: Int?,
   is_late: Bool,
   next_stage: Text?,
+  attempt: Attempt?,
   filter: List<Condition>,
   relaxed: List<Condition>,
   facts: Facts,
@@ -83,6 +89,7 @@ fn Run.estimate(self, now: Moment) -> Estimate {
 
   // It names the first stage that hasn't been reported, and counts down from when that began.
   claim result.next_stage == @plan.value.stages.get(@durations_ms.size)?.name
+  claim if result.next_stage is none { result.attempt is none } else { result.attempt == @attempt }
   spec lasted_ms = max((now - @stage_began_at).ms(), @shown_ms)
   claim result.time_left_ms == @progress().time_left_ms(lasted_ms)
   claim result.percent == @progress().percent_at(lasted_ms)
@@ -101,6 +108,7 @@ fn Run.estimate(self, now: Moment) -> Estimate {
     pace_percent: progress.pace_percent(),
     is_late: progress.is_late(in_stage_ms),
     next_stage: progress.next_stage(),
+    attempt: if progress.next_stage() is none { none } else { @attempt },
     filter: basis.filter,
     relaxed: basis.relaxed,
     facts: @facts,
@@ -304,6 +312,7 @@ fn report_stage(caller: SignedIn<Text>, edit tx: Tx, id: Id<Runs>, report: Repor
       } else {
         saved.durations_ms == run.durations_ms + [report.duration_ms]
           and run.plan.value.stages.get(run.durations_ms.size)?.name == report.stage
+          and saved.attempt == 1
           and saved.shown_ms == 0
       }
   }
@@ -346,7 +355,7 @@ fn report_stage(caller: SignedIn<Text>, edit tx: Tx, id: Id<Runs>, report: Repor
   updated = if is_repeat {
     Run { ..run, shown_ms: run.in_stage_ms(now) }
   } else {
-    Run { ..run, durations_ms: next.durations_ms, stage_began_at: now, shown_ms: 0 }
+    Run { ..run, durations_ms: next.durations_ms, attempt: 1, stage_began_at: now, shown_ms: 0 }
   }
 
   save_run(edit tx, device, run, updated)

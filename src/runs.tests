@@ -33,6 +33,17 @@ test "a boot goes from 0 to 100, even if the server is killed halfway" {
   })
 }
 
+test "each stage begins at attempt 1, and a finished run has no attempt" {
+  with_server(() => {
+    (_, device) = new_fleet("ann")
+    started = post_run(device)
+    expect started.int_at("attempt") == 1
+    for (stage, attempt) in [("kernel", "1"), ("network", "1"), ("app", "null")] {
+      expect post_report(device, started.int_at("run_id"), stage, 900).json_at("attempt") == attempt
+    }
+  })
+}
+
 test "a run is saved with the facts that its device sent" {
   with_server(() => {
     (ann, _) = new_fleet("ann")
