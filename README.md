@@ -71,6 +71,21 @@ Say that `kernel`, `mount`, `network` and `app` have the weights 1, 1, 3 and 5, 
 
 **With several copies of the server,** each reads t from its own clock. A reply that moves the bar is saved first, so no copy shows less afterward. But a clock that's ahead makes the bar jump and a stage late too soon, and one that's behind holds the bar still, so keep them in step. Upgrade every copy before you make a config live, since an older build shows only the reported stages.
 
+## Retrying a stage
+A unit that begins its current stage again says so, whether or not its run is live:
+
+    curl -s $api/runs/$run/retries --oauth2-bearer $key --json '{"stage": "network", "attempt": 2}'
+
+The reply is the estimate. Each stage begins at attempt 1, and every estimate has the current stage's `attempt`, which is null once the run has finished.
+
+- **A higher attempt of the current stage** restarts its clock at 0, so it gets its whole expected time again and is no longer late. Numbers may be skipped.
+- **Nothing changes** if the attempt isn't higher, or the stage has been reported. So a retry is safe to repeat, and to deliver late.
+- **It's refused** with 400 unless `attempt` is a whole number from 2 to 1,000 and the run has that stage, and with 409 if the stage is after the current one.
+- **A live bar doesn't go back.** It waits at the highest percentage that a reply has given, until the new attempt's clock takes it further. In the example above, a retry just after the reply at 6 s into `network` gets 33% and 32,000 ms, and the bar moves on about 6 s later.
+- **The stage's report** still has one duration, for all of its attempts together. That's what counts toward the pace and the history.
+
+Upgrade every copy of the server before units send retries. An older build doesn't have the route, and a report that it takes would carry the attempt into the next stage.
+
 ## Routes
 | Caller | Route | What it does |
 |-|-|-|
@@ -85,6 +100,7 @@ Say that `kernel`, `mount`, `network` and `app` have the weights 1, 1, 3 and 5, 
 | Device | `GET /device` | Returns the device's `id`, to check a key |
 | Device | `POST /runs` | Starts a run. Send an `idempotency-key` header, and a retry gets the same run with its current estimate |
 | Device | `POST /runs/:id/stages` | Reports the next stage. It's safe to repeat |
+| Device | `POST /runs/:id/retries` | Says that the current stage has begun again. It's safe to repeat |
 | Device | `GET /runs/:id/estimate` | Returns the estimate |
 
 A list has up to 100 `items`. Pass its `next` as `?after=` for the rest.

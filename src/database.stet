@@ -219,5 +219,9 @@ pub Migrations is db.Schema {
       "run",
       "new.attempt >= old.attempt or new.durations_ms != old.durations_ms",
     ).ignorable(),
+    db.step(
+      "add_run_shown_attempt",
+      "alter table run add column shown_attempt integer not null default 1",
+    ),
   ]
 }

@@ -139,8 +139,8 @@ test "the database only takes a run whose device and config are in the same flee
   })
 }
 
-// The tests above cover each of these but stage_began_at, which may change. If you add a column,
-// decide whether it needs a rule too.
+// The tests above cover each of these but stage_began_at and shown_attempt, which may change. If
+// you add a column, decide whether it needs a rule too.
 test "a run has no column that the rules were written without" {
   with_server(() => {
     columns = test_db.rows("""
@@ -148,6 +148,6 @@ test "a run has no column that the rules were written without" {
       where table_name = 'run' and is_generated = 'NEVER' order by ordinal_position
       """)
     expect columns.filter_map(row => row[0]).join(" ")
-      == "id device_id config_id firmware cold_boot storage stage_names plan basis durations_ms stage_began_at started_at shown_ms attempt"
+      == "id device_id config_id firmware cold_boot storage stage_names plan basis durations_ms stage_began_at started_at shown_ms attempt shown_attempt"
   })
 }

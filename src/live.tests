@@ -14,7 +14,7 @@ import ./scenes {
 with scenarios
 with Keys, keys.KeyChecks = fake_keys()
 
-const live_kiosk = Config {
+pub const live_kiosk = Config {
   stages: [
     Stage { name: "kernel", weight: 1 },
     Stage { name: "mount", weight: 1 },
@@ -24,11 +24,14 @@ const live_kiosk = Config {
   live: true,
 }
 
-const usual_ms: List<Int> = [2_000, 2_000, 6_000, 10_000]
+pub const usual_ms: List<Int> = [2_000, 2_000, 6_000, 10_000]
 
 // Returns the operator and the device of a fleet that has booted five times in `past_ms`, or never
 // if that's empty.
-fn live_fleet(past_ms: [Int] = usual_ms, config: Config = live_kiosk) -> (TestClient, TestClient) {
+pub fn live_fleet(
+  past_ms: [Int] = usual_ms,
+  config: Config = live_kiosk,
+) -> (TestClient, TestClient) {
   ann = new_operator("ann")
   expect put_kiosk(ann, config).status() == 204
   device = new_device(ann, "lobby")
@@ -40,7 +43,7 @@ fn live_fleet(past_ms: [Int] = usual_ms, config: Config = live_kiosk) -> (TestCl
   (ann, device)
 }
 
-data Shown { percent: Int, time_left_ms: Int?, pace_percent: Int?, is_late: Bool }
+pub data Shown { percent: Int, time_left_ms: Int?, pace_percent: Int?, is_late: Bool }
 Shown is json.Json
 
 fn shown(reply: Reply) -> Shown { json.decode<Shown>(reply.body) }
@@ -50,9 +53,9 @@ fn bar(percent: Int, left_ms: Int?, pace: Int?, is_late: Bool = false) -> Shown 
 }
 
 // One boot's splash screen.
-data Screen { device: TestClient, started: Reply, run: Int }
+pub data Screen { device: TestClient, started: Reply, run: Int }
 
-fn Screen.new(device: TestClient) -> Screen {
+pub fn Screen.new(device: TestClient) -> Screen {
   started = post_run(device)
   Screen { device, started, run: started.int_at("run_id") }
 }
@@ -62,7 +65,7 @@ fn Screen.report(self, stage: Str, ms: Int) -> Shown {
 }
 
 // Reports the first stages, and returns the last reply.
-fn Screen.report_all(self, durations_ms: [Int]) -> Shown {
+pub fn Screen.report_all(self, durations_ms: [Int]) -> Shown {
   var latest = shown(@started)
   for at, ms in durations_ms { latest = @report(live_kiosk.stages[at].name, ms) }
   latest
@@ -70,12 +73,16 @@ fn Screen.report_all(self, durations_ms: [Int]) -> Shown {
 
 fn Screen.ask(self) -> Shown { shown(@device.get("/runs/{@run}/estimate")) }
 
-// `move_clock` can fall short by part of a millisecond.
 fn Screen.ask_after(self, time: Duration) -> Shown {
+  let_pass(time)
+  @ask()
+}
+
+// `move_clock` can fall short by part of a millisecond.
+pub fn let_pass(time: Duration) {
   then = Clock.now() + time
   move_clock(time)
   if Clock.now() < then { move_clock(1ms) }
-  @ask()
 }
 
 test "the bar moves through each stage, and creeps on once that's overdue" {

@@ -33,7 +33,7 @@ claim never uses Db.write except [
 
 claim never uses starting.insert_run except [runs.find_or_add_run]
 claim never uses runs.find_or_add_run except [runs.start_run]
-claim never uses runs.save_run except [runs.report_stage]
+claim never uses runs.save_run except [runs.report_stage, runs.record_retry]
 claim never uses runs.save_shown except [runs.show]
 
 // A run has just the facts, config and device of the request that started it. These go from what

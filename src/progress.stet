@@ -177,6 +177,13 @@ pub fn Progress.after_report(self, stage: Str, duration_ms: Millis) -> Progress 
   self
 }
 
+// Returns false for the current stage, and refuses one that the run hasn't got to.
+pub fn Progress.has_reported(self, stage: Str) -> Bool {
+  at = @position_of(stage) else fail Refusal.unknown_stage
+  if at > @durations_ms.size { fail Refusal.out_of_order }
+  at < @durations_ms.size
+}
+
 fn Progress.position_of(self, stage: Str) -> Int? {
   claim (result is none) == @plan.stages.all(planned => planned.name != stage)
   claim if result is some(at) {

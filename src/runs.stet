@@ -1,5 +1,5 @@
-// A device starts a run as it boots, reports each stage that it finishes, and asks for its
-// estimate.
+// A device starts a run as it boots, reports each stage that it finishes or begins again, and asks
+// for its estimate.
 import error
 import json { Json }
 import sql { Row }
@@ -25,9 +25,11 @@ const may_wait: http.Options = http.Options { time_limit: 30s }
 pub fn add_routes(edit router: http.Router<Text>) {
   router.with(access.for_devices, group => {
     // No reply is stored for a repeat, since it could have a lower percentage than one that the
-    // device has seen since. A start looks at its own key, and a report is safe to run again.
+    // device has seen since. A start looks at its own key, and a report or a retry is safe to run
+    // again.
     group.with(may_wait, starts => starts.write("POST /runs", start_run))
     group.change("POST /runs/:id/stages", report_stage, key: :ignored)
+    group.write("POST /runs/:id/retries", retry_stage)
     group.read("GET /runs/:id/estimate", show_estimate)
   })
 }
@@ -43,21 +45,28 @@ data Run is Row {
   basis: json.AsText<Basis>,
   durations_ms: List<Millis>,
   attempt: Attempt,        // of the current stage
-  stage_began_at: Moment,  // when the run started, or last reported a new stage
+  stage_began_at: Moment,  // when that attempt began
   shown_ms: Size,          // how long the current stage had lasted when its live bar last moved
+  shown_attempt: Attempt,  // the attempt that had lasted that long
 }
 
 fn Run.progress(self) -> Progress { Progress { plan: @plan.value, durations_ms: @durations_ms } }
 
-// Another server's clock may be ahead of this one's, and a clock may be set back. So a stage has
-// always lasted at least as long as its bar has shown.
-fn Run.in_stage_ms(self, now: Moment) -> Size { max((now - @stage_began_at).ms(), @shown_ms) }
+// Another server's clock may be ahead of this one's, and a clock may be set back. So an attempt has
+// always lasted at least as long as it had when it last moved the bar.
+fn Run.in_stage_ms(self, now: Moment) -> Size {
+  max((now - @stage_began_at).ms(), if @shown_attempt == @attempt { @shown_ms } else { 0 })
+}
+
+// A retry restarts the stage's clock, but mustn't take the bar back. So the bar waits until the new
+// attempt has lasted as long as what it has shown.
+fn Run.bar_ms(self, now: Moment) -> Size { max(@in_stage_ms(now), @shown_ms) }
 
 // Returns the least that any reply may show from now on.
 fn Run.kept_percent(self) -> Int { @progress().percent_at(@shown_ms) }
 
 fn Run.has_bar_moved(self, now: Moment) -> Bool {
-  @plan.value.is_live and @progress().percent_at(@in_stage_ms(now)) > @kept_percent()
+  @plan.value.is_live and @progress().percent_at(@bar_ms(now)) > @kept_percent()
 }
 
 data Estimate {
@@ -87,12 +96,14 @@ fn Run.estimate(self, now: Moment) -> Estimate {
   claim result.has_enough_runs == @basis.value.has_enough_runs
   claim result.run_id == @id and result.facts == @facts
 
-  // It names the first stage that hasn't been reported, and counts down from when that began.
+  // It names the first stage that hasn't been reported, and counts down from when its attempt
+  // began.
   claim result.next_stage == @plan.value.stages.get(@durations_ms.size)?.name
   claim if result.next_stage is none { result.attempt is none } else { result.attempt == @attempt }
-  spec lasted_ms = max((now - @stage_began_at).ms(), @shown_ms)
+  spec least_ms = if @shown_attempt == @attempt { @shown_ms } else { 0 }
+  spec lasted_ms = max((now - @stage_began_at).ms(), least_ms)
   claim result.time_left_ms == @progress().time_left_ms(lasted_ms)
-  claim result.percent == @progress().percent_at(lasted_ms)
+  claim result.percent == @progress().percent_at(max(lasted_ms, @shown_ms))
   claim result.is_late == @progress().is_late(lasted_ms)
   claim result.pace_percent == @progress().pace_percent()
   claim @plan.value.is_live or (result.pace_percent is none and not result.is_late)
@@ -103,7 +114,7 @@ fn Run.estimate(self, now: Moment) -> Estimate {
   (progress, basis) = (@progress(), @basis.value)
   Estimate {
     run_id: @id,
-    percent: progress.percent_at(in_stage_ms),
+    percent: progress.percent_at(@bar_ms(now)),
     time_left_ms: progress.time_left_ms(in_stage_ms),
     pace_percent: progress.pace_percent(),
     is_late: progress.is_late(in_stage_ms),
@@ -125,7 +136,7 @@ fn show(device: Device, run: Run, now: Moment) -> Estimate {
     owner.id == device.id and identical(shown, run) and run.plan.value.is_live
   }
 
-  if run.has_bar_moved(now) { save_shown(device, run, run.in_stage_ms(now)) }
+  if run.has_bar_moved(now) { save_shown(device, run, run.bar_ms(now)) }
   run.estimate(now)
 }
 
@@ -353,9 +364,16 @@ fn report_stage(caller: SignedIn<Text>, edit tx: Tx, id: Id<Runs>, report: Repor
   if is_repeat and not run.has_bar_moved(now) { return run.estimate(now) }
 
   updated = if is_repeat {
-    Run { ..run, shown_ms: run.in_stage_ms(now) }
+    Run { ..run, shown_ms: run.bar_ms(now), shown_attempt: run.attempt }
   } else {
-    Run { ..run, durations_ms: next.durations_ms, attempt: 1, stage_began_at: now, shown_ms: 0 }
+    Run {
+      ..run,
+      durations_ms: next.durations_ms,
+      attempt: 1,
+      stage_began_at: now,
+      shown_ms: 0,
+      shown_attempt: 1,
+    }
   }
 
   save_run(edit tx, device, run, updated)
@@ -366,6 +384,31 @@ spec fn Run.holds(self, report: Report) -> Bool {
   any at, stage in @plan.value.stages {
     stage.name == report.stage and @durations_ms.get(at) == report.duration_ms
   }
+}
+
+type LaterAttempt = Int where 2 <= it <= max_attempt
+
+data Retry is Json { stage: StageName, attempt: LaterAttempt }
+
+fn retry_stage(caller: SignedIn<Text>, id: Id<Runs>, retry: Retry) -> Estimate {
+  (run, now) = db.transaction(tx => record_retry(caller, edit tx, id, retry))
+  show(access.device_of(caller), run, now)
+}
+
+// Returns the run as it's left, and the time of this retry.
+fn record_retry(caller: SignedIn<Text>, edit tx: Tx, id: Id<Runs>, retry: Retry) -> (Run, Moment) {
+  device = access.lock_device(edit tx, caller)
+  run = lock_run(edit tx, device, id)
+  now = Clock.now()
+  updated = run.after_retry(retry, now) catch refusal { fail explain(refusal) }
+  if updated.attempt != run.attempt { save_run(edit tx, device, run, updated) }
+  (updated, now)
+}
+
+// Messages get repeated and delayed, so only a higher attempt of the current stage changes the run.
+fn Run.after_retry(self, retry: Retry, now: Moment) -> Run {
+  if @progress().has_reported(retry.stage) or retry.attempt <= @attempt { return self }
+  Run { ..self, attempt: retry.attempt, stage_began_at: now }
 }
 
 fn explain(refusal: Refusal) -> error.Error {
@@ -400,9 +443,12 @@ fn save_run(edit tx: Tx, device: Device, was: Run, updated: Run) {
 // The run needn't be locked. If it has since gone on to another stage or shown more, its bar is
 // already at least as high, and this changes nothing. So it's harmless to repeat, as a write beside
 // the request has to be. Were the estimate's route a `write`, each call would log an audit line.
+//
+// If the stage has since been retried, the bar still has to be kept. The attempt that's saved with
+// it keeps that time off the new attempt's clock.
 fn save_shown(device: Device, run: Run, shown_ms: Size) {
   _ = db.beside_the_request(() => db.execute("""
-    update {access.own_runs(device)} set shown_ms = {shown_ms}
+    update {access.own_runs(device)} set shown_ms = {shown_ms}, shown_attempt = {run.attempt}
     where id = {run.id} and cardinality(durations_ms) = {run.durations_ms.size}
       and shown_ms < {shown_ms}
     """))

@@ -104,6 +104,13 @@ pub fn post_report(device: TestClient, run: Int, stage: Str, duration_ms: Int) -
   device.post("/runs/{run}/stages", report)
 }
 
+pub fn post_retry(device: TestClient, run: Int, stage: Str, attempt: Int) -> Reply {
+  device.post(
+    "/runs/{run}/retries",
+    json.object().put("stage", stage).put("attempt", attempt).finish(),
+  )
+}
+
 pub fn percent_of(device: TestClient, run: Int) -> Int {
   device.get("/runs/{run}/estimate").int_at("percent")
 }

@@ -1,0 +1,174 @@
+// A unit that begins a stage again. As in live.tests, the server's clock is only moved by hand.
+import json
+import keys
+import server/scenarios { Reply, TestClient, kill, move_clock, start }
+import ./configs { Config }
+import ./live { Screen, let_pass, live_fleet, live_kiosk, usual_ms }
+import ./scenes { fake_keys, new_device, post_report, post_retry, with_new_key, with_server }
+
+with scenarios
+with Keys, keys.KeyChecks = fake_keys()
+
+const still_kiosk = Config { ..live_kiosk, live: false }
+
+data Seen { percent: Int, time_left_ms: Int?, attempt: Int?, is_late: Bool }
+Seen is json.Json
+
+fn seen(reply: Reply) -> Seen {
+  expect reply.status() == 200
+  json.decode<Seen>(reply.body)
+}
+
+fn bar(percent: Int, left_ms: Int?, attempt: Int?, is_late: Bool = false) -> Seen {
+  Seen { percent, time_left_ms: left_ms, attempt, is_late }
+}
+
+fn retry(screen: Screen, stage: Str, attempt: Int) -> Seen {
+  seen(post_retry(screen.device, screen.run, stage, attempt))
+}
+
+fn report(screen: Screen, stage: Str, ms: Int) -> Seen {
+  seen(post_report(screen.device, screen.run, stage, ms))
+}
+
+fn ask(screen: Screen, after: Duration = 0s) -> Seen {
+  let_pass(after)
+  seen(screen.device.get("/runs/{screen.run}/estimate"))
+}
+
+fn screen_in_network(device: TestClient) -> Screen {
+  screen = Screen(device)
+  _ = screen.report_all(usual_ms[..2])
+  screen
+}
+
+test "a higher attempt restarts the stage's clock, and a repeated or late one doesn't" {
+  with_server(() => {
+    (ann, device) = live_fleet(config: still_kiosk)
+    screen = screen_in_network(device)
+    expect ask(screen, after: 5s) == bar(20, 11_000, attempt: 1)
+    expect retry(screen, "network", 2) == bar(20, 16_000, attempt: 2)
+    expect ask(screen, after: 1s) == bar(20, 15_000, attempt: 2)
+
+    expect retry(screen, "network", 2) == bar(20, 15_000, attempt: 2)
+    expect retry(screen, "network", 5) == bar(20, 16_000, attempt: 5)
+    let_pass(2s)
+    expect retry(screen, "network", 3) == bar(20, 14_000, attempt: 5)
+    kill()
+    start([])
+    expect ask(screen) == bar(20, 14_000, attempt: 5)
+
+    expect report(screen, "network", 8_000) == bar(50, 10_000, attempt: 1)
+    let_pass(3s)
+    expect retry(screen, "network", 6) == bar(50, 7_000, attempt: 1)
+    expect report(screen, "app", 10_000) == bar(100, 0, attempt: none)
+    expect retry(screen, "app", 2) == bar(100, 0, attempt: none)
+    listed = ann.get("/configs/kiosk/runs")
+    expect listed.json_at("items.0.durations_ms") == "[2000,2000,8000,10000]"
+  })
+}
+
+test "a stage that's retried is no longer late, until the new attempt is" {
+  with_server(() => {
+    screen = Screen(live_fleet([2_000, 2_000, 6_000, 0]).1)
+    _ = screen.report_all(usual_ms[..3])
+    expect ask(screen, after: 1m) == bar(91, 0, attempt: 1, is_late: true)
+    expect retry(screen, "app", 2) == bar(91, 0, attempt: 2)
+    expect ask(screen, after: 1s) == bar(91, 0, attempt: 2)
+    expect ask(screen, after: 1ms) == bar(91, 0, attempt: 2, is_late: true)
+  })
+}
+
+test "a stage can be retried with no past boots" {
+  with_server(() => {
+    screen = Screen(live_fleet([], still_kiosk).1)
+    expect retry(screen, "kernel", 1_000) == bar(0, none, attempt: 1_000)
+    expect report(screen, "kernel", 1_000) == bar(10, 9_000, attempt: 1)
+    expect ask(screen, after: 500ms) == bar(10, 8_500, attempt: 1)
+    expect retry(screen, "mount", 2) == bar(10, 9_000, attempt: 2)
+  })
+}
+
+test "a retry that's refused changes nothing" {
+  with_server(() => {
+    (ann, device) = live_fleet(config: still_kiosk)
+    (screen, neighbor) = (screen_in_network(device), new_device(ann, "neighbor"))
+    let_pass(5s)
+    (early, unknown) =
+      (post_retry(device, screen.run, "app", 2), post_retry(device, screen.run, "wifi", 2))
+    expect early.status() == 409 and early.text_at("code") == "out_of_order"
+    expect unknown.status() == 400 and unknown.text_at("code") == "unknown_stage"
+
+    path = "/runs/{screen.run}/retries"
+    expect device.post(path, `{"stage":"network"}`).status() == 400
+    for attempt in ["1", "1001", "2.5", "0", "-2", "null", `"2"`] {
+      expect device.post(path, "\{\"stage\":\"network\",\"attempt\":{attempt}\}").status() == 400
+    }
+
+    expect post_retry(neighbor, screen.run, "network", 2).status() == 404
+    expect post_retry(ann, screen.run, "network", 2).status() == 401
+    rekeyed = with_new_key(ann, 1)
+    expect post_retry(device, screen.run, "network", 2).status() == 401
+    expect ask(Screen { ..screen, device: rekeyed }) == bar(20, 11_000, attempt: 1)
+  })
+}
+
+// ## A live bar never goes down
+
+test "a retry restarts a live run's time left, and its bar waits for the new attempt" {
+  with_server(() => {
+    screen = screen_in_network(live_fleet().1)
+    expect ask(screen, after: 5s) == bar(42, 11_000, attempt: 1)
+    expect retry(screen, "network", 2) == bar(42, 16_000, attempt: 2)
+    expect ask(screen, after: 1s) == bar(42, 15_000, attempt: 2)
+    expect ask(screen, after: 5s) == bar(47, 10_000, attempt: 2)
+    expect ask(screen, after: 8s) == bar(48, 10_000, attempt: 2, is_late: true)
+    expect retry(screen, "network", 3) == bar(48, 16_000, attempt: 3)
+
+    kill()
+    start([])
+    expect report(screen, "mount", 2_000) == bar(48, 16_000, attempt: 3)
+    expect report(screen, "network", 19_000) == bar(50, 10_000, attempt: 1)
+    expect ask(screen, after: 5s) == bar(72, 5_000, attempt: 1)
+  })
+}
+
+test "the retry in README.md" {
+  with_server(() => {
+    screen = Screen(live_fleet().1)
+    _ = screen.report_all([4_000, 4_000])
+    expect ask(screen, after: 6s) == bar(33, 26_000, attempt: 1)
+    expect retry(screen, "network", 2) == bar(33, 32_000, attempt: 2)
+    expect ask(screen, after: 6s).percent == 33 and ask(screen, after: 250ms).percent == 34
+  })
+}
+
+test "a bar only waits at what a reply has shown" {
+  with_server(() => {
+    screen = screen_in_network(live_fleet().1)
+    let_pass(5s)
+    expect retry(screen, "network", 2) == bar(20, 16_000, attempt: 2)
+    expect ask(screen, after: 1s) == bar(24, 15_000, attempt: 2)
+  })
+}
+
+test "a later attempt's bar and clock are kept for a server whose clock is behind" {
+  way = each(0..4)
+  with_server(() => {
+    screen = screen_in_network(live_fleet().1)
+    _ = ask(screen, after: 1s)
+    _ = retry(screen, "network", 2)
+    let_pass(5s)
+    moved = match way {
+      0 => ask(screen)
+      1 => report(screen, "mount", 2_000)
+      2 => retry(screen, "mount", 2)
+      else => retry(screen, "network", 2)
+    }
+
+    expect moved == bar(42, 11_000, attempt: 2)
+    move_clock(-1h)
+    expect ask(screen) == moved
+    expect retry(screen, "network", 3) == bar(42, 16_000, attempt: 3)
+  })
+}
