@@ -8,7 +8,7 @@ import server/scenarios { TestClient }
 import ./configs { Config }
 import ./scenes {
   Boot, begin_run, complete_run, fake_keys, kiosk, new_device, new_fleet, percent_of, post_report,
-  post_run, put_kiosk, with_server,
+  post_retry, post_run, put_kiosk, with_server,
 }
 
 with scenarios
@@ -139,6 +139,7 @@ fn set_up_fleet(name: Str) -> Customer {
   complete_run(device, Boot { firmware: "{name} 1.0" })
   run = begin_run(device, Boot { firmware: "{name} 2.0" })
   _ = post_report(device, run, "kernel", 5)
+  _ = post_retry(device, run, "network", 2)
   _ = percent_of(device, run)
   _ = operator.put("/configs/{name}", json.encode(kiosk))
   complete_run(device, Boot { config: name, firmware: "{name} 1.0" })

@@ -1,7 +1,8 @@
 // A unit that begins a stage again. As in live.tests, the server's clock is only moved by hand.
 import json
 import keys
-import server/scenarios { Reply, TestClient, kill, move_clock, start }
+import tasks
+import server/scenarios { Reply, TestClient, kill, move_clock, start, wait }
 import ./configs { Config }
 import ./live { Screen, let_pass, live_fleet, live_kiosk, usual_ms }
 import ./scenes { fake_keys, new_device, post_report, post_retry, with_new_key, with_server }
@@ -170,5 +171,91 @@ test "a later attempt's bar and clock are kept for a server whose clock is behin
     move_clock(-1h)
     expect ask(screen) == moved
     expect retry(screen, "network", 3) == bar(42, 16_000, attempt: 3)
+  })
+}
+
+// ## Races and faults
+
+test "when retries race, they're all accepted and the highest attempt is kept" {
+  with_server(() => {
+    (_, device) = live_fleet()
+    attempts = [3, 2, 5, 5, 4, 2]
+
+    // The requests only overlap once the server has opened enough connections.
+    for _ in 0..5 {
+      screen = screen_in_network(device)
+      _ = tasks.map_index(attempts.size, at => {
+        expect retry(screen, "network", attempts[at]).attempt is some(now) and now >= attempts[at]
+      })
+
+      expect ask(screen, after: 1s) == bar(24, 15_000, attempt: 5)
+    }
+  })
+}
+
+// Holds back one of two tasks. Which one, and by how long, depends on `lead_ms`.
+fn stagger(task: Int, lead_ms: Int) {
+  wait(Duration.from_ms(max(if task == 0 { lead_ms } else { -lead_ms }, 0)))
+}
+
+test "a retry that races with its stage's report leaves the next stage at attempt 1" {
+  set_time_limit(2m)
+  with_server(() => {
+    (ann, device) = live_fleet()
+    for lead_ms in -20..=20 {
+      screen = screen_in_network(device)
+      _ = tasks.map_index(2, task => {
+        stagger(task, lead_ms)
+        if task == 0 {
+          expect report(screen, "network", 6_000) == bar(50, 10_000, attempt: 1)
+        } else {
+          expect [bar(20, 16_000, attempt: 2), bar(50, 10_000, attempt: 1)].has(
+            retry(screen, "network", 2)
+          )
+        }
+      })
+
+      expect ask(screen) == bar(50, 10_000, attempt: 1)
+      listed = ann.get("/configs/kiosk/runs?limit=1")
+      expect listed.json_at("items.0.durations_ms") == "[2000,2000,6000]"
+    }
+  })
+}
+
+test "asking during a retry keeps the bar, and doesn't carry the old attempt's time into the new" {
+  set_time_limit(2m)
+  with_server(() => {
+    (_, device) = live_fleet()
+    for lead_ms in -40..=10 {
+      screen = screen_in_network(device)
+      let_pass(5s)
+      percents = tasks.map_index(2, task => {
+        stagger(task, lead_ms)
+        if task == 0 { retry(screen, "network", 2).percent } else { ask(screen).percent }
+      })
+
+      expect ask(screen) == bar(max(percents[0], percents[1]), 16_000, attempt: 2)
+    }
+  })
+}
+
+test "a retry that's sent again through faults restarts the clock once, and keeps the bar" {
+  set_time_limit(5m)
+  with_server(() => {
+    screen = screen_in_network(live_fleet().1)
+    expect ask(screen, after: 1h) == bar(49, 10_000, attempt: 1, is_late: true)
+    var was_answered = false
+    simulate(() => {
+      was_answered = post_retry(screen.device, screen.run, "network", 2).end is :status(200)
+    })
+
+    was_saved = ask(screen, after: 1m).attempt == 2
+    expect was_saved or not was_answered
+    expect retry(screen, "network", 2)
+      == if was_saved {
+        bar(49, 10_000, attempt: 2, is_late: true)
+      } else {
+        bar(49, 16_000, attempt: 2)
+      }
   })
 }
