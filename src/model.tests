@@ -4,7 +4,7 @@ import json
 import keys
 import server/scenarios { Reply, TestClient, kill, main_host, move_clock, start }
 import ./scenes {
-  Boot, copy_run, fake_keys, new_device, new_fleet, post_report, post_run, with_server,
+  Boot, copy_run, fake_keys, new_device, new_fleet, post_report, post_retry, post_run, with_server,
 }
 
 with scenarios
@@ -53,8 +53,9 @@ data Run {
   relaxed: List<Condition> = [],
   past: List<List<Int>> = [],
   durations: List<Int> = [],
-  clock: Duration = 0s,  // the server's time less that when the current stage began
-  moved_at: Int = 0,     // how long the stage had lasted when a reply last moved its bar
+  attempt: Int = 1,
+  clock: Duration = 0s,  // the server's time less that when the current attempt began
+  moved_at: Int = 0,     // how long the attempt had lasted when a reply last moved its bar
   highest: Int = 0,      // the highest percentage in any reply
 }
 
@@ -151,6 +152,7 @@ fn Run.bar(self) -> Bar {
 
   (a, b) = (bar.percent, @percent_after(done + 1))
   while (bar.percent + 1 - a) * under <= (b - a) * over { bar.percent += 1 }
+  if @attempt > 1 { bar.percent = max(bar.percent, @highest) }
   Bar { ..bar, is_late: t > 2 * e + 1_000 }
 }
 
@@ -183,6 +185,7 @@ fn expect_estimate(reply: Reply, edit run: Run) {
   run.highest = bar.percent
 
   expect reply.json_at("next_stage") == json.encode(run.config.names.get(run.durations.size))
+  expect reply.json_at("attempt") == if run.is_finished() { "null" } else { "{run.attempt}" }
   expect reply.json_at("filter") == json.encode(spelled(run.filter()))
   expect reply.json_at("relaxed") == json.encode(spelled(run.relaxed))
   expect reply.int_at("past_runs") == run.past.size
@@ -221,13 +224,30 @@ fn Both.report(edit self, number: Int, stage: Int, ms: Int) {
 
   if stage == run.durations.size {
     run.durations.push(ms)
-    (run.clock, run.moved_at) = (0s, 0)
+    (run.attempt, run.clock, run.moved_at) = (1, 0s, 0)
   }
 
   if run.durations.get(stage) == ms {
     expect_estimate(reply, edit run)
   } else {
     expect reply.status() == 409
+  }
+}
+
+fn Both.retry(edit self, number: Int, stage: Int, attempt: Int) {
+  edit run = @runs[number]
+  name = run.config.names.get(stage) else "unknown"
+  reply = post_retry(@units[Int(run.facts.unit)], run.id, name, attempt)
+  if name == "unknown" or attempt < 2 {
+    expect reply.status() == 400
+  } else if stage > run.durations.size {
+    expect reply.status() == 409
+  } else {
+    if stage == run.durations.size and attempt > run.attempt {
+      (run.attempt, run.clock, run.moved_at) = (attempt, 0s, 0)
+    }
+
+    expect_estimate(reply, edit run)
   }
 }
 
@@ -263,6 +283,7 @@ type Action =
   | crash
   | ask(ClockStep, Small)
   | toggle_live
+  | retry(Small, Small, Small)
 
 type Actions = List<Action> where 8 <= it.size <= 24
 
@@ -301,6 +322,7 @@ fn Both.act(edit self, action: Action) {
       @step_clock(step)
       @ask(@recent(back))
     }
+    :retry(back, stage, more) => @retry(@recent(back), stage, 1 + more)
     :toggle_live => @configure(Config { ..@config, live: not @config.live })
     :set_filter(kept, relaxed, more) => {
       relax = Set.of(relaxed).keys()
@@ -345,7 +367,7 @@ test "every estimate agrees with a plain model" (actions: Actions, live: Bool) {
 // ## Live boots
 
 // Each of these is one request in a live boot, after a step of the clock.
-type Request = ask | report_next(StageMs) | repeat_report | repeat_start
+type Request = ask | report_next(StageMs) | repeat_report | repeat_start | retry(Small) | late_retry
 type StageMs = Int where 0 <= it <= 3_000
 type Requests = List<(ClockStep, Request)> where 20 <= it.size <= 40
 type Past = List<[StageMs; 6]> where it.size <= 3
@@ -374,6 +396,8 @@ test "every reply in a live boot agrees with the model" (past: Past, requests: R
         :report_next(ms) => both.report(past.size, done.size, ms)
         :repeat_report => if done.first() is some(ms) { both.report(past.size, 0, ms) }
         :repeat_start => both.act(:repeat_start(0))
+        :retry(more) => both.retry(past.size, done.size, both.runs[past.size].attempt + more - 1)
+        :late_retry => both.retry(past.size, done.size - 1, 1_000)
       }
     }
   })
