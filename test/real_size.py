@@ -45,6 +45,11 @@ def test_largest_live_config(operator):
     print(f"the largest estimate took {time.monotonic() - began:.3f} s")
     assert (estimate["percent"], estimate["is_late"], estimate["time_left_ms"]) == (90, True, 9 * DAY_MS), estimate
 
+    began = time.monotonic()
+    estimate = call(key, "POST", f"/runs/{run}/retries", {"stage": stages[90]["name"], "attempt": 1_000})
+    print(f"the largest retry took {time.monotonic() - began:.3f} s")
+    assert (estimate["attempt"], estimate["is_late"], estimate["time_left_ms"]) == (1_000, False, 10 * DAY_MS), estimate
+
 
 def test_fleet_boots_at_once(operator):
     stages = [{"name": name, "weight": 1} for name in ["kernel", "network", "app"]]

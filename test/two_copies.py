@@ -1,7 +1,8 @@
 #!/usr/bin/env python3
 # A fleet of live screens asks two copies of the server in turn, five times a second. The copies
 # share this machine's clock, so to stand in for clocks that disagree, the time at which each stage
-# began keeps being moved back and forth behind their backs.
+# began keeps being moved back and forth behind their backs. Every other stage is retried, and
+# each copy is told of that.
 import itertools
 import time
 from concurrent.futures import ThreadPoolExecutor
@@ -19,8 +20,13 @@ def watch_boot(key):
     run = start_run(key, "kiosk")["run_id"]
     seen = []
     for done, stage in enumerate(STAGES):
-        for _ in range(10):
+        for tick in range(10):
             time.sleep(0.2)
+            if done % 2 == 1 and tick in (6, 7):
+                retry = {"stage": stage["name"], "attempt": 2}
+                estimate = call(key, "POST", f"/runs/{run}/retries", retry, port=PORT + tick % 2)
+                assert estimate["attempt"] == 2, estimate
+                seen.append(estimate["percent"])
             seen.append(call(key, "GET", f"/runs/{run}/estimate", port=next(ports))["percent"])
             assert 25 * done <= seen[-1] < 25 * (done + 1), seen
         report = {"stage": stage["name"], "duration_ms": STAGE_MS}
