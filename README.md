@@ -67,7 +67,7 @@ Say that `kernel`, `mount`, `network` and `app` have the weights 1, 1, 3 and 5, 
 - **The percentage** is A + (B − A) × f, rounded down, where A is that of the stages reported so far and B that of the next report. If the stage is expected to take e ms and has lasted t, f is 0.9 × t ÷ e until t reaches e, and then 1 − 0.1 × e ÷ t. It's 0 if e is 0 or unknown. So an overdue stage creeps on, and only its report takes the bar to B.
 - **`is_late`** is true while t is more than 2 × e + 1,000 ms, and false if e is unknown or the run has finished.
 
-**A screen should ask four times a second,** with `GET /runs/:id/estimate`, and wait for each reply before it asks again. That has no rate limit, and reads only its own run however long the history is. Don't poll by repeating the start, which searches and counts toward the 600 an hour. Show the highest percentage so far, since the reply to a request that overlapped a report may arrive after that report's.
+**A screen should ask four times a second,** with `GET /runs/:id/estimate`, and wait for each reply before it asks again. That has no rate limit, and reads only its own run however long the history is. Don't poll by repeating the start, which searches and counts toward the 600 an hour. Show the highest percentage so far, since the reply to a request that overlapped a report or a retry may arrive out of order.
 
 **With several copies of the server,** each reads t from its own clock. A reply that moves the bar is saved first, so no copy shows less afterward. But a clock that's ahead makes the bar jump and a stage late too soon, and one that's behind holds the bar still, so keep them in step. Upgrade every copy before you make a config live, since an older build shows only the reported stages.
 
@@ -98,7 +98,7 @@ Upgrade every copy of the server before units send retries. An older build doesn
 | Operator | `POST /devices`, `GET /devices` | Adds or lists devices |
 | Operator | `POST /devices/:id/key`, `DELETE /devices/:id/key` | Replaces or revokes a device's key. A new key needs `password`, from ten minutes after the login |
 | Device | `GET /device` | Returns the device's `id`, to check a key |
-| Device | `POST /runs` | Starts a run. Send an `idempotency-key` header, and a retry gets the same run with its current estimate |
+| Device | `POST /runs` | Starts a run. Send an `idempotency-key` header, and a repeat gets the same run with its current estimate |
 | Device | `POST /runs/:id/stages` | Reports the next stage. It's safe to repeat |
 | Device | `POST /runs/:id/retries` | Says that the current stage has begun again. It's safe to repeat |
 | Device | `GET /runs/:id/estimate` | Returns the estimate |
@@ -106,12 +106,13 @@ Upgrade every copy of the server before units send retries. An older build doesn
 A list has up to 100 `items`. Pass its `next` as `?after=` for the rest.
 
 ## What's proved, and what's tested
-**Proved,** for every plan (a run's stages, weights and past timings) and every order of reports:
+**Proved,** for every plan (a run's stages, weights and past timings) and every order of reports and retries:
 - The percentage is from 0 to 100, and that of the reported stages is the blend that's described above. No report lowers it. It's 100 exactly when every stage has been reported, and only the final stage's report takes it there.
-- A start, a repeated start, a report and a request for the estimate each reply with the percentage, filter and count of the run as that request read or saved it. A later state of a run never gives a lower percentage, whatever the clocks say. For a live run, that supposes that a bar which moved was saved. It's proved that no such reply is made without sending that to be saved, and the statement itself is only tested.
-- A live bar follows the formula above, and never falls as its stage goes on. Time alone never completes a stage: the bar is at least A, and below B unless they're equal. A new report's reply shows just B. A run that isn't live only moves at a report, has no pace and is never late.
+- A start, a repeated start, a report, a retry and a request for the estimate each reply with the percentage, filter and count of the run as that request read or saved it. A later state of a run never gives a lower percentage, whatever the clocks say, and even after a retry. For a live run, that supposes that a bar which moved was saved. It's proved that no such reply is made without sending that to be saved, and the statement itself is only tested.
+- A live bar follows the formula above, or waits where an earlier attempt left it, and never falls as its stage goes on. Time alone never completes a stage: the bar is at least A, and below B unless they're equal. A new report's reply shows just B. A run that isn't live only moves at a report, has no pace and is never late.
 - The pace is the middle number that's described above, and one odd stage never changes it if the others took their median times. `is_late` follows its rule. With no past runs, the expected time that the bar and `is_late` go by is only tested.
-- A report is only saved once the device's key and the run have been locked. It adds its own duration to the next stage, and changes neither the earlier ones nor the run's facts, plan or filter. A repeat adds nothing, and doesn't restart the stage's clock. A report of the next stage is always sent to be saved, given that no two stages share a name, which is checked when a config is saved. The rule for reports always accepts a repeat with the same duration, however late.
+- A report is only saved once the device's key and the run have been locked. It adds its own duration to the next stage, and changes neither the earlier ones nor the run's facts, plan or filter. It leaves the new stage at attempt 1. A repeat adds nothing, keeps the attempt, and doesn't restart the stage's clock. A report of the next stage is always sent to be saved, given that no two stages share a name, which is checked when a config is saved. The rule for reports always accepts a repeat with the same duration, however late.
+- A retry is only saved once the device's key and the run have been locked. It's sent to be saved just when it's for a higher attempt of the current stage, and changes nothing but the attempt and when that began. So it never changes a reported duration, or which stage is next. Once one has been accepted, neither a repeat of it nor one for an earlier attempt or stage changes the run. The rule for retries accepts just those whose stage the run has got to.
 - Widening starts with the config's whole filter, and removes only the listed conditions, one at a time and in order. It stops as soon as enough runs are found or none is left to remove.
 - A new run is planned with the facts that its device sent, and its config's stages, weights and `live`. Its filter and its count are those of the last search, which asked for that config, those stages and those facts. `relaxed` is what was removed, and `has_enough_runs` says whether the count reached `min_runs`.
 - Whatever a route does in between, a run is only sent to be saved as it was planned in that same request, from the body that the server read and for a device whose key it checked. That happens after the key has been locked. That the run is for the locked key's device is checked on every call.
@@ -119,7 +120,7 @@ A list has up to 100 `items`. Pass its `next` as `?after=` for the rest.
 - Once a start has its turn, planning its run only fails if looking up its config or a search does.
 - Of the matching runs that a search found, it reads the durations of just those that the rule above picks. No device has more than its share of those, and if `min_runs` matched then at least that many are picked, so the share never widens a filter. Finding the latest 10,000, and reading the durations, are only tested.
 - Each stage's typical duration is a median of the runs that were used: at most half of them were quicker, and at most half were slower.
-- A reply names the first stage that hasn't been reported. Its time left is never negative, and is 0 at 100%. With past runs, it's the remaining stages' typical durations, each scaled by the pace if the run is live, less how long the current stage has lasted, up to that stage's own.
+- A reply names the first stage that hasn't been reported, and its attempt. Its time left is never negative, and is 0 at 100%. With past runs, it's the remaining stages' typical durations, each scaled by the pace if the run is live, less how long the current attempt has lasted, up to that stage's own.
 
 The compiler also checks that only five listed functions of this program write to the database, so a new way to write a run has to be added to that list, in src/main.stet.
 
@@ -127,7 +128,7 @@ The compiler also checks that only five listed functions of this program write t
 
 **Checked by the database on every write,** whoever makes it:
 - A run isn't deleted. Its device, config, facts, stage names, start time, plan, stated filter and reported durations don't change.
-- The time that a live bar has shown of a stage only goes back when another stage is reported.
+- A stage's attempt, and the time that a live bar has shown of it, only go back when another stage is reported.
 - A run has no more durations than stages, and each is from 0 to a day.
 - A run's device and config have the same operator.
 - A device or a config stays with its operator, and a config keeps its name.
@@ -136,9 +137,9 @@ The compiler also checks that only five listed functions of this program write t
 - That the statements find the right config and the latest runs that meet a condition, take their locks, and save and read back a run with just the values that they were given. That includes how text is compared.
 - That starts only share a search if it's for the same config, stages and filter, and began after they arrived.
 - That a slow search holds up nothing but starts, and that a key which is revoked during one saves no run.
-- That what a live bar has shown is saved through races and faults, and isn't carried into the next stage. Clocks that disagree are stood in for by setting one server's back and forth, and by moving a stage's start under two real copies.
+- That what a live bar has shown is saved through races and faults, and isn't carried into the next stage or a new attempt's clock. Clocks that disagree are stood in for by setting one server's back and forth, and by moving a stage's start under two real copies.
 - That a repeated start finds its run, and that no stored reply is sent in place of a new one.
-- That a stage's clock starts when the one before it is reported, the time left of a run that has no past runs, and that the median of an even number of runs is halfway between the middle two.
+- That a stage's clock starts when the one before it is reported and is back at 0 after a retry, the time left of a run that has no past runs, and that the median of an even number of runs is halfway between the middle two.
 - That only a device's own key reaches its runs, and that fleets are kept apart. Every route is called with and without a change to another fleet, and has to give the same replies. **One thing does leak:** the gaps in new ids show how many devices and runs the other fleets have in all (rule 6 in NOTES.md).
 
-The tests also compare the server with a plain model over generated histories, and include races, retries through crashes, the largest config, how many rows a start or an estimate reads from a long history, and 64 devices that boot at once. slow/fleet_starts_at_once.py, which is run by hand, starts 2,000 at once on a history of 500,000 runs. On four cores they're all answered within about 7 s. slow/fleet_asks.py, also run by hand, has 2,000 screens ask four times a second. On four cores that Postgres and the screens share, none is refused. Live ones get about 6,000 replies a second in all, with or without that history, and the slowest takes about a second.
+The tests also compare the server with a plain model over generated histories, and include races, requests that are sent again through crashes, the largest config, how many rows a start or an estimate reads from a long history, and 64 devices that boot at once. slow/fleet_starts_at_once.py, which is run by hand, starts 2,000 at once on a history of 500,000 runs. On four cores they're all answered within about 7 s. slow/fleet_asks.py, also run by hand, has 2,000 screens ask four times a second. On four cores that Postgres and the screens share, none is refused. Live ones get about 6,000 replies a second in all, with or without that history, and the slowest takes about a second.

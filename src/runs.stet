@@ -153,8 +153,8 @@ spec fn Estimate.is_kept_for(self, run: Run) -> Bool {
       and @percent == run.progress().percent_at(shown_ms))
 }
 
-// An update may only add durations and restart the stage's clock, or show more of the same stage.
-// The database checks that too.
+// An update may only add durations and restart the stage's clock, or go on to a higher attempt or
+// show more of the same stage. The database checks that too.
 spec fn Run.follows(self, earlier: Run) -> Bool {
   @id == earlier.id
     and @facts == earlier.facts
@@ -162,7 +162,8 @@ spec fn Run.follows(self, earlier: Run) -> Bool {
     and @basis.value == earlier.basis.value
     and earlier.durations_ms.size <= @durations_ms.size
     and @durations_ms[..earlier.durations_ms.size] == earlier.durations_ms
-    and (@durations_ms.size > earlier.durations_ms.size or @shown_ms >= earlier.shown_ms)
+    and (@durations_ms.size > earlier.durations_ms.size
+      or (@shown_ms >= earlier.shown_ms and @attempt >= earlier.attempt))
 }
 
 // So once an estimate is kept, one from a later read of the run is never lower, whatever the clocks
@@ -172,7 +173,7 @@ pub fn estimates_climb(earlier: Run, later: Run, then: Moment, now: Moment) -> B
 
   // If a live bar moved, it was saved, unless the run had already gone on to another stage.
   proved require not earlier.has_bar_moved(then)
-    or later.shown_ms >= earlier.in_stage_ms(then)
+    or later.shown_ms >= earlier.bar_ms(then)
     or later.durations_ms.size > earlier.durations_ms.size
 
   claim result
@@ -185,13 +186,9 @@ pub fn estimates_climb(earlier: Run, later: Run, then: Moment, now: Moment) -> B
   }
 
   prove if done == later_done { first <= second } by {
-    shown_ms = if earlier.has_bar_moved(then) {
-      earlier.in_stage_ms(then)
-    } else {
-      earlier.shown_ms
-    }
+    shown_ms = if earlier.has_bar_moved(then) { earlier.bar_ms(then) } else { earlier.shown_ms }
 
-    progress.bar_climbs_with_time(later.progress(), shown_ms, later.in_stage_ms(now))
+    progress.bar_climbs_with_time(later.progress(), shown_ms, later.bar_ms(now))
   }
 
   is_finished = later_done == later.plan.value.stages.size
@@ -319,7 +316,10 @@ fn report_stage(caller: SignedIn<Text>, edit tx: Tx, id: Id<Runs>, report: Repor
       and identical(was, run)
       and saved.follows(run)
       and if saved.durations_ms == run.durations_ms {
-        run.plan.value.is_live and run.holds(report) and saved.stage_began_at == run.stage_began_at
+        run.plan.value.is_live
+          and run.holds(report)
+          and saved.stage_began_at == run.stage_began_at
+          and saved.attempt == run.attempt
       } else {
         saved.durations_ms == run.durations_ms + [report.duration_ms]
           and run.plan.value.stages.get(run.durations_ms.size)?.name == report.stage
@@ -391,12 +391,51 @@ type LaterAttempt = Int where 2 <= it <= max_attempt
 data Retry is Json { stage: StageName, attempt: LaterAttempt }
 
 fn retry_stage(caller: SignedIn<Text>, id: Id<Runs>, retry: Retry) -> Estimate {
+  // The reply is made from the run as this retry left it.
+  claim if succeeds {
+    last record_retry(_, _, asked, sent) returned (run, _)
+      and asked == id
+      and sent == retry
+      and result.is_made_from(run)
+      and result.is_kept_for(run)
+  }
+
   (run, now) = db.transaction(tx => record_retry(caller, edit tx, id, retry))
   show(access.device_of(caller), run, now)
 }
 
 // Returns the run as it's left, and the time of this retry.
 fn record_retry(caller: SignedIn<Text>, edit tx: Tx, id: Id<Runs>, retry: Retry) -> (Run, Moment) {
+  // It only saves the run that it has locked, under a key that it has locked, and only for a higher
+  // attempt of the current stage. Nothing changes but the attempt and when that began.
+  claim before save_run(_, owner, was, saved) {
+    last access.lock_device(_, _) returned device
+      and device.id == owner.id
+      and last lock_run(_, asker, asked) returned run
+      and asker.id == device.id
+      and asked == id
+      and identical(was, run)
+      and run.is_restarted_by(retry)
+      and saved.follows(run)
+      and identical(saved, Run {
+        ..run,
+        attempt: retry.attempt,
+        stage_began_at: saved.stage_began_at,
+      })
+  }
+
+  // Such a retry is always saved, and its attempt begins now. Any other leaves the run as it was.
+  claim after lock_run(_, _, _) returned run {
+    if run.is_restarted_by(retry) { save_run called }
+  }
+
+  claim if succeeds {
+    (last save_run(_, _, _, saved) returned _
+        and identical(result.0, saved)
+        and saved.stage_began_at == result.1)
+      or (not save_run called and last lock_run(_, _, _) returned run and identical(result.0, run))
+  }
+
   device = access.lock_device(edit tx, caller)
   run = lock_run(edit tx, device, id)
   now = Clock.now()
@@ -407,8 +446,39 @@ fn record_retry(caller: SignedIn<Text>, edit tx: Tx, id: Id<Runs>, retry: Retry)
 
 // Messages get repeated and delayed, so only a higher attempt of the current stage changes the run.
 fn Run.after_retry(self, retry: Retry, now: Moment) -> Run {
+  // However late it is, a retry is accepted if the run has got to its stage.
+  claim succeeds == (@position_of(retry.stage) is some(at) and at <= @durations_ms.size)
+
   if @progress().has_reported(retry.stage) or retry.attempt <= @attempt { return self }
   Run { ..self, attempt: retry.attempt, stage_began_at: now }
+}
+
+spec fn Run.position_of(self, name: Str) -> Int? {
+  @plan.value.stages.find_where(stage => stage.name == name)
+}
+
+spec fn Run.is_restarted_by(self, retry: Retry) -> Bool {
+  @position_of(retry.stage) == @durations_ms.size and retry.attempt > @attempt
+}
+
+// Once a retry has been accepted, neither a repeat of it nor one that was sent before it changes
+// the run, whatever has happened in between.
+pub proof fn stale_retries_change_nothing(
+  run: Run,
+  newer: Retry,
+  then: Moment,
+  later: Run,
+  stale: Retry,
+  now: Moment,
+) {
+  require run.position_of(stale.stage) is some(at)
+    and run.position_of(newer.stage) is some(newer_at)
+    and (at < newer_at or (at == newer_at and stale.attempt <= newer.attempt))
+  require later.durations_ms.size <= later.plan.value.stages.size  // The database checks this.
+
+  claim if run.after_retry(newer, then) returns retried and later.follows(retried) {
+    later.after_retry(stale, now) returns kept and identical(kept, later)
+  }
 }
 
 fn explain(refusal: Refusal) -> error.Error {
