@@ -142,4 +142,4 @@ The compiler also checks that only five listed functions of this program write t
 - That a stage's clock starts when the one before it is reported and is back at 0 after a retry, the time left of a run that has no past runs, and that the median of an even number of runs is halfway between the middle two.
 - That only a device's own key reaches its runs, and that fleets are kept apart. Every route is called with and without a change to another fleet, and has to give the same replies. **One thing does leak:** the gaps in new ids show how many devices and runs the other fleets have in all (rule 6 in NOTES.md).
 
-The tests also compare the server with a plain model over generated histories, and include races, requests that are sent again through crashes, the largest config, how many rows a start or an estimate reads from a long history, and 64 devices that boot at once. slow/fleet_starts_at_once.py, which is run by hand, starts 2,000 at once on a history of 500,000 runs. On four cores they're all answered within about 7 s. slow/fleet_asks.py, also run by hand, has 2,000 screens ask four times a second. On four cores that Postgres and the screens share, none is refused. Live ones get about 6,000 replies a second in all, with or without that history, and the slowest takes about a second.
+The tests also compare the server with a plain model over generated histories, and include races, requests that are sent again through crashes, the largest config, how many rows a start or an estimate reads from a long history, and 64 devices that boot at once. slow/fleet_starts_at_once.py, which is run by hand, starts 2,000 at once on a history of 500,000 runs. On four cores they're all answered within about 7 s. slow/fleet_asks.py, also run by hand, has 2,000 screens ask four times a second. On four cores that Postgres and the screens share, none is refused. Live ones get 3,000 to 6,000 replies a second in all, depending on the machine and not on that history, and the slowest takes up to about 1.5 s.
