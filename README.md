@@ -106,25 +106,41 @@ Upgrade every copy of the server before units send retries. An older build doesn
 A list has up to 100 `items`. Pass its `next` as `?after=` for the rest.
 
 ## What's proved, and what's tested
-**Proved,** for every plan (a run's stages, weights and past timings) and every order of reports and retries:
-- The percentage is from 0 to 100, and that of the reported stages is the blend that's described above. No report lowers it. It's 100 exactly when every stage has been reported, and only the final stage's report takes it there.
-- A start, a repeated start, a report, a retry and a request for the estimate each reply with the percentage, filter and count of the run as that request read or saved it. A later state of a run never gives a lower percentage, whatever the clocks say, and even after a retry. For a live run, that supposes that a bar which moved was saved. It's proved that no such reply is made without sending that to be saved, and the statement itself is only tested.
-- A live bar follows the formula above, or waits where an earlier attempt left it, and never falls as its stage goes on. Time alone never completes a stage: the bar is at least A, and below B unless they're equal. A new report's reply shows just B. A run that isn't live only moves at a report, has no pace and is never late.
-- The pace is the middle number that's described above, and one odd stage never changes it if the others took their median times. `is_late` follows its rule. With no past runs, the expected time that the bar and `is_late` go by is only tested.
-- A report is only saved once the device's key and the run have been locked. It adds its own duration to the next stage, and changes neither the earlier ones nor the run's facts, plan or filter. It leaves the new stage at attempt 1. A repeat adds nothing, keeps the attempt, and doesn't restart the stage's clock. A report of the next stage is always sent to be saved, given that no two stages share a name, which is checked when a config is saved. The rule for reports always accepts a repeat with the same duration, however late.
-- A retry is only saved once the device's key and the run have been locked. It's sent to be saved just when it's for a higher attempt of the current stage, and changes nothing but the attempt and when that began. So it never changes a reported duration, or which stage is next. Once one has been accepted, neither a repeat of it nor one for an earlier attempt or stage changes the run. The rule for retries accepts just those whose stage the run has got to.
-- Widening starts with the config's whole filter, and removes only the listed conditions, one at a time and in order. It stops as soon as enough runs are found or none is left to remove.
-- A new run is planned with the facts that its device sent, and its config's stages, weights and `live`. Its filter and its count are those of the last search, which asked for that config, those stages and those facts. `relaxed` is what was removed, and `has_enough_runs` says whether the count reached `min_runs`.
-- Whatever a route does in between, a run is only sent to be saved as it was planned in that same request, from the body that the server read and for a device whose key it checked. That happens after the key has been locked. That the run is for the locked key's device is checked on every call.
-- One start saves at most one run. Over the whole request, only one transaction adds a run, and it adds at most one each time that it's tried. That rests on the library only trying a transaction again once it has been rolled back.
-- Once a start has its turn, planning its run only fails if looking up its config or a search does.
-- Of the matching runs that a search found, it reads the durations of just those that the rule above picks. No device has more than its share of those, and if `min_runs` matched then at least that many are picked, so the share never widens a filter. Finding the latest 10,000, and reading the durations, are only tested.
-- Each stage's typical duration is a median of the runs that were used: at most half of them were quicker, and at most half were slower.
-- A reply names the first stage that hasn't been reported, and its attempt. Its time left is never negative, and is 0 at 100%. With past runs, it's the remaining stages' typical durations, each scaled by the pace if the run is live, less how long the current attempt has lasted, up to that stage's own.
+**Proved,** for any stages, weights and past timings, any order of reports and retries, and whatever the clocks say.
 
-The compiler also checks that only five listed functions of this program write to the database, so a new way to write a run has to be added to that list, in src/main.stet.
+The estimate:
+- The percentage is from 0 to 100, and the reported stages give the one that's described above. It's 100 exactly when every stage has been reported.
+- It never goes down during a boot, even after a retry, as long as saving a live bar works. A reply that moves the bar is only made once that has been sent to be saved.
+- Each of the four routes that reply with an estimate gives the percentage, filter and `past_runs` of the run as that request read or saved it. It names the first stage that hasn't been reported, and its attempt.
+- The time left is never negative, and is 0 at 100%. With past runs, it follows the rules above.
+- A live bar follows the formula above, or waits where an earlier attempt left it. Time alone never completes a stage, and a new report takes the bar straight to that report's percentage.
+- The pace and `is_late` follow the rules above. One odd stage never changes the pace if the others took their median times.
+- A run that isn't live only moves at a report, has no pace and is never late.
 
-**The proofs stop** at the SQL statements and at what a handler returns. They know which values were passed to the function that sends a statement, and what it returned, but not what the statement does. They don't rule out a panic, which fails just that request. Nor do they say in which order replies arrive, so a device that has several requests under way should keep the highest percentage.
+Reports and retries:
+- Neither is saved until the device's key and the run have been locked.
+- A report of the next stage is always sent to be saved. It adds its duration, leaves the new stage at attempt 1, and changes neither the earlier durations nor the run's facts, timings or filter.
+- A repeated report adds nothing, keeps the attempt, and doesn't restart the stage's clock.
+- A retry is sent to be saved just when it's for a higher attempt of the current stage. It changes only the attempt and when that began, and never a reported duration or which stage is next.
+- Once a retry has been accepted, neither a repeat of it nor one for an earlier attempt or stage changes the run.
+- The check of a stage's order accepts a repeated report however late it is, and a retry of just those stages that the run has got to. That the device then gets 200 is only tested.
+
+Starting a run:
+- A new run has the facts that its request sent, and its config's stages, weights and `live`. It's only saved once the device's key has been locked. That the run is for that key's device is checked on every call.
+- One request to start saves at most one run, as long as the library only tries a transaction again after rolling it back. That a start which is sent again gets the same run is only tested.
+- Widening starts with the whole filter, and removes only the listed conditions, one at a time and in order. It stops as soon as enough runs are found or none is left to remove.
+- The `filter` and `past_runs` in the answer are those of the last search, which asked for this run's config, stages and facts. `relaxed` is what was removed, and `has_enough_runs` says whether `past_runs` reached `min_runs`.
+- Of the runs that a search found, those to use are picked by the rule above. No device has more than its share, and the share never widens a filter.
+- Each stage's usual duration is a median of the runs that were used: at most half of them were quicker, and at most half were slower.
+- Working out a new run's filter and timings only fails if looking up its config or a search does. A start can still be refused before or after that, as when the server is busy.
+
+The compiler also checks that only five functions of this program write to the database. They're listed in src/main.stet.
+
+**Where the proofs stop:**
+- **At the database.** They cover what's sent to be saved and what's done with the rows that come back, but not what the SQL does.
+- **At the clock.** They cover the time left, the live bar and `is_late` for a given time. That a reply goes by the present time, so that these move at all, is only tested.
+- **At the network.** A start is followed from the body that the server read. A report or a retry is only followed from the function that handles it, and a reply only until that function returns it. Replies can arrive out of order, so a device with several requests under way should keep the highest percentage.
+- **At a panic.** They don't rule one out. It fails just that request.
 
 **Checked by the database on every write,** whoever makes it:
 - A run isn't deleted. Its device, config, facts, stage names, start time, plan, stated filter and reported durations don't change.
@@ -134,12 +150,15 @@ The compiler also checks that only five listed functions of this program write t
 - A device or a config stays with its operator, and a config keeps its name.
 
 **Only tested:**
-- That the statements find the right config and the latest runs that meet a condition, take their locks, and save and read back a run with just the values that they were given. That includes how text is compared.
+- That the SQL finds the right config, the latest 10,000 runs that meet a filter, and their durations. That includes how a condition is read and how text is compared.
+- That it takes its locks, and saves and reads back a run with just the values that it was given.
 - That starts only share a search if it's for the same config, stages and filter, and began after they arrived.
 - That a slow search holds up nothing but starts, and that a key which is revoked during one saves no run.
 - That what a live bar has shown is saved through races and faults, and isn't carried into the next stage or a new attempt's clock. Clocks that disagree are stood in for by setting one server's back and forth, and by moving a stage's start under two real copies.
 - That a repeated start finds its run, and that no stored reply is sent in place of a new one.
-- That a stage's clock starts when the one before it is reported and is back at 0 after a retry, the time left of a run that has no past runs, and that the median of an even number of runs is halfway between the middle two.
+- That a stage's clock starts when the one before it is reported, and is back at 0 after a retry.
+- With no past runs, the time left, and the expected time that a live bar and `is_late` go by.
+- That the median of an even number of runs is halfway between the middle two.
 - That only a device's own key reaches its runs, and that fleets are kept apart. Every route is called with and without a change to another fleet, and has to give the same replies. **One thing does leak:** the gaps in new ids show how many devices and runs the other fleets have in all (rule 6 in NOTES.md).
 
 The tests also compare the server with a plain model over generated histories, and include races, requests that are sent again through crashes, the largest config, how many rows a start or an estimate reads from a long history, and 64 devices that boot at once. slow/fleet_starts_at_once.py, which is run by hand, starts 2,000 at once on a history of 500,000 runs. On four cores they're all answered within about 7 s. slow/fleet_asks.py, also run by hand, has 2,000 screens ask four times a second. On four cores that Postgres and the screens share, none is refused. Live ones get 3,000 to 6,000 replies a second in all, depending on the machine and not on that history, and the slowest takes up to about 1.5 s.
