@@ -213,6 +213,41 @@ test "a run stays live, or not, when its config changes, and the history is kept
   })
 }
 
+// ## Skipped stages
+
+test "with no past boots, a skipped first stage says nothing about the time left" {
+  with_server(() => {
+    screen = Screen(live_fleet([]).1)
+    expect screen.report("kernel", 0) == bar(10, none, pace: none)
+    expect screen.ask_after(1m) == bar(10, none, pace: none)
+    expect screen.report("mount", 1_000) == bar(20, 8_000, pace: none)
+    expect screen.ask_after(1_500ms) == bar(33, 6_500, pace: none)
+    expect not screen.ask_after(5_500ms).is_late
+    expect screen.ask_after(1ms).is_late
+  })
+}
+
+test "with no past boots, a later skip doesn't shorten the stages after it" {
+  with_server(() => {
+    screen = Screen(live_fleet([], Config { ..live_kiosk, live: false }).1)
+    expect screen.report("kernel", 1_000) == bar(10, 9_000, pace: none)
+    expect screen.report("mount", 0) == bar(20, 8_000, pace: none)
+    expect screen.report("network", 2_001) == bar(50, 3_751, pace: none)
+  })
+}
+
+test "with no past boots, one that skips every stage has a null time left until it has finished" {
+  live = each(false, true)
+  with_server(() => {
+    screen = Screen(live_fleet([], Config { ..live_kiosk, live }).1)
+    for (stage, percent) in [("kernel", 10), ("mount", 20), ("network", 50)] {
+      expect screen.report(stage, 0) == bar(percent, none, pace: none)
+    }
+
+    expect screen.report("app", 0) == bar(100, 0, pace: none)
+  })
+}
+
 // ## Clocks that disagree
 
 // The three ways to get the estimate during `app`, without reporting it.
