@@ -123,8 +123,13 @@ fn Run.expected(self, first: Int, end: Int) -> Int? {
     return @medians()[first..end].sum(ms => ms * (@pace() else 100) / 100)
   }
 
-  if @durations.is_empty() { return none }
-  @durations.sum() * @config.weights[first..end].sum() / @config.weights[..@durations.size].sum()
+  var timed_weight = 0
+  for stage, ms in @durations {
+    if ms != 0 { timed_weight += @config.weights[stage] }
+  }
+
+  if timed_weight == 0 { return none }
+  @durations.sum() * @config.weights[first..end].sum() / timed_weight
 }
 
 fn Run.lasted(self) -> Int { max(@clock.ms(), @moved_at) }

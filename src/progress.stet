@@ -73,7 +73,7 @@ pub fn Progress.pace_percent(self) -> Pace? {
 // Returns how much longer the boot should take, when its current stage has lasted `in_stage_ms`. A
 // stage that's overdue is expected to end now, and takes nothing off the ones after it.
 pub fn Progress.time_left_ms(self, in_stage_ms: Size) -> Int? {
-  claim (result is none) == (@plan.past_runs == 0 and @durations_ms.is_empty())
+  claim (result is none) == (@durations_ms.size < @plan.stages.size and @has_nothing_to_go_by())
   claim if result is some(ms) { ms >= 0 and (ms == 0 or @percent() < 100) }
 
   // With past runs, it's the typical time of the stages that are left, less what has passed of the
@@ -115,7 +115,7 @@ pub fn Progress.is_late(self, in_stage_ms: Size) -> Bool {
 // has finished.
 fn Progress.expected_stage_ms(self) -> Int? {
   spec done = @durations_ms.size
-  claim (result is none) == (done == @plan.stages.size or (@plan.past_runs == 0 and done == 0))
+  claim (result is none) == (done == @plan.stages.size or @has_nothing_to_go_by())
   claim if result is some(ms) { ms >= 0 }
   claim if result is some(ms) and @pace_percent() is some(pace) {
     ms == @plan.stages[done].typical_ms * pace / 100
@@ -135,6 +135,23 @@ fn Progress.expected_ms(self, stages: [PlannedStage]) -> Int {
   if @pace_percent() is some(pace) { return stages.sum(stage => stage.typical_ms * pace / 100) }
   if @plan.past_runs > 0 { return typical_ms_of(stages) }
   @durations_ms.sum() * weight_of(stages) / weight_of(@plan.stages[..@durations_ms.size])
+}
+
+spec fn Progress.has_nothing_to_go_by(self) -> Bool {
+  @plan.past_runs == 0 and every ms in @durations_ms { ms == 0 }
+}
+
+// With no past runs, skipping a stage never changes how long the later ones are expected to take.
+pub proof fn a_skip_changes_no_later_stage(
+  before: Progress,
+  after: Progress,
+  later: [PlannedStage],
+) {
+  require before.plan.past_runs == 0 and identical(after.plan, before.plan)
+  require after.durations_ms == before.durations_ms + [0]
+
+  claim after.has_nothing_to_go_by() == before.has_nothing_to_go_by()
+  claim before.has_nothing_to_go_by() or after.expected_ms(later) == before.expected_ms(later)
 }
 
 // Returns the progress once `stage` has finished. A report that's sent again changes nothing, so a
