@@ -18,6 +18,7 @@
 12. A retry that's repeated, or arrives after a later one, never restarts a stage's clock.
 13. A retry never changes a reported duration, or which stage is next.
 14. One start saves at most one run.
+15. With no past runs, skipping a stage never changes how long the later ones are expected to take.
 
 ## Other rules
 - If too few runs match when nothing is left to relax, the estimate uses those that do, even if there are none, and says that they weren't enough.
@@ -25,6 +26,7 @@
 - A past run counts only if it finished, under the same config name and with the same stage names in the same order. So changing the weights, the filter or `live` keeps the history, and changing the stages starts a new one.
 - Of two runs, the one with the higher id started last, whichever finished first.
 - If the past runs' median durations are all 0, the weights alone decide the percentage.
+- A run that an older build started with no past runs goes on taking a skipped stage for one that took no time, despite rule 15, so that its live bar doesn't fall at the upgrade.
 - Unless a run is live, its percentage only moves when a stage is reported.
 - A stage that's overdue is expected to end now, so the time left can be 0 before the boot has finished. It can rise at a retry, and at a report if the run is live or there are no past runs.
 - A stage's clock is read on the copy of the server that answers, but never reads less than it did when the live bar last moved in this attempt. So a copy whose clock is behind holds the bar still until it catches up, and copies may disagree about the time left and `is_late`.

@@ -44,7 +44,7 @@ All three reply with an estimate. This fleet has no past runs yet, so both condi
 - **A unit can still dominate** while the others have few runs among those 10,000. A condition such as `device_id != 7` leaves it out altogether.
 - **Widening.** While fewer than `min_runs` match (5 by default), the next condition in `relax` is removed. Spell each as it is in `filter`.
 - **The percentage** is the share of the boot that has been reported, rounded down. A stage's share is the average of its share of the weight, which counts once, and its share of the stages' median durations, which counts once for each past run.
-- **The time left** is the sum of the remaining stages' median durations, and counts down during the current stage. With no past runs, it comes from the weights and this run's pace, and is null until a stage has been reported.
+- **The time left** is the sum of the remaining stages' median durations, and counts down during the current stage. With no past runs, each unit of weight is expected to take as long as it has in the stages that were reported above 0, so a skipped stage says nothing about speed. Until there is such a stage, the expected time is unknown, and the time left is null unless the run has finished.
 
 ## The live bar
 Save a config with `"live": true`, and the bar of each boot that starts afterward moves between reports, goes at that boot's own pace, and says when a stage is late. The history is kept. `live` is false if it's left out, and then `pace_percent` is null and `is_late` is false.
@@ -69,7 +69,7 @@ Say that `kernel`, `mount`, `network` and `app` have the weights 1, 1, 3 and 5, 
 
 **A screen should ask four times a second,** with `GET /runs/:id/estimate`, and wait for each reply before it asks again. That has no rate limit, and reads only its own run however long the history is. Don't poll by repeating the start, which searches and counts toward the 600 an hour. Show the highest percentage so far, since the reply to a request that overlapped a report or a retry may arrive out of order.
 
-**With several copies of the server,** each reads t from its own clock. A reply that moves the bar is saved first, so no copy shows less afterward. But a clock that's ahead makes the bar jump and a stage late too soon, and one that's behind holds the bar still, so keep them in step. Upgrade every copy before you make a config live, since an older build shows only the reported stages.
+**With several copies of the server,** each reads t from its own clock. A reply that moves the bar is saved first, so no copy shows less afterward. But a clock that's ahead makes the bar jump and a stage late too soon, and one that's behind holds the bar still, so keep them in step. Upgrade every copy before you make a config live, since an older build shows only the reported stages. A build that takes a skipped stage for a quick one shows a higher bar than this one if there are no past runs, so stop those copies before this one takes starts.
 
 ## Retrying a stage
 A unit that begins its current stage again says so, whether or not its run is live:
@@ -113,6 +113,7 @@ The estimate:
 - It never goes down during a boot, even after a retry, as long as saving a live bar works. A reply that moves the bar is only made once that has been sent to be saved.
 - Each of the four routes that reply with an estimate gives the percentage, filter and `past_runs` of the run as that request read or saved it. It names the first stage that hasn't been reported, and its attempt.
 - The time left is never negative, and is 0 at 100%. With past runs, it follows the rules above.
+- With no past runs, the time left of an unfinished run is null just until a stage has been reported above 0, and skipping a stage never changes how long the later ones are expected to take. That leaves out a run that an older build started.
 - A live bar follows the formula above, or waits where an earlier attempt left it. Time alone never completes a stage, and a new report takes the bar straight to that report's percentage.
 - The pace and `is_late` follow the rules above. One odd stage never changes the pace if the others took their median times.
 - A run that isn't live only moves at a report, has no pace and is never late.
@@ -157,7 +158,7 @@ The compiler also checks that only five functions of this program write to the d
 - That what a live bar has shown is saved through races and faults, and isn't carried into the next stage or a new attempt's clock. Clocks that disagree are stood in for by setting one server's back and forth, and by moving a stage's start under two real copies.
 - That a repeated start finds its run, and that no stored reply is sent in place of a new one.
 - That a stage's clock starts when the one before it is reported, and is back at 0 after a retry.
-- With no past runs, the time left, and the expected time that a live bar and `is_late` go by.
+- With no past runs, how long the time left is, and the expected time that a live bar and `is_late` go by.
 - That the median of an even number of runs is halfway between the middle two.
 - That only a device's own key reaches its runs, and that fleets are kept apart. Every route is called with and without a change to another fleet, and has to give the same replies. **One thing does leak:** the gaps in new ids show how many devices and runs the other fleets have in all (rule 6 in NOTES.md).
 

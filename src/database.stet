@@ -223,5 +223,8 @@ pub Migrations is db.Schema {
       "add_run_shown_attempt",
       "alter table run add column shown_attempt integer not null default 1",
     ),
+    // This only stops a deploy from going back, since an older build doesn't read a plan's
+    // `ignores_skips`, and would move a live bar by another rule.
+    db.step("plans_ignore_skips", "select 1 as plans_ignore_skips"),
   ]
 }

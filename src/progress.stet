@@ -91,9 +91,9 @@ pub fn Progress.time_left_ms(self, in_stage_ms: Size) -> Int? {
           - min(in_stage_ms, left[0].typical_ms * pace / 100)
   }
 
-  if @plan.past_runs == 0 and @durations_ms.is_empty() { return none }
   pending = @plan.stages[@durations_ms.size..]
   if pending.is_empty() { return 0 }
+  if @plan.past_runs == 0 and @timed_weight() == 0 { return none }
 
   max(@expected_ms(pending[..1]) - in_stage_ms, 0) + @expected_ms(pending[1..])
 }
@@ -122,23 +122,36 @@ fn Progress.expected_stage_ms(self) -> Int? {
   }
 
   pending = @plan.stages[@durations_ms.size..]
-  if pending.is_empty() or (@plan.past_runs == 0 and @durations_ms.is_empty()) { return none }
+  if pending.is_empty() or (@plan.past_runs == 0 and @timed_weight() == 0) { return none }
   @expected_ms(pending[..1])
 }
 
 // With no past runs to go by, each unit of weight is expected to take as long as it has so far.
 fn Progress.expected_ms(self, stages: [PlannedStage]) -> Int {
-  require @plan.past_runs > 0 or not @durations_ms.is_empty()
+  require @plan.past_runs > 0 or @timed_weight() > 0
 
   claim result >= 0
 
   if @pace_percent() is some(pace) { return stages.sum(stage => stage.typical_ms * pace / 100) }
   if @plan.past_runs > 0 { return typical_ms_of(stages) }
-  @durations_ms.sum() * weight_of(stages) / weight_of(@plan.stages[..@durations_ms.size])
+  @durations_ms.sum() * weight_of(stages) / @timed_weight()
+}
+
+// Returns the weight of the reported stages that say how quick this boot is. One that was reported
+// as 0 was skipped.
+fn Progress.timed_weight(self) -> Int {
+  claim result >= 0
+  claim if @plan.past_runs == 0 { (result == 0) == @has_nothing_to_go_by() }
+
+  weights = List<Int>.filled_by(@durations_ms.size, at => {
+    if @durations_ms[at] == 0 and @plan.ignores_skips { 0 } else { @plan.stages[at].weight }
+  })
+
+  weights.sum()
 }
 
 spec fn Progress.has_nothing_to_go_by(self) -> Bool {
-  @plan.past_runs == 0 and every ms in @durations_ms { ms == 0 }
+  @plan.past_runs == 0 and every ms in @durations_ms { ms == 0 and @plan.ignores_skips }
 }
 
 // With no past runs, skipping a stage never changes how long the later ones are expected to take.
@@ -147,11 +160,16 @@ pub proof fn a_skip_changes_no_later_stage(
   after: Progress,
   later: [PlannedStage],
 ) {
-  require before.plan.past_runs == 0 and identical(after.plan, before.plan)
+  require before.plan.past_runs == 0
+    and before.plan.ignores_skips
+    and identical(after.plan, before.plan)
   require after.durations_ms == before.durations_ms + [0]
 
   claim after.has_nothing_to_go_by() == before.has_nothing_to_go_by()
   claim before.has_nothing_to_go_by() or after.expected_ms(later) == before.expected_ms(later)
+
+  prove after.durations_ms.sum() == before.durations_ms.sum()
+  prove after.timed_weight() == before.timed_weight()
 }
 
 // Returns the progress once `stage` has finished. A report that's sent again changes nothing, so a

@@ -1,3 +1,4 @@
+import json
 import ./plan { PastRun, RunCount, Stage, Weight }
 
 const kiosk_stages: List<Stage> = [
@@ -48,6 +49,18 @@ test "with no past runs, the time left follows this run's pace, once it has one"
   expect progress.after_report("network", 300).time_left_ms(0) == 1_200
 }
 
+test "a live bar that an older build began after a skipped stage doesn't fall" {
+  stored = """
+    \{"past_runs":0,"is_live":true,"stages":[\{"name":"kernel","weight":1,"typical_ms":0},
+    \{"name":"mount","weight":1,"typical_ms":0},\{"name":"app","weight":8,"typical_ms":0}]}
+    """
+  older = Progress { plan: json.decode<Plan>(stored), durations_ms: [1_000, 0] }
+  expect older.percent_at(4_000) == 92 and older.time_left_ms(0) == 4_000
+
+  newer = Progress { ..older, plan: Plan { ..older.plan, ignores_skips: true } }
+  expect newer.percent_at(4_000) == 56 and newer.time_left_ms(0) == 8_000
+}
+
 test "a live run rounds each stage's expected time down, and counts down by the current one's" {
   stages = List.filled_by(4, at => Stage { name: "stage {at}", weight: 1 })
   past = [PastRun { durations_ms: [100, 100, 3, 7] }]
@@ -74,7 +87,7 @@ test "nothing overflows at any stage of the largest boots" {
     })
 
     durations_ms = List<Millis>.filled(done, 86_400_000)
-    progress = Progress { plan: Plan { stages, past_runs }, durations_ms }
+    progress = Progress { plan: Plan { stages, past_runs, ignores_skips: true }, durations_ms }
     pace = if past_runs == 0 { 1_000_000 / reported_weight } else { 1 }
     expect progress.time_left_ms(0) == (100 - done) * 86_400_000 * pace
     expect progress.percent() <= done
