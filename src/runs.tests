@@ -4,6 +4,7 @@ import tasks
 import server/scenarios { kill, start, wait }
 import ./configs { Config }
 import ./history { Facts, Label }
+import ./live { Screen, live_fleet, live_kiosk, usual_ms }
 import ./plan { Stage }
 import ./scenes {
   Boot, begin_run, complete_run, fake_keys, new_device, new_fleet, percent_of, post_report,
@@ -145,6 +146,33 @@ test "a late repeat of a start gets the same run, at its current percentage" {
     }
 
     expect ann.get("/configs/kiosk/runs").int_at("items.size") == 1
+  })
+}
+
+test "a start that's repeated once its run has finished is refused, and saves nothing" {
+  with_server(() => {
+    (ann, device) = live_fleet([], Config { ..live_kiosk, live: false })
+    screen = Screen(device.with_header("idempotency-key", "boot"))
+    _ = screen.report_all(usual_ms[..3])
+    repeat = post_run(screen.device)
+    expect repeat.status() == 201 and repeat.int_at("run_id") == screen.run
+    expect repeat.int_at("percent") == 50
+
+    _ = post_report(device, screen.run, "app", 10_000)
+    for _ in 0..2 {
+      refused = post_run(screen.device)
+      expect refused.status() == 409 and refused.text_at("code") == "key_reused"
+      expect refused.contains("Use a new key for each boot.")
+      kill()
+      start([])
+    }
+
+    expect ann.get("/configs/kiosk/runs").int_at("items.size") == 1
+    expect percent_of(device, screen.run) == 100
+
+    next = post_run(device.with_header("idempotency-key", "boot-2"))
+    expect next.status() == 201 and next.int_at("run_id") != screen.run
+    expect next.int_at("percent") == 0 and next.int_at("past_runs") == 1
   })
 }
 
