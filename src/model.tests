@@ -321,7 +321,11 @@ fn Both.act(edit self, action: Action) {
     :repeat_start(back) => {
       number = @recent(back)
       reply = @send_start(@runs[number].facts, number)
-      expect_estimate(reply, edit @runs[number])
+      if @runs[number].is_finished() {
+        expect reply.status() == 409
+      } else {
+        expect_estimate(reply, edit @runs[number])
+      }
     }
     :ask(step, back) => {
       @step_clock(step)

@@ -223,6 +223,9 @@ fn start_run(booting: Booting, request: Request, new: NewRun) -> Created<Estimat
       and result.value.is_kept_for(run)
   }
 
+  // A boot that's starting never looks finished.
+  claim if succeeds { result.value.percent < 100 and result.value.next_stage is not none }
+
   // It saves at most one run, since it has one transaction and that adds at most one.
   claim db.transaction.calls.size <= 1
 
