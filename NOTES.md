@@ -17,7 +17,7 @@
 11. One odd stage never changes the pace of a boot whose other stages take their median times.
 12. A retry that's repeated, or arrives after a later one, never restarts a stage's clock.
 13. A retry never changes a reported duration, or which stage is next.
-14. One start saves at most one run.
+14. One start saves at most one run, and never shows 100%.
 15. With no past runs, skipping a stage never changes how long the later ones are expected to take.
 
 ## Other rules
@@ -35,7 +35,7 @@
 - A retry ignores any `idempotency-key`. Its attempt number says whether it's a repeat.
 - A device reports its stages in order, and one that it skipped with a duration of 0. A report that's out of order gets 409.
 - Reporting a stage again with another duration gets 409, and an unknown stage gets 400.
-- For a day, a start that a device repeats under its `idempotency-key` gets the same run, with its current estimate, even if the device has a new key. So use a new `idempotency-key` for each boot. One that's reused with other facts gets 409.
+- A start that a device repeats under its `idempotency-key` gets the same unfinished run even if the device has a new key. An `idempotency-key` that's reused with other facts gets 409.
 - A run that never finishes is kept, and can still be continued. Configs, devices and operators can't be deleted.
 - The admin adds the operators, and chooses whom to trust. There's no quota on what an operator stores, and an operator can't be disabled or have their password reset.
 - A device has one key at a time, and it outlasts its operator's sessions and password. The admin can't see other operators' fleets.

@@ -36,6 +36,9 @@ All three reply with an estimate. This fleet has no past runs yet, so both condi
      "facts": {"firmware": "1.0", "cold_boot": true, "storage": "emmc", "device_id": 1},
      "past_runs": 0, "has_enough_runs": false}
 
+## Sending a start again
+A device that gets no reply to its start can send it again, if both have the same `idempotency-key` header. For a day, a repeat gets the same run with its current estimate, **but only while that run is unfinished.** After that it gets 409 with the code `key_reused`, and nothing is saved. So use a new key for each boot. A unit that reuses the key of a boot which never finished can't be told from one that's repeating it, and gets that run.
+
 ## How it estimates
 - **The filter.** A past run is comparable if it meets every condition. A condition can use a past run's `firmware`, `cold_boot`, `storage`, `device_id` and `id`. With a `$`, the first four are those of the run that's starting, which the answer gives as `facts`. It can use `=`, `!=`, `<`, `<=`, `>`, `>=`, `in`, `contains`, `starts_with`, `like`, `and`, `or` and `not`, as in `firmware starts_with "2."`.
 - **Comparing text.** `contains`, `starts_with` and `like` ignore the case of the letters A to Z, and the other comparisons don't. In a `like`, `%` is any run of characters and `_` is one. Texts are ordered by their bytes and not as versions, so `firmware >= "2.9"` leaves out 2.10 and 10.0. List the versions with `in`, or have devices pad their numbers, as in 2.09.
@@ -98,7 +101,7 @@ Upgrade every copy of the server before units send retries. An older build doesn
 | Operator | `POST /devices`, `GET /devices` | Adds or lists devices |
 | Operator | `POST /devices/:id/key`, `DELETE /devices/:id/key` | Replaces or revokes a device's key. A new key needs `password`, from ten minutes after the login |
 | Device | `GET /device` | Returns the device's `id`, to check a key |
-| Device | `POST /runs` | Starts a run. Send an `idempotency-key` header, and a repeat gets the same run with its current estimate |
+| Device | `POST /runs` | Starts a run. Send a new `idempotency-key` header for each boot, and a repeat gets the same run with its current estimate, until that has finished |
 | Device | `POST /runs/:id/stages` | Reports the next stage. It's safe to repeat |
 | Device | `POST /runs/:id/retries` | Says that the current stage has begun again. It's safe to repeat |
 | Device | `GET /runs/:id/estimate` | Returns the estimate |
@@ -128,6 +131,7 @@ Reports and retries:
 
 Starting a run:
 - A new run has the facts that its request sent, and its config's stages, weights and `live`. It's only saved once the device's key has been locked. That the run is for that key's device is checked on every call.
+- A start never shows 100%, even if it's a repeat.
 - One request to start saves at most one run, as long as the library only tries a transaction again after rolling it back. That a start which is sent again gets the same run is only tested.
 - Widening starts with the whole filter, and removes only the listed conditions, one at a time and in order. It stops as soon as enough runs are found or none is left to remove.
 - The `filter` and `past_runs` in the answer are those of the last search, which asked for this run's config, stages and facts. `relaxed` is what was removed, and `has_enough_runs` says whether `past_runs` reached `min_runs`.
@@ -156,7 +160,7 @@ The compiler also checks that only five functions of this program write to the d
 - That starts only share a search if it's for the same config, stages and filter, and began after they arrived.
 - That a slow search holds up nothing but starts, and that a key which is revoked during one saves no run.
 - That what a live bar has shown is saved through races and faults, and isn't carried into the next stage or a new attempt's clock. Clocks that disagree are stood in for by setting one server's back and forth, and by moving a stage's start under two real copies.
-- That a repeated start finds its run, and that no stored reply is sent in place of a new one.
+- That a repeated start finds its run, that it gets 409 once that has finished, and that no stored reply is sent in place of a new one.
 - That a stage's clock starts when the one before it is reported, and is back at 0 after a retry.
 - With no past runs, how long the time left is, and the expected time that a live bar and `is_late` go by.
 - That the median of an even number of runs is halfway between the middle two.

@@ -75,7 +75,10 @@ test "no route's percentage falls while the stages are reported and the config i
       else => {
         var seen: List<Int> = [10]
         for _ in 0..3 {
-          seen.push(post_run(retrying).int_at("percent"))
+          // A refusal says that the run has finished, so only 100 may follow it.
+          repeat = post_run(retrying)
+          expect repeat.status() == 409 or repeat.int_at("percent") < 100
+          seen.push(if repeat.status() == 409 { 100 } else { repeat.int_at("percent") })
           seen.push(percent_of(device, run))
           seen.push(post_report(device, run, "kernel", 5).int_at("percent"))
         }
@@ -84,7 +87,7 @@ test "no route's percentage falls while the stages are reported and the config i
       }
     })
 
-    expect post_run(retrying).int_at("percent") == 100
+    expect post_run(retrying).status() == 409 and percent_of(device, run) == 100
   })
 }
 

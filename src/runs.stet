@@ -224,7 +224,9 @@ fn start_run(booting: Booting, request: Request, new: NewRun) -> Created<Estimat
   }
 
   // A boot that's starting never looks finished.
-  claim if succeeds { result.value.percent < 100 and result.value.next_stage is not none }
+  claim if succeeds {
+    result.value.percent < 100 and result.value.next_stage is not none
+  }
 
   // It saves at most one run, since it has one transaction and that adds at most one.
   claim db.transaction.calls.size <= 1
@@ -236,6 +238,13 @@ fn start_run(booting: Booting, request: Request, new: NewRun) -> Created<Estimat
 
     find_or_add_run(booting, edit tx, start)
   })
+
+  if run.progress().next_stage() is none {
+    fail error.conflict(
+      "That idempotency-key's run has finished. Use a new key for each boot.",
+      code: "key_reused",
+    )
+  }
 
   Created(show(access.device_of(booting.caller), run, now))
 }

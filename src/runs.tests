@@ -138,7 +138,7 @@ test "a late repeat of a start gets the same run, at its current percentage" {
     (ann, device) = new_fleet("ann")
     retrying = device.with_header("idempotency-key", "boot 1")
     run = begin_run(retrying)
-    for (stage, percent) in [("kernel", 10), ("network", 40), ("app", 100)] {
+    for (stage, percent) in [("kernel", 10), ("network", 40)] {
       _ = post_report(device, run, stage, 900)
       repeat = post_run(retrying)
       expect repeat.status() == 201 and repeat.int_at("run_id") == run
