@@ -11,6 +11,9 @@ import time
 PORT = int(os.environ["PORT"])
 ADMIN = {"name": "admin", "password": "the admin's password for tests"}
 
+# A search finds up to 10,000 runs, and then reads the durations of up to 1,000.
+MOST_ROWS_PER_START = 11_200
+
 
 def start_server(port):
     settings = {"ADMIN_NAME": ADMIN["name"], "ADMIN_PASSWORD": ADMIN["password"], "PORT": str(port)}
@@ -87,3 +90,25 @@ def copy_run(run_id, copies):
     """Adds past runs behind the server's back, since booting that often would take minutes."""
     columns = "device_id, config_id, firmware, cold_boot, storage, stage_names, plan, basis, durations_ms, stage_began_at"
     sql(f"insert into run ({columns}) select {columns} from run, generate_series(1, {copies}) where id = {run_id}")
+
+
+def add_past_runs(count, config_id, stage_names, firmware, cold_boot, storage):
+    """Each argument but the first is SQL, in which n numbers the runs. 2,000 devices share them."""
+    sql(f"""
+        insert into run (device_id, config_id, stage_names, firmware, cold_boot, storage, plan, basis, durations_ms, stage_began_at)
+        select 1 + n % 2000, {config_id}, {stage_names}, {firmware}, {cold_boot}, {storage}, plan, basis, durations_ms, now()
+        from run, generate_series(1, {count}) n where id = 1""")
+
+
+def rows_reported():
+    """Returns how many rows of `run` the connections have said that they read."""
+    return int(sql("""
+        select seq_tup_read + (select sum(idx_tup_read) from pg_stat_user_indexes where relname = 'run')
+        from pg_stat_user_tables where relname = 'run'"""))
+
+
+def rows_read_so_far():
+    """Call this while no server is running, since a connection may only report its counts as it ends."""
+    while sql("select count(*) from pg_stat_activity where datname = current_database() and usename = current_user") != "1":
+        time.sleep(0.02)
+    return rows_reported()

@@ -5,7 +5,7 @@ import itertools
 import time
 from concurrent.futures import ThreadPoolExecutor
 
-from harness import ADMIN, add_device, boot, call, running_server, sql, start_run
+from harness import ADMIN, MOST_ROWS_PER_START, add_device, add_past_runs, boot, call, rows_read_so_far, running_server, sql, start_run
 
 STAGES = [{"name": "kernel", "weight": 1}, {"name": "app", "weight": 1}]
 EDITED_STAGES = STAGES + [{"name": "login", "weight": 1}]
@@ -17,17 +17,6 @@ RUNS_PER_ERA = 40_000
 
 # No past run is like these. The last three have only facts that are common, but never together.
 NEW_BOOTS = [("4.0", True, "sd"), ("3.0", False, "nvme"), ("2.0", False, "sd"), ("2.0", True, "emmc"), ("1.0", False, "emmc")]
-
-# A search finds up to 10,000 runs, and then reads the durations of up to 1,000.
-MOST_ROWS_PER_START = 11_200
-
-
-def add_past_runs(count, config_id, stage_names, firmware, cold_boot, storage):
-    """Each argument but the first is SQL, in which n numbers the runs. 2,000 devices share them."""
-    sql(f"""
-        insert into run (device_id, config_id, stage_names, firmware, cold_boot, storage, plan, basis, durations_ms, stage_began_at)
-        select 1 + n % 2000, {config_id}, {stage_names}, {firmware}, {cold_boot}, {storage}, plan, basis, durations_ms, now()
-        from run, generate_series(1, {count}) n where id = 1""")
 
 
 def set_up():
@@ -45,15 +34,6 @@ def set_up():
         add_past_runs(2 * RUNS_PER_ERA, "2 + n % 20", "array['kernel', 'app ' || n % 20]", "n % 7", "n % 3 = 0", "n % 2")
     sql("analyze run, device")
     return operator, key
-
-
-def rows_read_so_far():
-    """Call this while no server is running, since a connection may only report its counts as it ends."""
-    while sql("select count(*) from pg_stat_activity where datname = current_database() and usename = current_user") != "1":
-        time.sleep(0.02)
-    return int(sql("""
-        select seq_tup_read + (select sum(idx_tup_read) from pg_stat_user_indexes where relname = 'run')
-        from pg_stat_user_tables where relname = 'run'"""))
 
 
 def rows_per_start(operator, key, stages, conditions, boots):
