@@ -14,6 +14,9 @@ ADMIN = {"name": "admin", "password": "the admin's password for tests"}
 # A search finds up to 10,000 runs, and then reads the durations of up to 1,000.
 MOST_ROWS_PER_START = 11_200
 
+# The device of past run number n, if 2,000 take turns.
+IN_TURN = "1 + n % 2000"
+
 
 def start_server(port):
     settings = {"ADMIN_NAME": ADMIN["name"], "ADMIN_PASSWORD": ADMIN["password"], "PORT": str(port)}
@@ -92,11 +95,11 @@ def copy_run(run_id, copies):
     sql(f"insert into run ({columns}) select {columns} from run, generate_series(1, {copies}) where id = {run_id}")
 
 
-def add_past_runs(count, config_id, stage_names, firmware, cold_boot, storage):
-    """Each argument but the first is SQL, in which n numbers the runs. 2,000 devices share them."""
+def add_past_runs(count, config_id, stage_names, firmware, cold_boot, storage, device_id=IN_TURN):
+    """Adds runs with the timings of run 1. Each argument but the first is SQL, in which n numbers the runs."""
     sql(f"""
         insert into run (device_id, config_id, stage_names, firmware, cold_boot, storage, plan, basis, durations_ms, stage_began_at)
-        select 1 + n % 2000, {config_id}, {stage_names}, {firmware}, {cold_boot}, {storage}, plan, basis, durations_ms, now()
+        select {device_id}, {config_id}, {stage_names}, {firmware}, {cold_boot}, {storage}, plan, basis, durations_ms, now()
         from run, generate_series(1, {count}) n where id = 1""")
 
 
