@@ -73,7 +73,7 @@ pub Migrations is db.Schema {
         and new.durations_ms[1:cardinality(old.durations_ms)] = old.durations_ms
         """,
     ),
-    // Only a build that lacks the past_run indexes, below, needs these.
+    // These serve conditions such as `firmware in ("3.0", "3.1")`.
     db.step(
       "index_run_by_facts",
       """
@@ -114,9 +114,8 @@ pub Migrations is db.Schema {
       "config",
       "new.operator_id = old.operator_id and new.name = old.name",
     ).ignorable(),
-    // A search wants the latest runs that share some of a boot's facts, and any of those may be
-    // relaxed. An index only gives them in order if it has just those facts, so there's one for
-    // each choice. The stages' names are hashed, since they can be too long for an index.
+    // Only a build that lacks the run_key indexes, below, needs these. It may still be serving
+    // during an upgrade, so they can't be dropped in the same release.
     db.step(
       "index_past_run_by_stages",
       """
@@ -226,5 +225,83 @@ pub Migrations is db.Schema {
     // This only stops a deploy from going back, since an older build doesn't read a plan's
     // `ignores_skips`, and would move a live bar by another rule.
     db.step("plans_ignore_skips", "select 1 as plans_ignore_skips"),
+    // A search wants the latest runs that share some of a boot's facts, and any of those may be
+    // relaxed. An index only gives them in order if it has just those facts, so there's one for
+    // each choice, with a null for the others. `search` in history.stet says why they have this
+    // form.
+    db.step(
+      "create_search_key",
+      """
+        create function search_key(config_id bigint, stage_names text[],
+          firmware text, cold_boot boolean, storage text, device_id bigint)
+        returns bigint language sql immutable parallel safe
+        return hash_array_extended(
+          stage_names || array[firmware, cold_boot::text, storage, device_id::text], config_id)
+        """,
+    ).ignorable(),
+    db.step(
+      "index_run_key_of_stages",
+      """
+        create index concurrently if not exists run_key_of_stages on run
+        (search_key(config_id, stage_names, null, null, null, null), (id + 0)) where is_finished
+        """,
+    ),
+    db.step(
+      "index_run_key_of_firmware",
+      """
+        create index concurrently if not exists run_key_of_firmware on run
+        (search_key(config_id, stage_names, firmware, null, null, null), (id + 0)) where is_finished
+        """,
+    ),
+    db.step(
+      "index_run_key_of_cold_boot",
+      """
+        create index concurrently if not exists run_key_of_cold_boot on run
+        (search_key(config_id, stage_names, null, cold_boot, null, null), (id + 0)) where is_finished
+        """,
+    ),
+    db.step(
+      "index_run_key_of_storage",
+      """
+        create index concurrently if not exists run_key_of_storage on run
+        (search_key(config_id, stage_names, null, null, storage, null), (id + 0)) where is_finished
+        """,
+    ),
+    db.step(
+      "index_run_key_of_firmware_cold_boot",
+      """
+        create index concurrently if not exists run_key_of_firmware_cold_boot on run
+        (search_key(config_id, stage_names, firmware, cold_boot, null, null), (id + 0)) where is_finished
+        """,
+    ),
+    db.step(
+      "index_run_key_of_firmware_storage",
+      """
+        create index concurrently if not exists run_key_of_firmware_storage on run
+        (search_key(config_id, stage_names, firmware, null, storage, null), (id + 0)) where is_finished
+        """,
+    ),
+    db.step(
+      "index_run_key_of_cold_boot_storage",
+      """
+        create index concurrently if not exists run_key_of_cold_boot_storage on run
+        (search_key(config_id, stage_names, null, cold_boot, storage, null), (id + 0)) where is_finished
+        """,
+    ),
+    db.step(
+      "index_run_key_of_firmware_cold_boot_storage",
+      """
+        create index concurrently if not exists run_key_of_firmware_cold_boot_storage on run
+        (search_key(config_id, stage_names, firmware, cold_boot, storage, null), (id + 0)) where is_finished
+        """,
+    ),
+    db.step(
+      "index_run_key_of_device",
+      """
+        create index concurrently if not exists run_key_of_device on run
+        (search_key(config_id, stage_names, null, null, null, device_id), (id + 0)) where is_finished
+        """,
+    ),
+    db.step("analyze_run_keys", "analyze run").ignorable(),
   ]
 }

@@ -6,6 +6,7 @@ import server/db
 import server/db_query
 import ./access { Runs }
 import ./plan { PastRun, StageName }
+import ./same_facts { SameFacts }
 import ./searches { Question }
 import ./shares { Match }
 import ./turns { Turn }
@@ -60,26 +61,53 @@ fn find_matches(
   searches.share(turn.arrival, question, () => search(question))
 }
 
+// What Postgres knows of the history is wrong after every rollout, so its choice of index mustn't
+// depend on that. Only the index for these facts has their `search_key`, and only it gives the
+// order `id + 0`. A key is a hash, so the facts are tested too, inside a `coalesce` that no other
+// index can serve. A limit in a subquery makes Postgres plan to stop early.
 fn search(question: Question) -> List<Match> {
   Question { config_id, stage_names, filter } = question
-
-  // Postgres takes the config, the stages and their hash to be unrelated, so it expects far too few
-  // matches and would read them all. A limit in a subquery makes it plan to stop early. `coalesce`
-  // stops it from counting the stages twice, which only shows in test/long_history.py if the other
-  // configs are given ten times as many runs.
-  finished = access.runs_of(config_id).where("""
-    is_finished and hash_array(stage_names) = hash_array({stage_names}::text[])
-    and coalesce(stage_names = {stage_names}::text[], false)
+  same = SameFacts(filter)
+  finished = finished_by_key(config_id, stage_names, same).where("""
+    coalesce(stage_names = {stage_names}::text[]
+      and firmware = coalesce({same.firmware}, firmware)
+      and cold_boot = coalesce({same.cold_boot}, cold_boot)
+      and storage = coalesce({same.storage}, storage)
+      and device_id = coalesce({same.device_id}, device_id), false)
     """)
-  matches = query_for(finished, filter).rows<Match>()
-  db.all<Match>("select id, device_id from {matches} order by id desc limit (select {max_matches})")
+  matches = query_for(finished, :all_of(same.rest)).rows<Match>()
+  db.all<Match>(
+    "select id, device_id from {matches} order by id + 0 desc limit (select {max_matches})"
+  )
+}
+
+type TextColumn {}
+type BoolColumn {}
+
+// A device's runs have one key, whatever other facts are asked for.
+fn finished_by_key(config_id: Int, stage_names: [StageName], same: SameFacts) -> sql.Rows<Runs> {
+  finished = access.history_of(config_id).where("is_finished")
+  if same.device_id is some(device_id) {
+    return finished.where("""
+      search_key(config_id, stage_names, null, null, null, device_id)
+        = search_key({config_id}, {stage_names}::text[], null, null, null, {device_id})
+      """)
+  }
+
+  firmware: sql.Fragment<TextColumn> = if same.firmware is none { "null" } else { "firmware" }
+  cold_boot: sql.Fragment<BoolColumn> = if same.cold_boot is none { "null" } else { "cold_boot" }
+  storage: sql.Fragment<TextColumn> = if same.storage is none { "null" } else { "storage" }
+  finished.where("""
+    search_key(config_id, stage_names, {firmware}, {cold_boot}, {storage}, null) = search_key(
+      {config_id}, {stage_names}::text[], {same.firmware}, {same.cold_boot}, {same.storage}, null)
+    """)
 }
 
 // A finished run is never changed or deleted, so this needn't share a snapshot with the search.
 // `array` hides how many ids there are, so that Postgres always looks up just those.
 fn read_durations(config_id: Int, runs: [Match]) -> List<PastRun> {
   db.all<PastRun>("""
-    select durations_ms from {access.runs_of(config_id)}
+    select durations_ms from {access.history_of(config_id)}
     where id = any(array(select unnest({runs.map(run => run.id)}::bigint[])))
     """)
 }
