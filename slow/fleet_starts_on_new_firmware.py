@@ -42,6 +42,7 @@ with running_server():
     sql("analyze run, device")
 
     start_all('firmware starts_with "3."')
+    start_all('firmware starts_with "3."', kept=["device_id != $device_id"])
     start_all('firmware >= "3"')
 
     for key in keys[:5]:

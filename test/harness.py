@@ -47,17 +47,25 @@ def sql(statement):
     return subprocess.run(command, check=True, stdout=subprocess.PIPE, text=True).stdout.strip()
 
 
-def send(token, method, path, body=None, port=PORT):
-    """Returns the status and the body of a response."""
+def begin_call(token, method, path, body=None, port=PORT):
+    """Sends a request, and returns its connection without waiting for the response."""
     headers = {"Content-Type": "application/json"}
     if token:
         headers["Authorization"] = f"Bearer {token}"
     connection = http.client.HTTPConnection("127.0.0.1", port, timeout=60)
     connection.request(method, path, None if body is None else json.dumps(body, ensure_ascii=False).encode(), headers)
-    response = connection.getresponse()
-    text = response.read()
-    connection.close()
-    return response.status, text
+    return connection
+
+
+def end_call(connection):
+    """Returns the status and the body of the response."""
+    with contextlib.closing(connection):
+        response = connection.getresponse()
+        return response.status, response.read()
+
+
+def send(token, method, path, body=None, port=PORT):
+    return end_call(begin_call(token, method, path, body, port))
 
 
 def call(token, method, path, body=None, port=PORT):

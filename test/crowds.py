@@ -1,0 +1,80 @@
+#!/usr/bin/env python3
+# A fleet that starts at once mustn't cost a search for each request. This counts the rows that
+# Postgres reads, and slow/ has the same crowds at their real size.
+import contextlib
+import json
+import os
+import subprocess
+import time
+
+from harness import ADMIN, MOST_ROWS_PER_START, add_device, add_past_runs, begin_call, boot, call, end_call, rows_read_so_far, running_server, sql
+
+STAGES = [{"name": "kernel", "weight": 1}, {"name": "app", "weight": 1}]
+NEW_BOOT = {"config": "kiosk", "firmware": "3.0", "cold_boot": True, "storage": "emmc"}
+OTHER_DEVICES = "device_id != $device_id"
+
+# No past run meets any of these.
+COMPARISONS = [
+    "firmware = $firmware",
+    'firmware != "1.0"',
+    'firmware < "1"',
+    'firmware <= "0.9"',
+    'firmware > "2"',
+    "firmware >= $firmware",
+    'firmware in ("3.0", "3.1")',
+    'firmware contains "3"',
+    'firmware starts_with "3."',
+    'firmware like "3._"',
+    'not cold_boot or storage = "sd"',
+]
+
+
+def set_up():
+    """Returns an operator and 100 devices of theirs. Every past run is a cold boot of 1.0 on emmc."""
+    with running_server():
+        operator = call(None, "POST", "/login", ADMIN)["token"]
+        call(operator, "PUT", "/configs/kiosk", {"stages": STAGES})
+        keys = [add_device(operator, f"unit {n}") for n in range(100)]
+        boot(keys[0], "kiosk", 50)
+
+    sql("insert into device (operator_id, name) select operator_id, n from device, generate_series(101, 2000) n where id = 1")
+    add_past_runs(30_000, "config_id", "stage_names", "firmware", "cold_boot", "storage")
+    sql("analyze run, device")
+    return operator, keys
+
+
+@contextlib.contextmanager
+def searches_held_up():
+    """The starts that are sent inside this all arrive before the first search ends."""
+    with subprocess.Popen(["psql", "-qAt", os.environ["DATABASE_URL"]], stdin=subprocess.PIPE, stdout=subprocess.PIPE, text=True) as psql:
+        print("begin; lock table run; select 'locked';", file=psql.stdin, flush=True)
+        assert psql.stdout.readline() == "locked\n"
+        yield
+        time.sleep(0.5)
+
+
+def estimates_from(connections):
+    replies = [end_call(connection) for connection in connections]
+    assert {status for status, _ in replies} == {201}, replies
+    return [json.loads(text) for _, text in replies]
+
+
+def test_a_crowd_on_a_new_firmware_whatever_the_comparison(operator, keys):
+    too_slow = []
+    for condition in COMPARISONS:
+        for kept in [[], [OTHER_DEVICES]]:
+            before = rows_read_so_far()
+            with running_server():
+                call(operator, "PUT", "/configs/kiosk", {"stages": STAGES, "filter": [condition, *kept], "relax": [condition]})
+                with searches_held_up():
+                    starts = [begin_call(key, "POST", "/runs", NEW_BOOT) for key in keys]
+                for estimate in estimates_from(starts):
+                    assert (estimate["past_runs"], estimate["relaxed"]) == (1_000, [condition]), estimate
+            rows = (rows_read_so_far() - before) // len(keys)
+            if rows > MOST_ROWS_PER_START * 3 // 4:
+                too_slow.append(f"{rows} rows for each start, with the filter {[condition, *kept]}")
+    assert not too_slow, "\n".join([f"{len(too_slow)} crowds read too much:", *too_slow])
+
+
+operator, keys = set_up()
+test_a_crowd_on_a_new_firmware_whatever_the_comparison(operator, keys)
