@@ -42,7 +42,8 @@ A device that gets no reply to its start can send it again, if both have the sam
 ## How it estimates
 - **The filter.** A past run is comparable if it meets every condition. A condition can use a past run's `firmware`, `cold_boot`, `storage`, `device_id` and `id`. With a `$`, the first four are those of the run that's starting, which the answer gives as `facts`. It can use `=`, `!=`, `<`, `<=`, `>`, `>=`, `in`, `contains`, `starts_with`, `like`, `and`, `or` and `not`, as in `firmware starts_with "2."`.
 - **Comparing text.** `contains`, `starts_with` and `like` ignore the case of the letters A to Z, and the other comparisons don't. In a `like`, `%` is any run of characters and `_` is one. Texts are ordered by their bytes and not as versions, so `firmware >= "2.9"` leaves out 2.10 and 10.0. List the versions with `in`, or have devices pad their numbers, as in 2.09.
-- **What a filter costs.** If its conditions just ask for the same facts, as those above do, a search reads about 11,000 rows at most, however many have been kept, and starts that are waiting for the same search share one. The exception is `device_id = $device_id` together with another fact, where it may also read all of that unit's own runs under the config. With any other condition, such as `starts_with`, a search may read the config's whole history, at about a second for each million runs.
+- **What a filter costs.** If its conditions just ask for the same facts, as those above do, a search reads about 11,000 rows at most, however many have been kept. The exception is `device_id = $device_id` together with another fact, where it may also read all of that unit's own runs under the config. With any other condition, such as `starts_with`, a search may read the config's whole history, at about a second for each million runs.
+- **Starts that wait together share a costly search,** whatever it finds, if the facts that their filter asks about are the same. `device_id != $device_id` doesn't stop that, unless the unit has over 1,000 of the latest 11,000 matching runs. With any other use of `$device_id`, each start has its own search.
 - **Which runs are used.** A search considers the latest 10,000 finished runs that match the filter being tried, where "latest" means started last. Of those, each device counts with only its latest 10, or its latest `min_runs` if that's more. Of what's left, the latest 1,000 are used, and `past_runs` says how many were. That goes for every device alike, including the one that's booting and one whose key is revoked. A run that isn't used is still kept and listed.
 - **A unit can still dominate** while the others have few runs among those 10,000. A condition such as `device_id != 7` leaves it out altogether.
 - **Widening.** While fewer than `min_runs` match (5 by default), the next condition in `relax` is removed. Spell each as it is in `filter`.
@@ -166,4 +167,4 @@ The compiler also checks that only five functions of this program write to the d
 - That the median of an even number of runs is halfway between the middle two.
 - That only a device's own key reaches its runs, and that fleets are kept apart. Every route is called with and without a change to another fleet, and has to give the same replies. **One thing does leak:** the gaps in new ids show how many devices and runs the other fleets have in all (rule 6 in NOTES.md).
 
-The tests also compare the server with a plain model over generated histories, and include races, requests that are sent again through crashes, the largest config, how many rows a start or an estimate reads from a long history, even just after a rollout, and 64 devices that boot at once. slow/fleet_starts_at_once.py, which is run by hand, starts 2,000 at once on a history of 500,000 runs. On four cores they're all answered within about 7 s. slow/fleet_asks.py, also run by hand, has 2,000 screens ask four times a second. On four cores that Postgres and the screens share, none is refused. Live ones get 3,000 to 6,000 replies a second in all, depending on the machine and not on that history, and the slowest takes up to about 1.5 s.
+The tests also compare the server with a plain model over generated histories, and include races, requests that are sent again through crashes, the largest config, how many rows a start or an estimate reads from a long history, even just after a rollout, and 64 devices that boot at once. slow/fleet_starts_at_once.py, which is run by hand, starts 2,000 at once on a history of 500,000 runs. On four cores they're all answered within about 7 s. slow/fleet_starts_on_new_firmware.py does that just after a rollout, with filters that have to read the whole history. slow/fleet_asks.py, also run by hand, has 2,000 screens ask four times a second. On four cores that Postgres and the screens share, none is refused. Live ones get 3,000 to 6,000 replies a second in all, depending on the machine and not on that history, and the slowest takes up to about 1.5 s.

@@ -23,6 +23,9 @@ pub Facts is Row
 // How far back a search looks, so that it doesn't slow down as a unit keeps rebooting.
 const max_matches = 10_000
 
+// How much further a shared search looks, for the starts that leave their own device's runs out.
+const spare_matches = 1_000
+
 // Returns the runs that a plan should rest on, from the config's latest that meet every condition.
 pub fn latest_matching(
   turn: Turn,
@@ -57,7 +60,27 @@ fn find_matches(
   conditions: [Condition],
   facts: Facts,
 ) -> List<Match> {
-  question = Question { config_id, stage_names, filter: filter_of(conditions, facts) }
+  filter = SameFacts(filter_of(conditions, facts))
+  question = Question { config_id, stage_names, filter, limit: max_matches }
+  by_other_devices(turn, question, facts.device_id) else shared_search(turn, question)
+}
+
+// With `device_id != $device_id`, no two devices ask the same question. So they share a search
+// without that condition, and each takes its own runs out. Returns none if the question has no such
+// condition, or if the device has so many runs that too few are left.
+fn by_other_devices(turn: Turn, question: Question, device_id: Int) -> List<Match>? {
+  not_own = filters.Filter.none_of([filters.compare("device_id", :equal, :int(device_id))])
+  if not question.filter.rest.has(not_own) { return none }
+
+  var wider = Question { ..question, limit: max_matches + spare_matches }
+  wider.filter.rest.retain(part => part != not_own)
+  found = shared_search(turn, wider)
+  others = found.filter(run => run.device_id != device_id)
+  if found.size == wider.limit and others.size < max_matches { return none }
+  copy others.first_items(max_matches)
+}
+
+fn shared_search(turn: Turn, question: Question) -> List<Match> {
   searches.share(turn.arrival, question, () => search(question))
 }
 
@@ -66,8 +89,7 @@ fn find_matches(
 // order `id + 0`. A key is a hash, so the facts are tested too, inside a `coalesce` that no other
 // index can serve. A limit in a subquery makes Postgres plan to stop early.
 fn search(question: Question) -> List<Match> {
-  Question { config_id, stage_names, filter } = question
-  same = SameFacts(filter)
+  Question { config_id, stage_names, filter: same, limit } = question
   finished = finished_by_key(config_id, stage_names, same).where("""
     coalesce(stage_names = {stage_names}::text[]
       and firmware = coalesce({same.firmware}, firmware)
@@ -76,9 +98,7 @@ fn search(question: Question) -> List<Match> {
       and device_id = coalesce({same.device_id}, device_id), false)
     """)
   matches = query_for(finished, :all_of(same.rest)).rows<Match>()
-  db.all<Match>(
-    "select id, device_id from {matches} order by id + 0 desc limit (select {max_matches})"
-  )
+  db.all<Match>("select id, device_id from {matches} order by id + 0 desc limit (select {limit})")
 }
 
 type TextColumn {}

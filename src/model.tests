@@ -25,6 +25,7 @@ table Condition | spelling: Str {
   cold_boot     | "cold_boot = $cold_boot"
   storage       | "storage = $storage"
   device        | "device_id = $device_id"
+  other_devices | "device_id != $device_id"
 }
 
 fn Condition.is_met(self, past: Facts, booting: Facts) -> Bool {
@@ -33,6 +34,7 @@ fn Condition.is_met(self, past: Facts, booting: Facts) -> Bool {
     :cold_boot => past.is_cold == booting.is_cold
     :storage => past.is_sd == booting.is_sd
     :device => past.unit == booting.unit
+    :other_devices => past.unit != booting.unit
   }
 }
 

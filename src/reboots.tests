@@ -123,6 +123,20 @@ test "a search considers just the latest 10,000 runs" {
   })
 }
 
+test "a unit that leaves out its own runs considers the latest 10,000 others, however many it has" {
+  set_time_limit(2m)
+  own_runs = each(1, 1_000, 1_001, 11_000)
+  with_fleet(Config { ..two_stages, filter: ["device_id != $device_id"] }, (ann, unit) => {
+    (oldest, failing) = (new_device(ann, "oldest"), new_device(ann, "failing"))
+    boot(oldest, 1_000, 1_000, times: 2)
+    expect told(unit) == (2, 2_000)
+
+    boot(failing, 50_000, 50_000, times: 9_999)
+    boot(unit, 7, 7, times: own_runs)
+    expect told(unit) == (11, 100_000)
+  })
+}
+
 test "a unit's latest runs are those that started last, whenever they finished" {
   with_fleet(two_stages, (_, unit) => {
     early = begin_run(unit)

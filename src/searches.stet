@@ -1,17 +1,22 @@
 // Lets starts that are waiting for the same search share one. A fleet that boots at once would
 // otherwise read the same 10,000 runs for each device, and the last would run out of time.
-import filters { Filter }
 import ./plan { StageName, max_past_runs }
+import ./same_facts { SameFacts }
 import ./shares { Match }
 
 // All that a search depends on. The filter has the facts that it asks about filled in, so boots
 // which only differ in other facts ask the same question.
-pub data Question { config_id: Int, stage_names: List<StageName>, filter: Filter }
+pub data Question { config_id: Int, stage_names: List<StageName>, filter: SameFacts, limit: Size }
+
+// If not, the search reads just the runs that it finds, or one device's.
+fn Question.may_read_whole_history(self) -> Bool {
+  not @filter.rest.is_empty() and @filter.device_id is none
+}
 
 // Searches are numbered from 1, as they begin.
 data Search { number: Int, question: Question, matches: List<Match> }
 
-// That's up to 16 MB of matches.
+// That's up to 18 MB of matches.
 const max_kept = 100
 
 pub type Recent { begun: Int = 0, kept: Deque<Search> = Deque() }
@@ -59,7 +64,10 @@ pub fn share<E>(
   number = Searches.begin()
   matches = search()
 
-  // Short searches are cheap to repeat, and would push out the long ones.
-  if matches.size > max_past_runs { Searches.keep(Search { number, question, matches }) }
+  // Searches that read little are cheap to repeat, and would push out the costly ones.
+  if matches.size > max_past_runs or question.may_read_whole_history() {
+    Searches.keep(Search { number, question, matches })
+  }
+
   matches
 }

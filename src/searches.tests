@@ -1,6 +1,13 @@
+import filters
+
 with Searches = Recent()
 
-const question = Question { config_id: 1, stage_names: ["app"], filter: filters.everything() }
+const question = Question {
+  config_id: 1,
+  stage_names: ["app"],
+  filter: SameFacts {},
+  limit: 10_000,
+}
 
 // Shares a long search whose runs are all by `device_id`, and returns whose runs came back.
 fn ask(arrival: Arrival, device_id: Int, asked: Question = question) -> Int {
@@ -24,14 +31,29 @@ test "a start that arrives during a search doesn't get that one's runs" {
   expect ask(late, 2) == 2
 }
 
-test "a search isn't shared with another config, other stages or another filter" {
+test "a search isn't shared with another config, other stages, another filter or limit" {
   other = each(
     Question { ..question, config_id: 2 },
     Question { ..question, stage_names: ["kernel"] },
-    Question { ..question, filter: filters.no_rows() },
+    Question { ..question, filter: SameFacts(filters.no_rows()) },
+    Question { ..question, filter: SameFacts { firmware: "2.0" } },
+    Question { ..question, limit: 11_000 },
   )
   arrival = arrive()
   expect ask(arrival, 1) == 1 and ask(arrival, 2, other) == 2 and ask(arrival, 3) == 1
+}
+
+test "a search that finds few runs is shared just if it may have read the whole history" {
+  (condition, is_shared): (Str, Bool) = each(
+    (`firmware starts_with "3."`, true),
+    (`firmware = "3.0"`, false),
+    (`firmware starts_with "3." and device_id = 7`, false),
+  )
+  asked = Question { ..question, filter: SameFacts(filters.parse(condition)) }
+  (first, second) = (arrive(), arrive())
+  expect share(first, asked, () => List<Match>()).is_empty()
+  expect share(second, asked, () => [Match { id: 1, device_id: 7 }]).is_empty() == is_shared
+  expect ask(arrive(), 3, asked) == 3
 }
 
 test "only the latest 100 searches are kept" {
