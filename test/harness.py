@@ -47,12 +47,14 @@ def sql(statement):
     return subprocess.run(command, check=True, stdout=subprocess.PIPE, text=True).stdout.strip()
 
 
-def begin_call(token, method, path, body=None, port=PORT):
+def begin_call(token, method, path, body=None, port=PORT, idempotency_key=None, timeout=60):
     """Sends a request, and returns its connection without waiting for the response."""
     headers = {"Content-Type": "application/json"}
     if token:
         headers["Authorization"] = f"Bearer {token}"
-    connection = http.client.HTTPConnection("127.0.0.1", port, timeout=60)
+    if idempotency_key:
+        headers["Idempotency-Key"] = idempotency_key
+    connection = http.client.HTTPConnection("127.0.0.1", port, timeout=timeout)
     connection.request(method, path, None if body is None else json.dumps(body, ensure_ascii=False).encode(), headers)
     return connection
 
