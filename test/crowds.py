@@ -76,5 +76,30 @@ def test_a_crowd_on_a_new_firmware_whatever_the_comparison(operator, keys):
     assert not too_slow, "\n".join([f"{len(too_slow)} crowds read too much:", *too_slow])
 
 
+def test_a_start_searches_once_however_often_it_is_sent(operator, keys):
+    """No two devices can share this filter's search. Each start is sent while its first sending
+    waits or searches, whether or not the device has hung up on that, and once it has been saved."""
+    def send_all():
+        return [begin_call(key, "POST", "/runs", NEW_BOOT, idempotency_key="boot") for key in keys]
+
+    runs_before = int(sql("select count(*) from run"))
+    before = rows_read_so_far()
+    with running_server():
+        call(operator, "PUT", "/configs/kiosk", {"stages": STAGES, "filter": ["device_id != $device_id or cold_boot"]})
+        with searches_held_up():
+            for _ in range(5):
+                for start in send_all():
+                    start.close()
+            patient = [send_all() for _ in range(5)]
+        estimates = [estimates_from(starts) for starts in patient] + [estimates_from(send_all()) for _ in range(5)]
+    rows = (rows_read_so_far() - before) // len(keys)
+
+    run_ids = {tuple(estimate["run_id"] for estimate in sending) for sending in estimates}
+    assert len(run_ids) == 1, run_ids
+    assert int(sql("select count(*) from run")) == runs_before + len(keys)
+    assert rows <= MOST_ROWS_PER_START, f"each device's starts read {rows} rows"
+
+
 operator, keys = set_up()
 test_a_crowd_on_a_new_firmware_whatever_the_comparison(operator, keys)
+test_a_start_searches_once_however_often_it_is_sent(operator, keys[:10])

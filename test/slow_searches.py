@@ -5,7 +5,7 @@ import contextlib
 import time
 from concurrent.futures import ThreadPoolExecutor
 
-from harness import ADMIN, add_device, boot, call, copy_run, running_server, send, sql
+from harness import ADMIN, add_device, begin_call, boot, call, copy_run, end_call, running_server, send, sql
 
 STAGES = [{"name": "app", "weight": 1}]
 
@@ -121,6 +121,16 @@ def test_only_starts_wait_however_many_fleets_are_slow():
                 call(*request)
 
 
+def test_a_repeated_start_waits_for_no_search():
+    with busy_server() as pool:
+        flo = Fleet("flo")
+        start = (flo.keys[0], "POST", "/runs", {**SLOW_BOOT, "config": "kiosk"})
+        assert end_call(begin_call(*start, idempotency_key="boot"))[0] == 201
+        slow_starts = start_slowly(pool, flo.keys)
+        with promptly("the repeat", slow_starts):
+            assert end_call(begin_call(*start, idempotency_key="boot"))[0] == 201
+
+
 def test_a_key_is_revoked_during_its_search():
     """The search waits for a lock here, so that it can be let go, and its start then has to fail."""
     with busy_server() as pool:
@@ -141,4 +151,5 @@ def test_a_key_is_revoked_during_its_search():
 test_another_fleet_can_boot()
 test_nothing_that_a_slow_fleet_sends_holds_up_another()
 test_only_starts_wait_however_many_fleets_are_slow()
+test_a_repeated_start_waits_for_no_search()
 test_a_key_is_revoked_during_its_search()
