@@ -17,7 +17,7 @@
 11. One odd stage never changes the pace of a boot whose other stages take their median times.
 12. A retry that's repeated, or arrives after a later one, never restarts a stage's clock.
 13. A retry never changes a reported duration, or which stage is next.
-14. One start saves at most one run, and never shows 100%.
+14. However often a start is sent, it has at most one run, whose search sees the boots that finished before it was first sent. A start never shows 100%.
 15. With no past runs, skipping a stage never changes how long the later ones are expected to take.
 
 ## Other rules
@@ -35,11 +35,11 @@
 - A retry ignores any `idempotency-key`. Its attempt number says whether it's a repeat.
 - A device reports its stages in order, and one that it skipped with a duration of 0. A report that's out of order gets 409.
 - Reporting a stage again with another duration gets 409, and an unknown stage gets 400.
-- A start that a device repeats under its `idempotency-key` gets the same unfinished run even if the device has a new key. An `idempotency-key` that's reused with other facts gets 409.
+- A start that a device repeats under its `idempotency-key` gets the same unfinished run even if the device has a new key. An `idempotency-key` that's reused with other facts or another config name gets 409.
 - A run that never finishes is kept, and can still be continued. Configs, devices and operators can't be deleted.
 - The admin adds the operators, and chooses whom to trust. There's no quota on what an operator stores, and an operator can't be disabled or have their password reset.
 - A device has one key at a time, and it outlasts its operator's sessions and password. The admin can't see other operators' fleets.
 - Each copy of the server lets a key start 600 runs an hour, counting repeats, and then replies 429.
-- Each copy of the server searches for 4 of a fleet's starts at a time, and 12 in all. The others wait, and one that isn't done within 30 s gets 503 and can be tried again. A repeated start waits and searches too. So a slow filter only delays its own fleet's starts, unless three fleets are slow at once, though all fleets share the database's processors.
+- Each copy of the server searches for 4 of a fleet's starts at a time, and 12 in all. The others wait, and one that isn't done within 30 s gets 503 and can be tried again. A repeat of a start that has its run takes no turn. So a slow filter only delays its own fleet's starts, unless three fleets are slow at once, though all fleets share the database's processors.
 - Starts that are waiting for the same search may share one, but never one that began before they arrived.
 - A config has 1 to 100 stages with different names, whole weights from 1 to 1,000,000, up to 20 conditions of up to 500 characters, and a `min_runs` from 1 to 1,000. A stage lasts up to a day. A name has up to 100 characters, and a firmware or a storage type up to 200.

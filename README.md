@@ -37,7 +37,7 @@ All three reply with an estimate. This fleet has no past runs yet, so both condi
      "past_runs": 0, "has_enough_runs": false}
 
 ## Sending a start again
-A device that gets no reply to its start can send it again, if both have the same `idempotency-key` header. For a day, a repeat gets the same run with its current estimate, **but only while that run is unfinished.** After that it gets 409 with the code `key_reused`, and nothing is saved. So use a new key for each boot. A unit that reuses the key of a boot which never finished can't be told from one that's repeating it, and gets that run.
+A device that gets no reply to its start can send it again, if both have the same `idempotency-key` header. Hanging up doesn't lose its place in the queue. A repeat waits for the first sending and gets its run, with no search of its own. It only searches too if the first is still under way on another copy of the server, and there's one run even then. For a day, a repeat gets the same run with its current estimate, **but only while that run is unfinished.** After that it gets 409 with the code `key_reused`, and nothing is saved. So use a new key for each boot. A unit that reuses the key of a boot which never finished can't be told from one that's repeating it, and gets that run.
 
 ## How it estimates
 - **The filter.** A past run is comparable if it meets every condition. A condition can use a past run's `firmware`, `cold_boot`, `storage`, `device_id` and `id`. With a `$`, the first four are those of the run that's starting, which the answer gives as `facts`. It can use `=`, `!=`, `<`, `<=`, `>`, `>=`, `in`, `contains`, `starts_with`, `like`, `and`, `or` and `not`, as in `firmware starts_with "2."`.
@@ -71,7 +71,7 @@ Say that `kernel`, `mount`, `network` and `app` have the weights 1, 1, 3 and 5, 
 - **The percentage** is A + (B − A) × f, rounded down, where A is that of the stages reported so far and B that of the next report. If the stage is expected to take e ms and has lasted t, f is 0.9 × t ÷ e until t reaches e, and then 1 − 0.1 × e ÷ t. It's 0 if e is 0 or unknown. So an overdue stage creeps on, and only its report takes the bar to B.
 - **`is_late`** is true while t is more than 2 × e + 1,000 ms, and false if e is unknown or the run has finished.
 
-**A screen should ask four times a second,** with `GET /runs/:id/estimate`, and wait for each reply before it asks again. That has no rate limit, and reads only its own run however long the history is. Don't poll by repeating the start, which searches and counts toward the 600 an hour. Show the highest percentage so far, since the reply to a request that overlapped a report or a retry may arrive out of order.
+**A screen should ask four times a second,** with `GET /runs/:id/estimate`, and wait for each reply before it asks again. That has no rate limit, and reads only its own run however long the history is. Don't poll by repeating the start, which counts toward the 600 an hour. Show the highest percentage so far, since the reply to a request that overlapped a report or a retry may arrive out of order.
 
 **With several copies of the server,** each reads t from its own clock. A reply that moves the bar is saved first, so no copy shows less afterward. But a clock that's ahead makes the bar jump and a stage late too soon, and one that's behind holds the bar still, so keep them in step. Upgrade every copy before you make a config live, since an older build shows only the reported stages. A build that takes a skipped stage for a quick one shows a higher bar than this one if there are no past runs, so stop those copies before this one takes starts.
 
@@ -161,10 +161,10 @@ The compiler also checks that only five functions of this program write to the d
 - That starts only share a search if it's for the same config, stages and filter, and began after they arrived.
 - That a slow search holds up nothing but starts, and that a key which is revoked during one saves no run.
 - That what a live bar has shown is saved through races and faults, and isn't carried into the next stage or a new attempt's clock. Clocks that disagree are stood in for by setting one server's back and forth, and by moving a stage's start under two real copies.
-- That a repeated start finds its run, that it gets 409 once that has finished, and that no stored reply is sent in place of a new one.
+- That a repeated start finds its run without a search, that it gets 409 once that has finished, and that no stored reply is sent in place of a new one.
 - That a stage's clock starts when the one before it is reported, and is back at 0 after a retry.
 - With no past runs, how long the time left is, and the expected time that a live bar and `is_late` go by.
 - That the median of an even number of runs is halfway between the middle two.
 - That only a device's own key reaches its runs, and that fleets are kept apart. Every route is called with and without a change to another fleet, and has to give the same replies. **One thing does leak:** the gaps in new ids show how many devices and runs the other fleets have in all (rule 6 in NOTES.md).
 
-The tests also compare the server with a plain model over generated histories, and include races, requests that are sent again through crashes, the largest config, how many rows a start or an estimate reads from a long history, even just after a rollout, and 64 devices that boot at once. slow/fleet_starts_at_once.py, which is run by hand, starts 2,000 at once on a history of 500,000 runs. On four cores they're all answered within about 7 s. slow/fleet_starts_on_new_firmware.py does that just after a rollout, with filters that have to read the whole history. slow/fleet_asks.py, also run by hand, has 2,000 screens ask four times a second. On four cores that Postgres and the screens share, none is refused. Live ones get 3,000 to 6,000 replies a second in all, depending on the machine and not on that history, and the slowest takes up to about 1.5 s.
+The tests also compare the server with a plain model over generated histories, and include races, requests that are sent again through crashes, the largest config, how many rows a start or an estimate reads from a long history, even just after a rollout, and 64 devices that boot at once. slow/fleet_starts_at_once.py, which is run by hand, starts 2,000 at once on a history of 500,000 runs. On four cores they're all answered within about 7 s. slow/fleet_starts_on_new_firmware.py does that just after a rollout, with filters that have to read the whole history, in about 5 s. In slow/fleet_gives_up.py they hang up after a second or two and send their starts again, and all have their run within about 10 s. slow/fleet_asks.py, also run by hand, has 2,000 screens ask four times a second. On four cores that Postgres and the screens share, none is refused. Live ones get 3,000 to 6,000 replies a second in all, depending on the machine and not on that history, and the slowest takes up to about 1.5 s.

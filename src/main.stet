@@ -32,7 +32,8 @@ claim never uses Db.write except [
 ]
 
 claim never uses starting.insert_run except [runs.find_or_add_run]
-claim never uses runs.find_or_add_run except [runs.start_run]
+claim never uses runs.find_or_add_run except [runs.add_run]
+claim never uses runs.add_run except [runs.start_run]
 claim never uses runs.save_run except [runs.report_stage, runs.record_retry]
 claim never uses runs.save_shown except [runs.show]
 
@@ -56,7 +57,7 @@ claim before starting.insert_run(_, device, _, _) inside http.run_route {
 }
 
 // One start saves at most one run. A run is only added in a transaction, and a request begins no
-// other once it has tried to add one. `runs.start_run` has the claim on the transaction itself.
+// other once it has tried to add one. `runs.add_run` has the claim on the transaction itself.
 claim before starting.insert_run(_, _, _, _) inside db.transaction { true }
 claim before db.transaction(_) inside http.run_route { not starting.insert_run called }
 

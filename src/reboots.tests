@@ -147,6 +147,28 @@ test "a unit's latest runs are those that started last, whenever they finished" 
   })
 }
 
+// This filter's searches are shared however few runs they find.
+test "a start that's sent several times at once misses no boot that had finished before" {
+  set_time_limit(2m)
+  with_fleet(Config { ..two_stages, filter: [`firmware starts_with "1."`] }, (ann, _) => {
+    units = List.filled_by(6, n => new_device(ann, "kiosk {n}"))
+    for round in 0..3 {
+      replies = tasks.map_index(18, n => {
+        post_run(units[n % 6].with_header("idempotency-key", "boot {round}"))
+      })
+
+      for n, reply in replies {
+        expect reply.int_at("run_id") == replies[n % 6].int_at("run_id")
+        expect reply.int_at("past_runs") == round
+      }
+
+      boot(units[round], 1_000, 1_000)
+    }
+
+    expect count_listed(ann) == 3 * 7
+  })
+}
+
 // The histories are long enough for their searches to be shared, and more units boot than have
 // turns.
 test "units that boot at once each get their own kind's runs, and miss none that had finished" {

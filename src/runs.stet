@@ -228,15 +228,16 @@ fn start_run(booting: Booting, request: Request, new: NewRun) -> Created<Estimat
     result.value.percent < 100 and result.value.next_stage is not none
   }
 
-  // It saves at most one run, since it has one transaction and that adds at most one.
-  claim db.transaction.calls.size <= 1
+  // It saves at most one run, and only searches or saves if its key has started none.
+  claim add_run.calls.size <= 1
+  claim before add_run(_, _, _) { last find_started_run(_, _) returned none }
 
-  start = prepare_start(booting, request, new)
-  (run, now) = db.transaction(tx => {
-    // This is only run again once all that it did has been rolled back.
-    claim find_or_add_run.calls.size <= 1, insert_run.calls.size <= 1
-
-    find_or_add_run(booting, edit tx, start)
+  device = access.device_of(booting.caller)
+  sent_key = request.header("idempotency-key") else ""
+  key = key_of(request, device, sent_key, new)
+  (run, now) = turns.after_earlier_sendings(device, sent_key, () => {
+    if find_started_run(device, key) is some(started) { return (started, Clock.now()) }
+    add_run(booting, key, new)
   })
 
   if run.progress().next_stage() is none {
@@ -246,11 +247,40 @@ fn start_run(booting: Booting, request: Request, new: NewRun) -> Created<Estimat
     )
   }
 
-  Created(show(access.device_of(booting.caller), run, now))
+  Created(show(device, run, now))
+}
+
+// A device that gives up on its start sends it again. If that had to queue for a search too, each
+// device that gave up would make the others wait longer.
+fn find_started_run(device: Device, key: repeats.Key?) -> Run? {
+  if key is none { return none }
+  db.transaction(tx => match tx.claim_key(key) {
+    :first | :lapsed | :unsettled => none
+    :same(kept) => {
+      id = json.try_decode<Id<Runs>>(kept.text()) else panic("a key remembers its run's id")
+      find_run(edit tx, device, id)
+    }
+    :different(_) => fail key_reused()
+    :running => fail repeats.still_running()
+  })
+}
+
+// Another copy of the server may use the key during the search, and then this returns its run.
+fn add_run(booting: Booting, key: repeats.Key?, new: NewRun) -> (Run, Moment) {
+  // It saves at most one run, since it has one transaction and that adds at most one.
+  claim db.transaction.calls.size <= 1
+
+  start = prepare_start(booting, key, new)
+  db.transaction(tx => {
+    // This is only run again once all that it did has been rolled back.
+    claim find_or_add_run.calls.size <= 1, insert_run.calls.size <= 1
+
+    find_or_add_run(booting, edit tx, start)
+  })
 }
 
 // This comes before the start's transaction, so that a slow search doesn't hold the device's key.
-fn prepare_start(booting: Booting, request: Request, new: NewRun) -> Start {
+fn prepare_start(booting: Booting, key: repeats.Key?, new: NewRun) -> Start {
   // The run is the one that was planned for the caller, from what it sent.
   claim if succeeds {
     last access.device_of(_) returned device
@@ -262,7 +292,7 @@ fn prepare_start(booting: Booting, request: Request, new: NewRun) -> Start {
 
   device = access.device_of(booting.caller)
   run = turns.take_turn(device, turn => plan_run(turn, device, new))
-  Start { key: key_of(request, device, new), run }
+  Start { key, run }
 }
 
 // Returns the run, and the time of this start.
@@ -287,7 +317,7 @@ fn find_or_add_run(booting: Booting, edit tx: Tx, start: Start) -> (Run, Moment)
   now = Clock.now()
   id = match tx.once(start.key, same => insert_run(edit same, device, start.run, now)) {
     :first(id) | :repeat(id) => id
-    :different => fail error.conflict("That key was used for another boot.", code: "key_reused")
+    :different => fail key_reused()
     :running => fail repeats.still_running()
   }
 
@@ -295,10 +325,13 @@ fn find_or_add_run(booting: Booting, edit tx: Tx, start: Start) -> (Run, Moment)
 }
 
 // It belongs to the device, so it still finds the run after the device's own key is replaced.
-fn key_of(request: Request, device: Device, new: NewRun) -> repeats.Key? {
-  text = try request.header("idempotency-key")
+fn key_of(request: Request, device: Device, text: Str, new: NewRun) -> repeats.Key? {
   if text.is_empty() { return none }
   repeats.key(request, whose: "device {device.id}", text, compared: new)
+}
+
+fn key_reused() -> error.Error {
+  error.conflict("That key was used for another boot.", code: "key_reused")
 }
 
 fn show_estimate(caller: SignedIn<Text>, id: Id<Runs>) -> Estimate {

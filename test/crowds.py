@@ -1,13 +1,9 @@
 #!/usr/bin/env python3
 # A fleet that starts at once mustn't cost a search for each request. This counts the rows that
 # Postgres reads, and slow/ has the same crowds at their real size.
-import contextlib
 import json
-import os
-import subprocess
-import time
 
-from harness import ADMIN, MOST_ROWS_PER_START, add_device, add_past_runs, begin_call, boot, call, end_call, rows_read_so_far, running_server, sql
+from harness import ADMIN, MOST_ROWS_PER_START, PORT, add_device, add_past_runs, begin_call, boot, call, end_call, rows_read_so_far, running_server, searches_held_up, sql
 
 STAGES = [{"name": "kernel", "weight": 1}, {"name": "app", "weight": 1}]
 NEW_BOOT = {"config": "kiosk", "firmware": "3.0", "cold_boot": True, "storage": "emmc"}
@@ -41,16 +37,6 @@ def set_up():
     add_past_runs(30_000, "config_id", "stage_names", "firmware", "cold_boot", "storage")
     sql("analyze run, device")
     return operator, keys
-
-
-@contextlib.contextmanager
-def searches_held_up():
-    """The starts that are sent inside this all arrive before the first search ends."""
-    with subprocess.Popen(["psql", "-qAt", os.environ["DATABASE_URL"]], stdin=subprocess.PIPE, stdout=subprocess.PIPE, text=True) as psql:
-        print("begin; lock table run; select 'locked';", file=psql.stdin, flush=True)
-        assert psql.stdout.readline() == "locked\n"
-        yield
-        time.sleep(0.5)
 
 
 def estimates_from(connections):
@@ -100,6 +86,17 @@ def test_a_start_searches_once_however_often_it_is_sent(operator, keys):
     assert rows <= MOST_ROWS_PER_START, f"each device's starts read {rows} rows"
 
 
+def test_a_start_that_two_copies_search_for_has_one_run(keys):
+    runs_before = int(sql("select count(*) from run"))
+    with running_server(), running_server(PORT + 1):
+        with searches_held_up():
+            sendings = [[begin_call(key, "POST", "/runs", NEW_BOOT, port, "two copies") for key in keys] for port in 2 * [PORT, PORT + 1]]
+        run_ids = {tuple(estimate["run_id"] for estimate in estimates_from(starts)) for starts in sendings}
+    assert len(run_ids) == 1, run_ids
+    assert int(sql("select count(*) from run")) == runs_before + len(keys)
+
+
 operator, keys = set_up()
 test_a_crowd_on_a_new_firmware_whatever_the_comparison(operator, keys)
 test_a_start_searches_once_however_often_it_is_sent(operator, keys[:10])
+test_a_start_that_two_copies_search_for_has_one_run(keys[:10])

@@ -125,3 +125,13 @@ def rows_read_so_far():
     while sql("select count(*) from pg_stat_activity where datname = current_database() and usename = current_user") != "1":
         time.sleep(0.02)
     return rows_reported()
+
+
+@contextlib.contextmanager
+def searches_held_up():
+    """The starts that are sent inside this all arrive before the first search ends."""
+    with subprocess.Popen(["psql", "-qAt", os.environ["DATABASE_URL"]], stdin=subprocess.PIPE, stdout=subprocess.PIPE, text=True) as psql:
+        print("begin; lock table run; select 'locked';", file=psql.stdin, flush=True)
+        assert psql.stdout.readline() == "locked\n"
+        yield
+        time.sleep(0.5)
