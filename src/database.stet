@@ -73,7 +73,7 @@ pub Migrations is db.Schema {
         and new.durations_ms[1:cardinality(old.durations_ms)] = old.durations_ms
         """,
     ),
-    // These serve conditions such as `firmware in ("3.0", "3.1")`.
+    // Only a build that lacks the past_run indexes, below, needs these.
     db.step(
       "index_run_by_facts",
       """
@@ -114,8 +114,9 @@ pub Migrations is db.Schema {
       "config",
       "new.operator_id = old.operator_id and new.name = old.name",
     ).ignorable(),
-    // Only a build that lacks the run_key indexes, below, needs these. It may still be serving
-    // during an upgrade, so they can't be dropped in the same release.
+    // A search wants the latest runs that share some of a boot's facts, and any of those may be
+    // relaxed. An index only gives them in order if it has just those facts, so there's one for
+    // each choice. The stages' names are hashed, since they can be too long for an index.
     db.step(
       "index_past_run_by_stages",
       """
@@ -225,10 +226,8 @@ pub Migrations is db.Schema {
     // This only stops a deploy from going back, since an older build doesn't read a plan's
     // `ignores_skips`, and would move a live bar by another rule.
     db.step("plans_ignore_skips", "select 1 as plans_ignore_skips"),
-    // A search wants the latest runs that share some of a boot's facts, and any of those may be
-    // relaxed. An index only gives them in order if it has just those facts, so there's one for
-    // each choice, with a null for the others. `search` in history.stet says why they have this
-    // form.
+    // A filter that only asks for the same facts uses one of these in place of a past_run index.
+    // Each has a null for the facts that aren't asked for. `history.search_by_facts` says why.
     db.step(
       "create_search_key",
       """

@@ -60,7 +60,7 @@ fn find_matches(
   conditions: [Condition],
   facts: Facts,
 ) -> List<Match> {
-  filter = SameFacts(filter_of(conditions, facts))
+  filter = filter_of(conditions, facts)
   question = Question { config_id, stage_names, filter, limit: max_matches }
   by_other_devices(turn, question, facts.device_id) else shared_search(turn, question)
 }
@@ -70,10 +70,11 @@ fn find_matches(
 // condition, or if the device has so many runs that too few are left.
 fn by_other_devices(turn: Turn, question: Question, device_id: Int) -> List<Match>? {
   not_own = filters.Filter.none_of([filters.compare("device_id", :equal, :int(device_id))])
-  if not question.filter.rest.has(not_own) { return none }
+  parts = same_facts.parts_of(question.filter)
+  if not parts.has(not_own) { return none }
 
-  var wider = Question { ..question, limit: max_matches + spare_matches }
-  wider.filter.rest.retain(part => part != not_own)
+  filter = filters.Filter.all_of(parts.filter(part => part != not_own))
+  wider = Question { ..question, filter, limit: max_matches + spare_matches }
   found = shared_search(turn, wider)
   others = found.filter(run => run.device_id != device_id)
   if found.size == wider.limit and others.size < max_matches { return none }
@@ -84,20 +85,38 @@ fn shared_search(turn: Turn, question: Question) -> List<Match> {
   searches.share(turn.arrival, question, () => search(question))
 }
 
-// What Postgres knows of the history is wrong after every rollout, so its choice of index mustn't
-// depend on that. Only the index for these facts has their `search_key`, and only it gives the
-// order `id + 0`. A key is a hash, so the facts are tested too, inside a `coalesce` that no other
-// index can serve. A limit in a subquery makes Postgres plan to stop early.
 fn search(question: Question) -> List<Match> {
-  Question { config_id, stage_names, filter: same, limit } = question
-  finished = finished_by_key(config_id, stage_names, same).where("""
+  same = SameFacts(question.filter)
+  if same.asks_more { search_by_filter(question) } else { search_by_facts(question, same) }
+}
+
+// Postgres chooses an index to suit the filter, and may have to read the whole history.
+fn search_by_filter(question: Question) -> List<Match> {
+  Question { config_id, stage_names, filter, limit } = question
+
+  // Postgres takes the config, the stages and their hash to be unrelated, so it expects far too few
+  // matches and would read them all. A limit in a subquery makes it plan to stop early. `coalesce`
+  // stops it from counting the stages twice.
+  finished = access.runs_of(config_id).where("""
+    is_finished and hash_array(stage_names) = hash_array({stage_names}::text[])
+    and coalesce(stage_names = {stage_names}::text[], false)
+    """)
+  matches = query_for(finished, filter).rows<Match>()
+  db.all<Match>("select id, device_id from {matches} order by id desc limit (select {limit})")
+}
+
+// What Postgres knows of the history is wrong after every rollout, so here it's left no choice of
+// index. Only the one for these facts has their `search_key`, and only it gives the order `id + 0`.
+// A key is a hash, so the facts are tested too, inside a `coalesce` that no other index can serve.
+fn search_by_facts(question: Question, same: SameFacts) -> List<Match> {
+  Question { config_id, stage_names, limit, .. } = question
+  matches = finished_by_key(config_id, stage_names, same).where("""
     coalesce(stage_names = {stage_names}::text[]
       and firmware = coalesce({same.firmware}, firmware)
       and cold_boot = coalesce({same.cold_boot}, cold_boot)
       and storage = coalesce({same.storage}, storage)
       and device_id = coalesce({same.device_id}, device_id), false)
     """)
-  matches = query_for(finished, :all_of(same.rest)).rows<Match>()
   db.all<Match>("select id, device_id from {matches} order by id + 0 desc limit (select {limit})")
 }
 

@@ -1,35 +1,42 @@
-// Takes the facts that a filter asks for exactly out of it, so that a search can go straight to the
-// runs which have them.
-import filters { Filter, Name, Value }
+// Finds the facts that a filter asks for exactly, so that a search can go straight to the runs
+// which have them.
+import filters { Filter }
 
-// A run meets the filter if it has each fact that's given here, and meets all of `rest`.
+// A run that meets the filter has each fact that's given here. Unless the filter `asks_more`, any
+// run that has them meets it.
 pub data SameFacts {
   firmware: Text? = none,
   cold_boot: Bool? = none,
   storage: Text? = none,
   device_id: Int? = none,
-  rest: List<Filter> = [],
+  asks_more: Bool = false,
 }
 
 pub fn SameFacts.new(filter: Filter) -> SameFacts {
   var same = SameFacts {}
-  same.add(filter)
+  for part in parts_of(filter) {
+    match equality_in(part) {
+      some(("firmware", :text(text))) if (same.firmware else text) == text => same.firmware = text
+      some(("cold_boot", :bool(cold))) if (same.cold_boot else cold) == cold =>
+        same.cold_boot = cold
+      some(("storage", :text(text))) if (same.storage else text) == text => same.storage = text
+      some(("device_id", :int(id))) if (same.device_id else id) == id => same.device_id = id
+      else => same.asks_more = true
+    }
+  }
+
   same
 }
 
-fn SameFacts.add(edit self, filter: Filter) {
+// Returns the filters that a run has to meet all of, however their `and`s are nested.
+pub fn parts_of(filter: Filter) -> List<Filter> {
+  if filter is :all_of(parts) { parts.flat_map(part => parts_of(part)) } else { [filter] }
+}
+
+fn equality_in(filter: Filter) -> (Text, filters.Value)? {
   match filter {
-    :all_of(parts) => for part in parts { @add(part) }
-    :compare(:field(name), :equal, :value(value))
-        | :compare(:value(value), :equal, :field(name)) => {
-      match (name.text[..], value) {
-        ("firmware", :text(text)) if @firmware is none => @firmware = text
-        ("cold_boot", :bool(is_cold)) if @cold_boot is none => @cold_boot = is_cold
-        ("storage", :text(text)) if @storage is none => @storage = text
-        ("device_id", :int(id)) if @device_id is none => @device_id = id
-        else => @rest.push(filter)
-      }
-    }
-    else => @rest.push(filter)
+    :compare(:field(name), :equal, :value(value)) => (name.text, value)
+    :compare(:value(value), :equal, :field(name)) => (name.text, value)
+    else => none
   }
 }

@@ -1,8 +1,9 @@
 fn split(condition: Str) -> SameFacts { SameFacts(filters.parse(condition)) }
 
-test "the facts that are asked for exactly are taken out, however they're written" {
-  expect split(`firmware = "1.0" and ("sd" = storage and device_id = 7) and cold_boot`)
-    == SameFacts { firmware: "1.0", cold_boot: true, storage: "sd", device_id: 7 }
+test "the facts that are asked for exactly are found, however they're written" {
+  expect split(
+    `firmware = "1.0" and ("sd" = storage and device_id = 7) and cold_boot and device_id = 7`
+  ) == SameFacts { firmware: "1.0", cold_boot: true, storage: "sd", device_id: 7 }
 }
 
 const conditions: List<Text> = [
@@ -20,7 +21,7 @@ const conditions: List<Text> = [
   "device_id = 2.0",
 ]
 
-test "a run meets a filter just if it has those facts and meets the rest" {
+test "a run that meets a filter has those facts, which is enough unless it asks more" {
   filter = filters.parse("({conditions[each(0..12)]}) and ({conditions[each(0..12)]})")
   same = SameFacts(filter)
   for kind in 0..16 {
@@ -38,6 +39,7 @@ test "a run meets a filter just if it has those facts and meets the rest" {
       and (same.cold_boot else cold_boot) == cold_boot
       and (same.storage else storage) == storage
       and (same.device_id else device_id) == device_id
-    expect filter.matches(run) == (has_facts and same.rest.all(part => part.matches(run) == true))
+    expect filter.matches(run) == has_facts or (has_facts and same.asks_more)
+    expect filter.matches(run) == parts_of(filter).all(part => part.matches(run) == true)
   }
 }

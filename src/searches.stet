@@ -1,16 +1,18 @@
 // Lets starts that are waiting for the same search share one. A fleet that boots at once would
 // otherwise read the same 10,000 runs for each device, and the last would run out of time.
+import filters { Filter }
 import ./plan { StageName, max_past_runs }
 import ./same_facts { SameFacts }
 import ./shares { Match }
 
 // All that a search depends on. The filter has the facts that it asks about filled in, so boots
 // which only differ in other facts ask the same question.
-pub data Question { config_id: Int, stage_names: List<StageName>, filter: SameFacts, limit: Size }
+pub data Question { config_id: Int, stage_names: List<StageName>, filter: Filter, limit: Size }
 
 // If not, the search reads just the runs that it finds, or one device's.
 fn Question.may_read_whole_history(self) -> Bool {
-  not @filter.rest.is_empty() and @filter.device_id is none
+  same = SameFacts(@filter)
+  same.asks_more and same.device_id is none
 }
 
 // Searches are numbered from 1, as they begin.

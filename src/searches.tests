@@ -1,11 +1,9 @@
-import filters
-
 with Searches = Recent()
 
 const question = Question {
   config_id: 1,
   stage_names: ["app"],
-  filter: SameFacts {},
+  filter: filters.everything(),
   limit: 10_000,
 }
 
@@ -35,8 +33,8 @@ test "a search isn't shared with another config, other stages, another filter or
   other = each(
     Question { ..question, config_id: 2 },
     Question { ..question, stage_names: ["kernel"] },
-    Question { ..question, filter: SameFacts(filters.no_rows()) },
-    Question { ..question, filter: SameFacts { firmware: "2.0" } },
+    Question { ..question, filter: filters.no_rows() },
+    Question { ..question, filter: filters.parse(`firmware = "2.0"`) },
     Question { ..question, limit: 11_000 },
   )
   arrival = arrive()
@@ -49,7 +47,7 @@ test "a search that finds few runs is shared just if it may have read the whole 
     (`firmware = "3.0"`, false),
     (`firmware starts_with "3." and device_id = 7`, false),
   )
-  asked = Question { ..question, filter: SameFacts(filters.parse(condition)) }
+  asked = Question { ..question, filter: filters.parse(condition) }
   (first, second) = (arrive(), arrive())
   expect share(first, asked, () => List<Match>()).is_empty()
   expect share(second, asked, () => [Match { id: 1, device_id: 7 }]).is_empty() == is_shared
