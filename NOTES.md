@@ -1,7 +1,7 @@
 # Notes
 
-## Open question
-- **What should a live bar do at a retry?** A retry restarts the stage's clock, and by the bar's formula that would take it back to the last report's percentage, against rule 1. So the bar waits at the highest percentage that a reply has given, until the new attempt's clock takes it further. The time left and `is_late` do restart. A unit that retries late in a stage may therefore show a still bar for the rest of it. Would you rather it crept on from where it was?
+## Open questions
+There are none.
 
 ## Rules that must always hold
 1. My splash screen shows a percentage from 0 to 100, and it never goes down during a boot. That goes for a live bar too, whichever copy of the server answers, and even if their clocks disagree or a stage is retried.
@@ -32,6 +32,7 @@
 - A stage's clock is read on the copy of the server that answers, but never reads less than it did when the live bar last moved in this attempt. So a copy whose clock is behind holds the bar still until it catches up, and copies may disagree about the time left and `is_late`.
 - A finished live run still shows its pace, which counts its final stage too.
 - Asking for the estimate has no rate limit, and nor does a retry.
+- A live bar waits at a retry, so a unit that retries late in a stage may show a still bar for the rest of it.
 - A retry ignores any `idempotency-key`. Its attempt number says whether it's a repeat.
 - A device reports its stages in order, and one that it skipped with a duration of 0. A report that's out of order gets 409.
 - Reporting a stage again with another duration gets 409, and an unknown stage gets 400.
@@ -42,4 +43,4 @@
 - Each copy of the server lets a key start 600 runs an hour, counting repeats, and then replies 429.
 - Each copy of the server searches for 4 of a fleet's starts at a time, and 12 in all. The others wait, and one that isn't done within 30 s gets 503 and can be tried again. A repeat of a start that has its run takes no turn. So a slow filter only delays its own fleet's starts, unless three fleets are slow at once, though all fleets share the database's processors.
 - Starts that are waiting for the same search may share one, but never one that began before they arrived.
-- A config has 1 to 100 stages with different names, whole weights from 1 to 1,000,000, up to 20 conditions of up to 500 characters, and a `min_runs` from 1 to 1,000. A stage lasts up to a day. A name has up to 100 characters, and a firmware or a storage type up to 200.
+- A config has 1 to 100 stages with different names, whole weights from 1 to 1,000,000, up to 20 conditions of up to 500 characters, with up to 500 comparisons in all, and a `min_runs` from 1 to 1,000. A stage lasts up to a day. A name has up to 100 characters, and a firmware or a storage type up to 200.

@@ -120,6 +120,19 @@ test "a config whose conditions can't be used is refused, and the old one stays"
   })
 }
 
+test "a config may have 500 comparisons in all, and no more" {
+  with_server(() => {
+    (ann, device) = new_fleet("ann")
+    complete_run(device)
+    var filter = List<Condition>.filled(20, List<Text>.filled(25, "id > 0").join(" and "))
+    expect put_kiosk(ann, Config { stages: kiosk.stages, filter }).status() == 204
+    expect past_runs_for(device) == 1
+
+    filter[0] = "{filter[0]} and id > 0"
+    expect put_kiosk(ann, Config { stages: kiosk.stages, filter }).status() == 400
+  })
+}
+
 test "an odd condition is either refused when it's saved, or works at boot" {
   with_server(() => {
     (ann, device) = new_fleet("ann")
