@@ -17,7 +17,7 @@ There are none.
 11. One odd stage never changes the pace of a boot whose other stages take their median times.
 12. A retry that's repeated, or arrives after a later one, never restarts a stage's clock.
 13. A retry never changes a reported duration, or which stage is next.
-14. However often a start is sent, it has at most one run, whose search sees the boots that finished before it was first sent. A start never shows 100%.
+14. However often a start is sent in the day that its `idempotency-key` lasts, it has at most one run, whose search sees the boots that finished before it was first sent. A start never shows 100%.
 15. With no past runs, skipping a stage never changes how long the later ones are expected to take.
 
 ## Other rules

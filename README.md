@@ -117,7 +117,7 @@ The estimate:
 - It never goes down during a boot, even after a retry, as long as saving a live bar works. A reply that moves the bar is only made once that has been sent to be saved.
 - Each of the four routes that reply with an estimate gives the percentage, filter and `past_runs` of the run as that request read or saved it. It names the first stage that hasn't been reported, and its attempt.
 - The time left is never negative, and is 0 at 100%. With past runs, it follows the rules above.
-- With no past runs, the time left of an unfinished run is null just until a stage has been reported above 0, and skipping a stage never changes how long the later ones are expected to take. That leaves out a run that an older build started.
+- With no past runs, the time left of an unfinished run is null just until a stage has been reported above 0, and skipping a stage never changes how long the later ones are expected to take. That replies go by those times is only tested, and a run that an older build started keeps that build's rule.
 - A live bar follows the formula above, or waits where an earlier attempt left it. Time alone never completes a stage, and a new report takes the bar straight to that report's percentage.
 - The pace and `is_late` follow the rules above. One odd stage never changes the pace if the others took their median times.
 - A run that isn't live only moves at a report, has no pace and is never late.

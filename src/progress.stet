@@ -150,6 +150,7 @@ fn Progress.timed_weight(self) -> Int {
   weights.sum()
 }
 
+// There are no past runs, and every stage so far was skipped.
 spec fn Progress.has_nothing_to_go_by(self) -> Bool {
   @plan.past_runs == 0 and every ms in @durations_ms { ms == 0 and @plan.ignores_skips }
 }
