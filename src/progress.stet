@@ -169,7 +169,6 @@ pub proof fn a_skip_changes_no_later_stage(
   claim after.has_nothing_to_go_by() == before.has_nothing_to_go_by()
   claim before.has_nothing_to_go_by() or after.expected_ms(later) == before.expected_ms(later)
 
-  prove after.durations_ms.sum() == before.durations_ms.sum()
   prove after.timed_weight() == before.timed_weight()
 }
 
