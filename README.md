@@ -167,4 +167,4 @@ The compiler also checks that only five functions of this program write to the d
 - That the median of an even number of runs is halfway between the middle two.
 - That only a device's own key reaches its runs, and that fleets are kept apart. Every route is called with and without a change to another fleet, and has to give the same replies. **One thing does leak:** the gaps in new ids show how many devices and runs the other fleets have in all (rule 6 in NOTES.md).
 
-The tests also compare the server with a plain model over generated histories, and include races, requests that are sent again through crashes, the largest config, how many rows a start or an estimate reads from a long history, even just after a rollout, and 64 devices that boot at once. slow/fleet_starts_at_once.py, which is run by hand, starts 2,000 at once on a history of 500,000 runs. On four cores they're all answered within about 7 s. slow/fleet_starts_on_new_firmware.py does that just after a rollout, with filters that have to read the whole history, in about 5 s. In slow/fleet_gives_up.py they hang up after a second or two and send their starts again, and all have their run within about 10 s. slow/fleet_asks.py, also run by hand, has 2,000 screens ask four times a second. On four cores that Postgres and the screens share, none is refused. Live ones get 3,000 to 6,000 replies a second in all, depending on the machine and not on that history, and the slowest takes up to about 1.5 s.
+The tests also compare the server with a plain model over generated histories, and include races, requests that are sent again through crashes, the largest config, how many rows a start or an estimate reads from a long history, even just after a rollout, and 64 devices that boot at once. slow/fleet_starts_at_once.py, which is run by hand, starts 2,000 at once on a history of 500,000 runs. On four cores they're all answered within about 7 s. slow/fleet_starts_on_new_firmware.py does that just after a rollout, with filters that have to read the whole history, in about 5 s. In slow/fleet_gives_up.py they hang up after a second or two and send their starts again, and all have their run within about 10 s. slow/fleet_asks.py, also run by hand, has 2,000 screens ask four times a second. On four cores that Postgres and the screens share, none is refused. Live ones get 2,300 to 6,000 replies a second in all, depending on the machine and not on that history, and the slowest takes up to about 2 s.
