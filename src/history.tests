@@ -98,6 +98,59 @@ test "a condition can name the device or a fixed value, and a fact is never read
   })
 }
 
+// Returns an operator and their devices 1 and 2. The first has booted once in 4 s on firmware 1.0,
+// and the second once in 12 s on 2.0.
+fn quick_and_slow_fleet() -> (TestClient, TestClient, TestClient) {
+  (ann, quick) = new_fleet("ann")
+  slow = new_device(ann, "gate")
+  complete_run(quick, Boot { firmware: "1.0" }, [1_000, 1_000, 2_000])
+  complete_run(slow, Boot { firmware: "2.0" }, [3_000, 3_000, 6_000])
+  (ann, quick, slow)
+}
+
+// Starts a run, and returns how many runs back it and its time left.
+fn told(device: TestClient) -> (Int, Int?) {
+  reply = post_run(device)
+  (reply.int_at("past_runs"), json.decode<Int?>(reply.json_at("time_left_ms")))
+}
+
+test "a filter that asks for two firmwares matches no run, until one of them is relaxed" {
+  with_server(() => {
+    (ann, quick, _) = quick_and_slow_fleet()
+    filter: List<Condition> = ["firmware = $firmware", `firmware = "2.0"`]
+    config = Config { stages: kiosk.stages, filter, min_runs: 1 }
+    expect put_kiosk(ann, config).status() == 204
+    expect told(quick) == (0, none)
+
+    expect put_kiosk(ann, Config { ..config, relax: [filter[0]] }).status() == 204
+    expect told(quick) == (1, 12_000)
+    expect post_run(quick).json_at("relaxed") == `["firmware = $firmware"]`
+  })
+}
+
+test "a device's runs are left out however that's spelled" {
+  with_server(() => {
+    (ann, quick, slow) = quick_and_slow_fleet()
+    config = Config { stages: kiosk.stages, min_runs: 1 }
+    spellings: List<Condition> = [
+      "device_id != $device_id",
+      "$device_id != device_id",
+      "not (device_id = $device_id)",
+    ]
+    for condition in spellings {
+      expect put_kiosk(ann, Config { ..config, filter: [condition] }).status() == 204
+      expect told(quick) == (1, 12_000) and told(slow) == (1, 4_000)
+    }
+
+    expect put_kiosk(ann, Config { ..config, filter: ["device_id != 1"] }).status() == 204
+    expect told(quick) == (1, 12_000) and told(slow) == (1, 12_000)
+
+    neither = Config { ..config, filter: ["device_id != $device_id", "device_id = $device_id"] }
+    expect put_kiosk(ann, neither).status() == 204
+    expect told(quick) == (0, none)
+  })
+}
+
 test "a config whose conditions can't be used is refused, and the old one stays" {
   with_server(() => {
     (ann, _) = new_fleet("ann")

@@ -213,6 +213,24 @@ test "a run stays live, or not, when its config changes, and the history is kept
   })
 }
 
+test "a start that's repeated after its config was replaced gets the run as it was planned" {
+  with_server(() => {
+    (ann, device) = live_fleet([], Config { ..live_kiosk, live: false })
+    screen = Screen(device.with_header("idempotency-key", "boot"))
+    _ = screen.report("kernel", 1_000)
+    shell = Config { stages: [Stage { name: "shell", weight: 1 }], live: true }
+    expect put_kiosk(ann, shell).status() == 204
+
+    repeat = post_run(screen.device)
+    expect repeat.status() == 201 and repeat.int_at("run_id") == screen.run
+    expect repeat.int_at("percent") == 10 and repeat.text_at("next_stage") == "mount"
+    expect screen.ask_after(1m) == bar(10, 8_000, pace: none)
+
+    next = post_run(device.with_header("idempotency-key", "boot-2"))
+    expect next.int_at("percent") == 0 and next.text_at("next_stage") == "shell"
+  })
+}
+
 // ## Skipped stages
 
 test "with no past boots, a skipped first stage says nothing about the time left" {
@@ -245,6 +263,17 @@ test "with no past boots, one that skips every stage has a null time left until 
     }
 
     expect screen.report("app", 0) == bar(100, 0, pace: none)
+  })
+}
+
+test "past boots that skipped every stage still count, and leave no time to expect" {
+  with_server(() => {
+    screen = Screen(live_fleet([0, 0, 0, 0]).1)
+    expect shown(screen.started) == bar(0, 0, pace: 100)
+    expect screen.started.int_at("past_runs") == 5
+    expect screen.ask_after(900ms) == bar(0, 0, pace: 100)
+    expect screen.ask_after(101ms) == bar(0, 0, pace: 100, is_late: true)
+    expect screen.report("kernel", 5_000) == bar(10, 0, pace: 100)
   })
 }
 

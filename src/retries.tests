@@ -5,7 +5,9 @@ import tasks
 import server/scenarios { Reply, TestClient, kill, move_clock, start, wait }
 import ./configs { Config }
 import ./live { Screen, let_pass, live_fleet, live_kiosk, usual_ms }
-import ./scenes { fake_keys, new_device, post_report, post_retry, with_new_key, with_server }
+import ./scenes {
+  fake_keys, new_device, post_report, post_retry, post_run, with_new_key, with_server,
+}
 
 with scenarios
 with Keys, keys.KeyChecks = fake_keys()
@@ -90,6 +92,17 @@ test "a stage can be retried with no past boots" {
   })
 }
 
+test "a retry goes by its attempt, even under the start's idempotency-key" {
+  with_server(() => {
+    (_, device) = live_fleet(config: still_kiosk)
+    screen = screen_in_network(device.with_header("idempotency-key", "boot"))
+    expect retry(screen, "network", 2) == bar(20, 16_000, attempt: 2)
+    let_pass(1s)
+    expect retry(screen, "network", 2) == bar(20, 15_000, attempt: 2)
+    expect retry(screen, "network", 3) == bar(20, 16_000, attempt: 3)
+  })
+}
+
 test "a retry that's refused changes nothing" {
   with_server(() => {
     (ann, device) = live_fleet(config: still_kiosk)
@@ -141,6 +154,19 @@ test "the retry in README.md" {
     expect ask(screen, after: 6s) == bar(33, 26_000, attempt: 1)
     expect retry(screen, "network", 2) == bar(33, 32_000, attempt: 2)
     expect ask(screen, after: 6s).percent == 33 and ask(screen, after: 250ms).percent == 34
+  })
+}
+
+test "with no past boots, a live bar is kept through skipped stages and retries" {
+  with_server(() => {
+    screen = Screen(live_fleet([]).1.with_header("idempotency-key", "boot"))
+    _ = report(screen, "kernel", 0)
+    expect retry(screen, "mount", 2) == bar(10, none, attempt: 2)
+    expect report(screen, "mount", 1_000) == bar(20, 8_000, attempt: 1)
+    expect ask(screen, after: 1_500ms) == bar(33, 6_500, attempt: 1)
+    expect retry(screen, "network", 2) == bar(33, 8_000, attempt: 2)
+    expect json.decode<Seen>(post_run(screen.device).body) == bar(33, 8_000, attempt: 2)
+    expect report(screen, "network", 0) == bar(50, 5_000, attempt: 1)
   })
 }
 

@@ -214,6 +214,24 @@ test "an idempotency key is for one boot, and an empty one is no key" {
   })
 }
 
+test "a reused idempotency-key is refused before its config is looked for" {
+  with_server(() => {
+    (ann, device) = new_fleet("ann")
+    (repeating, missing) =
+      (device.with_header("idempotency-key", "boot"), Boot { config: "missing" })
+    run = begin_run(repeating)
+
+    reused = post_run(repeating, missing)
+    expect reused.status() == 409 and reused.text_at("code") == "key_reused"
+    unknown = post_run(device.with_header("idempotency-key", "boot-2"), missing)
+    expect unknown.status() == 404 and unknown.text_at("code") == "unknown_config"
+
+    repeat = post_run(repeating)
+    expect repeat.status() == 201 and repeat.int_at("run_id") == run
+    expect ann.get("/configs/kiosk/runs").int_at("items.size") == 1
+  })
+}
+
 test "a start that races with its own repeats makes one run" {
   with_server(() => {
     (ann, device) = new_fleet("ann")
