@@ -16,6 +16,7 @@ import ./access
 import ./configs
 import ./database
 import ./devices
+import ./estimates
 import ./operators
 import ./runs
 import ./searches { Searches }
@@ -35,7 +36,7 @@ claim never uses starting.insert_run except [runs.find_or_add_run]
 claim never uses runs.find_or_add_run except [runs.add_run]
 claim never uses runs.add_run except [runs.start_run]
 claim never uses runs.save_run except [runs.report_stage, runs.record_retry]
-claim never uses runs.save_shown except [runs.show]
+claim never uses runs.save_shown except [estimates.show]
 
 // A run has just the facts, config and device of the request that started it. These go from what
 // the library read to what's inserted, so they cover whatever a route puts in between.
@@ -66,6 +67,7 @@ fn add_routes(edit router: http.Router<Text>) {
   devices.add_routes(edit router)
   configs.add_routes(edit router)
   runs.add_routes(edit router)
+  estimates.add_routes(edit router)
   router.health("/healthz", () => true)
 }
 

@@ -1,5 +1,4 @@
-// A device starts a run as it boots, reports each stage that it finishes or begins again, and asks
-// for its estimate.
+// A device starts a run as it boots, and reports each stage that it finishes or begins again.
 import error
 import json { Json }
 import sql { Row }
@@ -11,12 +10,12 @@ import server/row
 import server/row_ids { Id }
 import server/verbs { Verbs }
 import ./access { Device, Runs }
+import ./estimates { Estimate, estimate_of, show }
 import ./history { Facts }
 import ./plan { Millis, Plan, StageName }
 import ./progress { Progress, Refusal }
 import ./starting { Basis, NewRun, PlannedRun, insert_run, plan_run }
 import ./turns
-import ./widening { Condition }
 
 // With a time limit of its own, a start that's waiting its turn takes none of the server's slots
 // for short requests.
@@ -30,15 +29,14 @@ pub fn add_routes(edit router: http.Router<Text>) {
     group.with(may_wait, starts => starts.write("POST /runs", start_run))
     group.change("POST /runs/:id/stages", report_stage, key: :ignored)
     group.write("POST /runs/:id/retries", retry_stage)
-    group.read("GET /runs/:id/estimate", show_estimate)
   })
 }
 
 const max_attempt = 1_000
 
-type Attempt = Int where 1 <= it <= max_attempt
+pub type Attempt = Int where 1 <= it <= max_attempt
 
-data Run is Row {
+pub data Run is Row {
   id: Id<Runs>,
   facts: Facts,
   plan: json.AsText<Plan>,
@@ -50,112 +48,30 @@ data Run is Row {
   shown_attempt: Attempt,  // the attempt that had lasted that long
 }
 
-fn Run.progress(self) -> Progress { Progress { plan: @plan.value, durations_ms: @durations_ms } }
+pub fn Run.progress(self) -> Progress {
+  Progress { plan: @plan.value, durations_ms: @durations_ms }
+}
 
 // Another server's clock may be ahead of this one's, and a clock may be set back. So an attempt has
 // always lasted at least as long as it had when it last moved the bar.
-fn Run.in_stage_ms(self, now: Moment) -> Size {
+pub fn Run.in_stage_ms(self, now: Moment) -> Size {
   max((now - @stage_began_at).ms(), if @shown_attempt == @attempt { @shown_ms } else { 0 })
 }
 
 // A retry restarts the stage's clock, but mustn't take the bar back. So the bar waits until the new
 // attempt has lasted as long as what it has shown.
-fn Run.bar_ms(self, now: Moment) -> Size { max(@in_stage_ms(now), @shown_ms) }
+pub fn Run.bar_ms(self, now: Moment) -> Size { max(@in_stage_ms(now), @shown_ms) }
 
 // Returns the least that any reply may show from now on.
-fn Run.kept_percent(self) -> Int { @progress().percent_at(@shown_ms) }
+pub fn Run.kept_percent(self) -> Int { @progress().percent_at(@shown_ms) }
 
-fn Run.has_bar_moved(self, now: Moment) -> Bool {
+pub fn Run.has_bar_moved(self, now: Moment) -> Bool {
   @plan.value.is_live and @progress().percent_at(@bar_ms(now)) > @kept_percent()
-}
-
-data Estimate {
-  run_id: Id<Runs>,
-  percent: Int,
-  time_left_ms: Int?,
-  pace_percent: Int?,
-  is_late: Bool,
-  next_stage: Text?,
-  attempt: Attempt?,
-  filter: List<Condition>,
-  relaxed: List<Condition>,
-  facts: Facts,
-  past_runs: Int,
-  has_enough_runs: Bool,
-}
-
-Estimate is Json { writes_null = true }
-Estimate is row_ids.Searchable { skip facts }  // They're part of the run's own row.
-
-fn Run.estimate(self, now: Moment) -> Estimate {
-  // Unless the run is live, the percentage depends only on the plan and on how many stages have
-  // been reported.
-  claim @plan.value.is_live or result.percent == @plan.value.percent_after(@durations_ms.size)
-  claim result.past_runs == @plan.value.past_runs
-  claim result.filter == @basis.value.filter and result.relaxed == @basis.value.relaxed
-  claim result.has_enough_runs == @basis.value.has_enough_runs
-  claim result.run_id == @id and result.facts == @facts
-
-  // It names the first stage that hasn't been reported, and counts down from when its attempt
-  // began.
-  claim result.next_stage == @plan.value.stages.get(@durations_ms.size)?.name
-  claim if result.next_stage is none { result.attempt is none } else { result.attempt == @attempt }
-  spec least_ms = if @shown_attempt == @attempt { @shown_ms } else { 0 }
-  spec lasted_ms = max((now - @stage_began_at).ms(), least_ms)
-  claim result.time_left_ms == @progress().time_left_ms(lasted_ms)
-  claim result.percent == @progress().percent_at(max(lasted_ms, @shown_ms))
-  claim result.is_late == @progress().is_late(lasted_ms)
-  claim result.pace_percent == @progress().pace_percent()
-  claim @plan.value.is_live or (result.pace_percent is none and not result.is_late)
-
-  claim if result.time_left_ms is some(ms) { ms >= 0 and (ms == 0 or result.percent < 100) }
-
-  in_stage_ms = @in_stage_ms(now)
-  (progress, basis) = (@progress(), @basis.value)
-  Estimate {
-    run_id: @id,
-    percent: progress.percent_at(@bar_ms(now)),
-    time_left_ms: progress.time_left_ms(in_stage_ms),
-    pace_percent: progress.pace_percent(),
-    is_late: progress.is_late(in_stage_ms),
-    next_stage: progress.next_stage(),
-    attempt: if progress.next_stage() is none { none } else { @attempt },
-    filter: basis.filter,
-    relaxed: basis.relaxed,
-    facts: @facts,
-    past_runs: progress.plan.past_runs,
-    has_enough_runs: basis.has_enough_runs,
-  }
-}
-
-// Returns the estimate to reply with, once no later reply can be lower. That takes a write only if
-// a live bar has moved, which is fewer than 100 times in a boot however often the device asks.
-fn show(device: Device, run: Run, now: Moment) -> Estimate {
-  claim if succeeds { result.is_made_from(run) and result.is_kept_for(run) }
-  claim before save_shown(owner, shown, _) {
-    owner.id == device.id and identical(shown, run) and run.plan.value.is_live
-  }
-
-  if run.has_bar_moved(now) { save_shown(device, run, run.bar_ms(now)) }
-  run.estimate(now)
-}
-
-// This is just what `run.estimate` returned.
-spec fn Estimate.is_made_from(self, run: Run) -> Bool {
-  last Run.estimate(shown, _) returned estimate and identical(shown, run) and estimate == self
-}
-
-// Its percentage is one that the run already keeps, or that has since been sent to be saved.
-spec fn Estimate.is_kept_for(self, run: Run) -> Bool {
-  @percent <= run.kept_percent()
-    or (last save_shown(_, shown, shown_ms) returned _
-      and identical(shown, run)
-      and @percent == run.progress().percent_at(shown_ms))
 }
 
 // An update may only add durations and restart the stage's clock, or go on to a higher attempt or
 // show more of the same stage. The database checks that too.
-spec fn Run.follows(self, earlier: Run) -> Bool {
+pub spec fn Run.follows(self, earlier: Run) -> Bool {
   @id == earlier.id
     and @facts == earlier.facts
     and identical(@plan.value, earlier.plan.value)
@@ -164,35 +80,6 @@ spec fn Run.follows(self, earlier: Run) -> Bool {
     and @durations_ms[..earlier.durations_ms.size] == earlier.durations_ms
     and (@durations_ms.size > earlier.durations_ms.size
       or (@shown_ms >= earlier.shown_ms and @attempt >= earlier.attempt))
-}
-
-// So once an estimate is kept, one from a later read of the run is never lower, whatever the clocks
-// say, and it's 100 just when every stage has been reported. This is only here to be proved.
-pub fn estimates_climb(earlier: Run, later: Run, then: Moment, now: Moment) -> Bool {
-  proved require later.follows(earlier)
-
-  // If a live bar moved, it was saved, unless the run had already gone on to another stage.
-  proved require not earlier.has_bar_moved(then)
-    or later.shown_ms >= earlier.bar_ms(then)
-    or later.durations_ms.size > earlier.durations_ms.size
-
-  claim result
-
-  (first, second) = (earlier.estimate(then).percent, later.estimate(now).percent)
-  (done, later_done) = (earlier.durations_ms.size, later.durations_ms.size)
-  prove if done < later_done { first <= second } by {
-    plan.percent_never_falls(later.plan.value, done + 1, later_done)
-    plan.percent_never_falls(later.plan.value, done, later_done)
-  }
-
-  prove if done == later_done { first <= second } by {
-    shown_ms = if earlier.has_bar_moved(then) { earlier.bar_ms(then) } else { earlier.shown_ms }
-
-    progress.bar_climbs_with_time(later.progress(), shown_ms, later.bar_ms(now))
-  }
-
-  is_finished = later_done == later.plan.value.stages.size
-  0 <= first <= second <= 100 and (second == 100) == is_finished
 }
 
 // Runs are kept forever, so this stops a broken or stolen unit from filling the database. It allows
@@ -334,19 +221,6 @@ fn key_reused() -> error.Error {
   error.conflict("That key was used for another boot.", code: "key_reused")
 }
 
-fn show_estimate(caller: SignedIn<Text>, id: Id<Runs>) -> Estimate {
-  claim if succeeds {
-    last read_run(_, asked) returned run
-      and asked == id
-      and result.is_made_from(run)
-      and result.is_kept_for(run)
-  }
-
-  device = access.device_of(caller)
-  run = read_run(device, id)
-  show(device, run, Clock.now())
-}
-
 data Report is Json { stage: StageName, duration_ms: Millis }
 
 fn report_stage(caller: SignedIn<Text>, edit tx: Tx, id: Id<Runs>, report: Report) -> Estimate {
@@ -406,7 +280,7 @@ fn report_stage(caller: SignedIn<Text>, edit tx: Tx, id: Id<Runs>, report: Repor
 
   now = Clock.now()
   is_repeat = next.durations_ms == run.durations_ms
-  if is_repeat and not run.has_bar_moved(now) { return run.estimate(now) }
+  if is_repeat and not run.has_bar_moved(now) { return estimate_of(run, now) }
 
   updated = if is_repeat {
     Run { ..run, shown_ms: run.bar_ms(now), shown_attempt: run.attempt }
@@ -422,7 +296,7 @@ fn report_stage(caller: SignedIn<Text>, edit tx: Tx, id: Id<Runs>, report: Repor
   }
 
   save_run(edit tx, device, run, updated)
-  updated.estimate(now)
+  estimate_of(updated, now)
 }
 
 spec fn Run.holds(self, report: Report) -> Bool {
@@ -543,7 +417,7 @@ fn find_run(edit tx: Tx, device: Device, id: Id<Runs>) -> Run {
   row.required(tx.find<Run>(access.own_runs(device), id))
 }
 
-fn read_run(device: Device, id: Id<Runs>) -> Run {
+pub fn read_run(device: Device, id: Id<Runs>) -> Run {
   error.found(db.find<Run>(access.own_runs(device), id))
 }
 
@@ -561,7 +435,7 @@ fn save_run(edit tx: Tx, device: Device, was: Run, updated: Run) {
 //
 // If the stage has since been retried, the bar still has to be kept. The attempt that's saved with
 // it keeps that time off the new attempt's clock.
-fn save_shown(device: Device, run: Run, shown_ms: Size) {
+pub fn save_shown(device: Device, run: Run, shown_ms: Size) {
   _ = db.beside_the_request(() => db.execute("""
     update {access.own_runs(device)} set shown_ms = {shown_ms}, shown_attempt = {run.attempt}
     where id = {run.id} and cardinality(durations_ms) = {run.durations_ms.size}
