@@ -94,6 +94,7 @@ pub fn estimate_of(run: Run, now: Moment) -> Estimate {
 
 // Returns the estimate to reply with, once no later reply can be lower. That takes a write only if
 // a live bar has moved, which is fewer than 100 times in a boot however often the device asks.
+// It can't be called inside a transaction.
 pub fn show(device: Device, run: Run, now: Moment) -> Estimate {
   claim if succeeds { result.is_made_from(run) and result.is_kept_for(run) }
   claim before save_shown(owner, shown, _) {

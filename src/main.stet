@@ -18,6 +18,8 @@ import ./database
 import ./devices
 import ./estimates
 import ./operators
+import ./reports
+import ./retries
 import ./runs
 import ./searches { Searches }
 import ./starting
@@ -35,7 +37,7 @@ claim never uses Db.write except [
 claim never uses starting.insert_run except [runs.find_or_add_run]
 claim never uses runs.find_or_add_run except [runs.add_run]
 claim never uses runs.add_run except [runs.start_run]
-claim never uses runs.save_run except [runs.report_stage, runs.record_retry]
+claim never uses runs.save_run except [reports.report_stage, retries.record_retry]
 claim never uses runs.save_shown except [estimates.show]
 
 // A run has just the facts, config and device of the request that started it. These go from what
@@ -67,6 +69,8 @@ fn add_routes(edit router: http.Router<Text>) {
   devices.add_routes(edit router)
   configs.add_routes(edit router)
   runs.add_routes(edit router)
+  reports.add_routes(edit router)
+  retries.add_routes(edit router)
   estimates.add_routes(edit router)
   router.health("/healthz", () => true)
 }

@@ -34,32 +34,6 @@ test "an operator can list every run, finished or not, even after its key is rev
   })
 }
 
-test "when two reports of one stage race, one is kept and the other is refused" {
-  with_server(() => {
-    (ann, device) = new_fleet("ann")
-    run = begin_run(device)
-    statuses = tasks.map_index(2, i => post_report(device, run, "kernel", 100 + i).status())
-    expect statuses.sorted() == [200, 409]
-
-    winner = if statuses[0] == 200 { "[100]" } else { "[101]" }
-    expect ann.get("/configs/kiosk/runs").json_at("items.0.durations_ms") == winner
-  })
-}
-
-// This needs the run's lock, or a copy would find that the run had changed and be refused.
-test "when a report races with its own repeats, they're all accepted" {
-  with_server(() => {
-    (ann, device) = new_fleet("ann")
-    run = begin_run(device)
-    for (stage, percent) in [("kernel", 10), ("network", 40), ("app", 100)] {
-      replies = tasks.map_index(4, _ => post_report(device, run, stage, 5))
-      expect replies.all(reply => reply.status() == 200 and reply.int_at("percent") == percent)
-    }
-
-    expect ann.get("/configs/kiosk/runs").json_at("items.0.durations_ms") == "[5,5,5]"
-  })
-}
-
 test "no route's percentage falls while the stages are reported and the config is edited" {
   with_server(() => {
     (ann, device) = new_fleet("ann")

@@ -1,4 +1,4 @@
-// A device starts a run as it boots, and reports each stage that it finishes or begins again.
+// A run is one boot of one device, which starts it as it boots.
 import error
 import json { Json }
 import sql { Row }
@@ -24,15 +24,12 @@ const may_wait: http.Options = http.Options { time_limit: 30s }
 pub fn add_routes(edit router: http.Router<Text>) {
   router.with(access.for_devices, group => {
     // No reply is stored for a repeat, since it could have a lower percentage than one that the
-    // device has seen since. A start looks at its own key, and a report or a retry is safe to run
-    // again.
+    // device has seen since. A start looks at its own `idempotency-key`.
     group.with(may_wait, starts => starts.write("POST /runs", start_run))
-    group.change("POST /runs/:id/stages", report_stage, key: :ignored)
-    group.write("POST /runs/:id/retries", retry_stage)
   })
 }
 
-const max_attempt = 1_000
+pub const max_attempt = 1_000
 
 pub type Attempt = Int where 1 <= it <= max_attempt
 
@@ -221,186 +218,8 @@ fn key_reused() -> error.Error {
   error.conflict("That key was used for another boot.", code: "key_reused")
 }
 
-data Report is Json { stage: StageName, duration_ms: Millis }
-
-fn report_stage(caller: SignedIn<Text>, edit tx: Tx, id: Id<Runs>, report: Report) -> Estimate {
-  // It only saves the run that it has locked, under a key that it has locked, and only adds this
-  // duration, for the stage that's next. A repeat adds none, and leaves the stage's clock running.
-  claim before save_run(_, owner, was, saved) {
-    last access.lock_device(_, _) returned device
-      and device.id == owner.id
-      and last lock_run(_, asker, asked) returned run
-      and asker.id == device.id
-      and asked == id
-      and identical(was, run)
-      and saved.follows(run)
-      and if saved.durations_ms == run.durations_ms {
-        run.plan.value.is_live
-          and run.holds(report)
-          and saved.stage_began_at == run.stage_began_at
-          and saved.attempt == run.attempt
-      } else {
-        saved.durations_ms == run.durations_ms + [report.duration_ms]
-          and run.plan.value.stages.get(run.durations_ms.size)?.name == report.stage
-          and saved.attempt == 1
-          and saved.shown_ms == 0
-      }
-  }
-
-  // A new report takes the bar straight to its percentage.
-  claim if succeeds and last save_run(_, _, was, saved) returned _ {
-    saved.durations_ms == was.durations_ms or result.percent == saved.progress().percent()
-  }
-
-  // The next stage is always saved, if the run is the device's own.
-  claim after lock_run(_, _, _) returned run {
-    if run.plan.value.stages.find_where(stage => stage.name == report.stage)
-        == run.durations_ms.size {
-      save_run called
-    }
-  }
-
-  // The reply is made from the run as it's left, which has the duration that was reported.
-  claim if succeeds {
-    (last save_run(_, _, _, saved) returned _
-        and result.is_made_from(saved)
-        and result.is_kept_for(saved))
-      or (not save_run called
-        and last lock_run(_, _, _) returned run
-        and result.is_made_from(run)
-        and result.is_kept_for(run)
-        and run.holds(report))
-  }
-
-  device = access.lock_device(edit tx, caller)
-  run = lock_run(edit tx, device, id)
-  next = run.progress().after_report(report.stage, report.duration_ms) catch refusal {
-    fail explain(refusal)
-  }
-
-  now = Clock.now()
-  is_repeat = next.durations_ms == run.durations_ms
-  if is_repeat and not run.has_bar_moved(now) { return estimate_of(run, now) }
-
-  updated = if is_repeat {
-    Run { ..run, shown_ms: run.bar_ms(now), shown_attempt: run.attempt }
-  } else {
-    Run {
-      ..run,
-      durations_ms: next.durations_ms,
-      attempt: 1,
-      stage_began_at: now,
-      shown_ms: 0,
-      shown_attempt: 1,
-    }
-  }
-
-  save_run(edit tx, device, run, updated)
-  estimate_of(updated, now)
-}
-
-spec fn Run.holds(self, report: Report) -> Bool {
-  any at, stage in @plan.value.stages {
-    stage.name == report.stage and @durations_ms.get(at) == report.duration_ms
-  }
-}
-
-type LaterAttempt = Int where 2 <= it <= max_attempt
-
-data Retry is Json { stage: StageName, attempt: LaterAttempt }
-
-fn retry_stage(caller: SignedIn<Text>, id: Id<Runs>, retry: Retry) -> Estimate {
-  // The reply is made from the run as this retry left it.
-  claim if succeeds {
-    last record_retry(_, _, asked, sent) returned (run, _)
-      and asked == id
-      and sent == retry
-      and result.is_made_from(run)
-      and result.is_kept_for(run)
-  }
-
-  (run, now) = db.transaction(tx => record_retry(caller, edit tx, id, retry))
-  show(access.device_of(caller), run, now)
-}
-
-// Returns the run as it's left, and the time of this retry.
-fn record_retry(caller: SignedIn<Text>, edit tx: Tx, id: Id<Runs>, retry: Retry) -> (Run, Moment) {
-  // It only saves the run that it has locked, under a key that it has locked, and only for a higher
-  // attempt of the current stage. Nothing changes but the attempt and when that began.
-  claim before save_run(_, owner, was, saved) {
-    last access.lock_device(_, _) returned device
-      and device.id == owner.id
-      and last lock_run(_, asker, asked) returned run
-      and asker.id == device.id
-      and asked == id
-      and identical(was, run)
-      and run.is_restarted_by(retry)
-      and saved.follows(run)
-      and identical(saved, Run {
-        ..run,
-        attempt: retry.attempt,
-        stage_began_at: saved.stage_began_at,
-      })
-  }
-
-  // Such a retry is always saved, and its attempt begins now. Any other leaves the run as it was.
-  claim after lock_run(_, _, _) returned run {
-    if run.is_restarted_by(retry) { save_run called }
-  }
-
-  claim if succeeds {
-    (last save_run(_, _, _, saved) returned _
-        and identical(result.0, saved)
-        and saved.stage_began_at == result.1)
-      or (not save_run called and last lock_run(_, _, _) returned run and identical(result.0, run))
-  }
-
-  device = access.lock_device(edit tx, caller)
-  run = lock_run(edit tx, device, id)
-  now = Clock.now()
-  updated = run.after_retry(retry, now) catch refusal { fail explain(refusal) }
-  if updated.attempt != run.attempt { save_run(edit tx, device, run, updated) }
-  (updated, now)
-}
-
-// Messages get repeated and delayed, so only a higher attempt of the current stage changes the run.
-fn Run.after_retry(self, retry: Retry, now: Moment) -> Run {
-  // However late it is, a retry is accepted if the run has got to its stage.
-  claim succeeds == (@position_of(retry.stage) is some(at) and at <= @durations_ms.size)
-
-  if @progress().has_reported(retry.stage) or retry.attempt <= @attempt { return self }
-  Run { ..self, attempt: retry.attempt, stage_began_at: now }
-}
-
-spec fn Run.position_of(self, name: Str) -> Int? {
-  @plan.value.stages.find_where(stage => stage.name == name)
-}
-
-spec fn Run.is_restarted_by(self, retry: Retry) -> Bool {
-  @position_of(retry.stage) == @durations_ms.size and retry.attempt > @attempt
-}
-
-// Once a retry has been accepted, neither a repeat of it nor one that was sent before it changes
-// the run, whatever has happened in between.
-pub proof fn stale_retries_change_nothing(
-  run: Run,
-  newer: Retry,
-  then: Moment,
-  later: Run,
-  stale: Retry,
-  now: Moment,
-) {
-  require run.position_of(stale.stage) is some(at)
-    and run.position_of(newer.stage) is some(newer_at)
-    and (at < newer_at or (at == newer_at and stale.attempt <= newer.attempt))
-  require later.durations_ms.size <= later.plan.value.stages.size  // The database checks this.
-
-  claim if run.after_retry(newer, then) returns retried and later.follows(retried) {
-    later.after_retry(stale, now) returns kept and identical(kept, later)
-  }
-}
-
-fn explain(refusal: Refusal) -> error.Error {
+// Returns what a device is told of a report or a retry that was refused.
+pub fn explain(refusal: Refusal) -> error.Error {
   match refusal {
     :unknown_stage => error.bad_request("This run has no such stage.", code: "unknown_stage")
     :out_of_order => error.conflict("An earlier stage hasn't been reported.", code: "out_of_order")
@@ -421,11 +240,11 @@ pub fn read_run(device: Device, id: Id<Runs>) -> Run {
   error.found(db.find<Run>(access.own_runs(device), id))
 }
 
-fn lock_run(edit tx: Tx, device: Device, id: Id<Runs>) -> Run {
+pub fn lock_run(edit tx: Tx, device: Device, id: Id<Runs>) -> Run {
   error.found(tx.find_for_update<Run>(access.own_runs(device), id))
 }
 
-fn save_run(edit tx: Tx, device: Device, was: Run, updated: Run) {
+pub fn save_run(edit tx: Tx, device: Device, was: Run, updated: Run) {
   tx.save(access.own_runs(device), was, updated)
 }
 

@@ -109,30 +109,6 @@ test "any run is saved with just the facts, config and device of its request" (s
   })
 }
 
-test "a report that's refused changes nothing" {
-  with_server(() => {
-    (_, device) = new_fleet("ann")
-    run = begin_run(device)
-    _ = post_report(device, run, "kernel", 900)
-    expect post_report(device, run, "bios", 5).text_at("code") == "unknown_stage"
-    expect post_report(device, run, "app", 5).text_at("code") == "out_of_order"
-    expect post_report(device, run, "kernel", 5).text_at("code") == "already_reported"
-    expect post_report(device, run, "network", -1).status() == 400
-    expect post_report(device, run, "network", 86_400_001).status() == 400
-    expect percent_of(device, run) == 10
-  })
-}
-
-test "a late repeat of a report gets the current percentage" {
-  with_server(() => {
-    (_, device) = new_fleet("ann")
-    (run, retrying) = (begin_run(device), device.with_header("idempotency-key", "k"))
-    _ = post_report(retrying, run, "kernel", 900)
-    _ = post_report(device, run, "network", 900)
-    expect post_report(retrying, run, "kernel", 900).int_at("percent") == 40
-  })
-}
-
 test "a late repeat of a start gets the same run, at its current percentage" {
   with_server(() => {
     (ann, device) = new_fleet("ann")
