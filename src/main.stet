@@ -23,6 +23,7 @@ import ./retries
 import ./runs
 import ./searches { Searches }
 import ./starting
+import ./starts
 
 // Apart from the library, only these functions write to the database. The first three write runs,
 // and the claims on them would miss a fourth.
@@ -34,9 +35,9 @@ claim never uses Db.write except [
   devices.add_device,
 ]
 
-claim never uses starting.insert_run except [runs.find_or_add_run]
-claim never uses runs.find_or_add_run except [runs.add_run]
-claim never uses runs.add_run except [runs.start_run]
+claim never uses starting.insert_run except [starts.find_or_add_run]
+claim never uses starts.find_or_add_run except [starts.add_run]
+claim never uses starts.add_run except [starts.start_run]
 claim never uses runs.save_run except [reports.report_stage, retries.record_retry]
 claim never uses runs.save_shown except [estimates.show]
 
@@ -60,7 +61,7 @@ claim before starting.insert_run(_, device, _, _) inside http.run_route {
 }
 
 // One start saves at most one run. A run is only added in a transaction, and a request begins no
-// other once it has tried to add one. `runs.add_run` has the claim on the transaction itself.
+// other once it has tried to add one. `starts.add_run` has the claim on the transaction itself.
 claim before starting.insert_run(_, _, _, _) inside db.transaction { true }
 claim before db.transaction(_) inside http.run_route { not starting.insert_run called }
 
@@ -68,7 +69,7 @@ fn add_routes(edit router: http.Router<Text>) {
   operators.add_routes(edit router)
   devices.add_routes(edit router)
   configs.add_routes(edit router)
-  runs.add_routes(edit router)
+  starts.add_routes(edit router)
   reports.add_routes(edit router)
   retries.add_routes(edit router)
   estimates.add_routes(edit router)
