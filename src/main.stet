@@ -18,52 +18,53 @@ import ./database
 import ./devices
 import ./estimates
 import ./operators
+import ./planning
 import ./reports
 import ./retries
 import ./runs
 import ./searches { Searches }
-import ./starting
 import ./starts
 
 // Apart from the library, only these functions write to the database. The first three write runs,
 // and the claims on them would miss a fourth.
 claim never uses Db.write except [
-  starting.insert_run,
+  planning.insert_run,
   runs.save_run,
   runs.save_shown,
   configs.save_config,
   devices.add_device,
 ]
 
-claim never uses starting.insert_run except [starts.find_or_add_run]
-claim never uses starts.find_or_add_run except [starts.add_run]
-claim never uses starts.add_run except [starts.start_run]
+claim never uses planning.insert_run except [starts.save_once]
+claim never uses starts.save_once except [starts.plan_and_save]
+claim never uses starts.plan_and_save except [starts.start_run]
 claim never uses runs.save_run except [reports.report_stage, retries.record_retry]
 claim never uses runs.save_shown except [estimates.show]
 
 // A run has just the facts, config and device of the request that started it. These go from what
 // the library read to what's inserted, so they cover whatever a route puts in between.
-claim before starting.plan_run(_, _, new) inside http.run_route {
-  http.has_read<starting.NewRun> called
-    and every http.has_read<starting.NewRun>(_, _, sent) returned _ { sent == new }
+claim before planning.plan_run(_, _, new) inside http.run_route {
+  http.has_read<planning.NewRun> called
+    and every http.has_read<planning.NewRun>(_, _, sent) returned _ { sent == new }
 }
 
-claim before starting.plan_run(_, device, _) inside http.run_route {
+claim before planning.plan_run(_, device, _) inside http.run_route {
   last api_keys_sql.device_of(_) returned id and id.to_int() == device.id
 }
 
-claim before starting.insert_run(_, _, run, _) inside http.run_route {
-  last starting.plan_run(_, _, _) returned planned and identical(run, planned)
+claim before planning.insert_run(_, _, run, _) inside http.run_route {
+  last planning.plan_run(_, _, _) returned planned and identical(run, planned)
 }
 
-claim before starting.insert_run(_, device, _, _) inside http.run_route {
+claim before planning.insert_run(_, device, _, _) inside http.run_route {
   last api_keys_sql.lock_device(_, _) returned id and id.to_int() == device.id
 }
 
 // One start saves at most one run. A run is only added in a transaction, and a request begins no
-// other once it has tried to add one. `starts.add_run` has the claim on the transaction itself.
-claim before starting.insert_run(_, _, _, _) inside db.transaction { true }
-claim before db.transaction(_) inside http.run_route { not starting.insert_run called }
+// other once it has tried to add one. `starts.plan_and_save` has the claim on the transaction
+// itself.
+claim before planning.insert_run(_, _, _, _) inside db.transaction { true }
+claim before db.transaction(_) inside http.run_route { not planning.insert_run called }
 
 fn add_routes(edit router: http.Router<Text>) {
   operators.add_routes(edit router)

@@ -10,8 +10,8 @@ import server/row_ids { Id }
 import ./access { Device, Runs }
 import ./history { Facts }
 import ./plan { Millis, Plan }
+import ./planning { Basis }
 import ./progress { Progress, Refusal }
-import ./starting { Basis }
 
 pub const max_attempt = 1_000
 

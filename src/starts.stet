@@ -10,8 +10,8 @@ import server/row_ids { Id }
 import server/verbs { Verbs }
 import ./access { Device, Runs }
 import ./estimates { Estimate, show }
+import ./planning { NewRun, PlannedRun, insert_run, plan_run }
 import ./runs { Run, find_run }
-import ./starting { NewRun, PlannedRun, insert_run, plan_run }
 import ./turns
 
 // With a time limit of its own, a start that's waiting its turn takes none of the server's slots
@@ -20,32 +20,32 @@ const may_wait: http.Options = http.Options { time_limit: 30s }
 
 pub fn add_routes(edit router: http.Router<Text>) {
   router.with(access.for_devices, group => {
-    // No reply is stored for a repeat, since it could have a lower percentage than one that the
-    // device has seen since. A start looks at its own `idempotency-key`.
+    // This isn't a `change`, which would store its reply for a repeat. That could have a lower
+    // percentage than one that the device has seen since.
     group.with(may_wait, starts => starts.write("POST /runs", start_run))
   })
 }
 
 // Runs are kept forever, so this stops a broken or stolen unit from filling the database. It allows
 // a boot every six seconds.
-const starts_per_key = rate.Rate { name: "run_starts", n: 600, per: 1h }
+const starts_per_device_key = rate.Rate { name: "run_starts", n: 600, per: 1h }
 
 check Booting { caller: SignedIn<Text> }
 
 Booting is verbs.Caller<Text> {
   checks = ["run_starts"]
 
-  fn enter(by: SignedIn<Text>, _request: http.Request) { rate.enforce(starts_per_key, by.id) }
+  fn enter(by: SignedIn<Text>, _request: http.Request) {
+    rate.enforce(starts_per_device_key, by.id)
+  }
 
   fn admit(take by: SignedIn<Text>, _given: (), edit _tx: verbs.NoDatabase) -> Booting {
     Booting { caller: by }
   }
 }
 
-data Start { key: repeats.Key?, run: PlannedRun }
-
-// A key remembers only which run it started, so a repeat gets that run's estimate as it is now. A
-// transaction can't write under a key that has been used, so the bar is saved after it.
+// An idempotency key remembers only which run it started, so a repeat gets that run's estimate as
+// it is now.
 fn start_run(booting: Booting, request: Request, new: NewRun) -> Created<Estimate> {
   // Whether or not it's a repeat, the reply is made from the run as this request read it.
   claim if succeeds {
@@ -59,75 +59,76 @@ fn start_run(booting: Booting, request: Request, new: NewRun) -> Created<Estimat
     result.value.percent < 100 and result.value.next_stage is not none
   }
 
-  // It saves at most one run, and only searches or saves if its key has started none.
-  claim add_run.calls.size <= 1
-  claim before add_run(_, _, _) { last find_started_run(_, _) returned none }
+  // It saves at most one run, and only searches or saves if no earlier sending has one.
+  claim plan_and_save.calls.size <= 1
+  claim before plan_and_save(_, _, _) { last run_of_earlier_sending(_, _) returned none }
 
   device = access.device_of(booting.caller)
-  sent_key = request.header("idempotency-key") else ""
-  key = key_of(request, device, sent_key, new)
-  (run, now) = turns.after_earlier_sendings(device, sent_key, () => {
-    if find_started_run(device, key) is some(started) { return (started, Clock.now()) }
-    add_run(booting, key, new)
+  header = request.header("idempotency-key") else ""
+  idempotency_key = idempotency_key_of(request, device, header, new)
+  (run, now) = turns.after_earlier_sendings(device, header, () => {
+    if run_of_earlier_sending(device, idempotency_key) is some(run) { return (run, Clock.now()) }
+    plan_and_save(booting, idempotency_key, new)
   })
 
-  if run.progress().next_stage() is none {
-    fail error.conflict(
-      "That idempotency-key's run has finished. Use a new key for each boot.",
-      code: "key_reused",
-    )
-  }
-
+  if run.progress().next_stage() is none { fail key_reused(:after_its_run_finished) }
   Created(show(device, run, now))
+}
+
+// An idempotency key goes by the device's id, so it outlasts the device's key.
+fn idempotency_key_of(request: Request, device: Device, header: Str, new: NewRun) -> repeats.Key? {
+  if header.is_empty() { return none }
+  repeats.key(request, whose: "device {device.id}", text: header, compared: new)
 }
 
 // A device that gives up on its start sends it again. If that had to queue for a search too, each
 // device that gave up would make the others wait longer.
-fn find_started_run(device: Device, key: repeats.Key?) -> Run? {
-  if key is none { return none }
-  db.transaction(tx => match tx.claim_key(key) {
+fn run_of_earlier_sending(device: Device, idempotency_key: repeats.Key?) -> Run? {
+  if idempotency_key is none { return none }
+  db.transaction(tx => match tx.claim_key(idempotency_key) {
     :first | :lapsed | :unsettled => none
     :same(kept) => {
-      id = json.try_decode<Id<Runs>>(kept.text()) else panic("a key remembers its run's id")
+      id = json.try_decode<Id<Runs>>(kept.text()) else panic("a start only keeps its run's id")
       find_run(edit tx, device, id)
     }
-    :different(_) => fail key_reused()
+    :different(_) => fail key_reused(:for_another_boot)
     :running => fail repeats.still_running()
   })
 }
 
-// Another copy of the server may use the key during the search, and then this returns its run.
-fn add_run(booting: Booting, key: repeats.Key?, new: NewRun) -> (Run, Moment) {
+// Returns the run, and the time of this start. The search comes before the transaction, so that a
+// slow one doesn't keep the device's key locked.
+fn plan_and_save(booting: Booting, idempotency_key: repeats.Key?, new: NewRun) -> (Run, Moment) {
+  // The run is the one that was planned for the caller, from what it sent.
+  claim before save_once(_, _, _, saved) {
+    last access.device_of(_) returned caller
+      and last plan_run(_, owner, sent) returned run
+      and owner.id == caller.id
+      and sent == new
+      and identical(saved, run)
+  }
+
   // It saves at most one run, since it has one transaction and that adds at most one.
   claim db.transaction.calls.size <= 1
 
-  start = prepare_start(booting, key, new)
+  device = access.device_of(booting.caller)
+  planned = turns.take_turn(device, turn => plan_run(turn, device, new))
   db.transaction(tx => {
     // This is only run again once all that it did has been rolled back.
-    claim find_or_add_run.calls.size <= 1, insert_run.calls.size <= 1
+    claim save_once.calls.size <= 1, insert_run.calls.size <= 1
 
-    find_or_add_run(booting, edit tx, start)
+    save_once(booting, edit tx, idempotency_key, planned)
   })
 }
 
-// This comes before the start's transaction, so that a slow search doesn't hold the device's key.
-fn prepare_start(booting: Booting, key: repeats.Key?, new: NewRun) -> Start {
-  // The run is the one that was planned for the caller, from what it sent.
-  claim if succeeds {
-    last access.device_of(_) returned device
-      and last plan_run(_, owner, sent) returned run
-      and owner.id == device.id
-      and sent == new
-      and identical(result.run, run)
-  }
-
-  device = access.device_of(booting.caller)
-  run = turns.take_turn(device, turn => plan_run(turn, device, new))
-  Start { key, run }
-}
-
-// Returns the run, and the time of this start.
-fn find_or_add_run(booting: Booting, edit tx: Tx, start: Start) -> (Run, Moment) {
+// Another copy of the server may have saved this start during the search, and then this returns
+// that copy's run.
+fn save_once(
+  booting: Booting,
+  edit tx: Tx,
+  idempotency_key: repeats.Key?,
+  planned: PlannedRun,
+) -> (Run, Moment) {
   claim if succeeds {
     last find_run(_, _, _) returned run and identical(result.0, run)
   }
@@ -136,31 +137,34 @@ fn find_or_add_run(booting: Booting, edit tx: Tx, start: Start) -> (Run, Moment)
     every insert_run(_, _, _, _) returned added { added == id }
   }
 
-  // It only adds the run that was planned, once, for the device whose key has been locked.
+  // It only adds the run that was planned, once, and after it has locked the device's key.
   claim insert_run.calls.size <= 1
   claim before insert_run(_, owner, run, _) {
     last access.lock_device(_, _) returned locked
       and locked.id == owner.id
-      and identical(run, start.run)
+      and identical(run, planned)
   }
 
   device = access.lock_device(edit tx, booting.caller)
   now = Clock.now()
-  id = match tx.once(start.key, same => insert_run(edit same, device, start.run, now)) {
+  id = match tx.once(idempotency_key, same => insert_run(edit same, device, planned, now)) {
     :first(id) | :repeat(id) => id
-    :different => fail key_reused()
+    :different => fail key_reused(:for_another_boot)
     :running => fail repeats.still_running()
   }
 
   (find_run(edit tx, device, id), now)
 }
 
-// It belongs to the device, so it still finds the run after the device's own key is replaced.
-fn key_of(request: Request, device: Device, text: Str, new: NewRun) -> repeats.Key? {
-  if text.is_empty() { return none }
-  repeats.key(request, whose: "device {device.id}", text, compared: new)
-}
+// The ways in which an idempotency key may not be used again.
+type Reuse = for_another_boot | after_its_run_finished
 
-fn key_reused() -> error.Error {
-  error.conflict("That key was used for another boot.", code: "key_reused")
+fn key_reused(reuse: Reuse) -> error.Error {
+  match reuse {
+    :for_another_boot => error.conflict("That key was used for another boot.", code: "key_reused")
+    :after_its_run_finished => error.conflict(
+      "That idempotency-key's run has finished. Use a new key for each boot.",
+      code: "key_reused",
+    )
+  }
 }

@@ -21,13 +21,14 @@ pub fn take_turn<R>(device: Device, search: fn(Turn) -> R fails error.Error) -> 
 }
 
 // The sendings of one start go one at a time, so that only the first takes a turn, and the others
-// find its run. With an empty key, each is a start of its own.
+// find its run. With an empty `idempotency_key`, each is a start of its own.
 pub fn after_earlier_sendings<R: Owned>(
   device: Device,
-  key: Str,
+  idempotency_key: Str,
   start: fn() -> R fails error.Error,
 ) -> R {
-  if key.is_empty() { start() } else { in_slot("start {device.id} {key}", 1, start) }
+  if idempotency_key.is_empty() { return start() }
+  in_slot("start {device.id} {idempotency_key}", 1, start)
 }
 
 fn in_slot<R>(name: Str, count: Int, f: fn() -> R fails error.Error) -> R {
