@@ -108,8 +108,9 @@ pub fn runs_of(config_id: Int) -> sql.Rows<Runs> {
   Runs.rows().where("config_id = {config_id}").read_only()
 }
 
-// The same runs, for a search. The subquery hides which config it is, or Postgres would expect one
-// that's new to have no runs, and so would read them all.
-pub fn history_of(config_id: Int) -> sql.Rows<Runs> {
+// The same runs, for a statement that has to use one particular index. The subquery hides which
+// config it is, or Postgres would expect one that's new to have no runs, and so would read them
+// all.
+pub fn runs_of_hidden_config(config_id: Int) -> sql.Rows<Runs> {
   Runs.rows().where("config_id = (select {config_id}::bigint)").read_only()
 }

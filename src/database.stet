@@ -114,9 +114,9 @@ pub Migrations is db.Schema {
       "config",
       "new.operator_id = old.operator_id and new.name = old.name",
     ).ignorable(),
-    // A search wants the latest runs that share some of a boot's facts, and any of those may be
-    // relaxed. An index only gives them in order if it has just those facts, so there's one for
-    // each choice. The stages' names are hashed, since they can be too long for an index.
+    // `history.select_by_filter` leaves Postgres to choose among the past_run indexes, for a filter
+    // that asks for more than exact facts. An older build uses them for every search. The stages'
+    // names are hashed, since they can be too long for an index.
     db.step(
       "index_past_run_by_stages",
       """
@@ -173,7 +173,6 @@ pub Migrations is db.Schema {
         on run (config_id, hash_array(stage_names), firmware, cold_boot, storage, id) where is_finished
         """,
     ),
-    // One device has few enough runs to read them all.
     db.step(
       "index_past_run_by_device",
       """
@@ -226,8 +225,9 @@ pub Migrations is db.Schema {
     // This only stops a deploy from going back, since an older build doesn't read a plan's
     // `ignores_skips`, and would move a live bar by another rule.
     db.step("plans_ignore_skips", "select 1 as plans_ignore_skips"),
-    // A filter that only asks for the same facts uses one of these in place of a past_run index.
-    // Each has a null for the facts that aren't asked for. `history.search_by_facts` says why.
+    // `history.select_by_facts` wants the latest runs that have some exact facts, and any of those
+    // may be relaxed. An index only gives them in order if it has just those facts, so there's a
+    // run_key index for each choice, with a null for each fact that isn't asked for.
     db.step(
       "create_search_key",
       """
@@ -294,6 +294,7 @@ pub Migrations is db.Schema {
         (search_key(config_id, stage_names, firmware, cold_boot, storage, null), (id + 0)) where is_finished
         """,
     ),
+    // This serves any choice that includes the device, which has few enough runs to read them all.
     db.step(
       "index_run_key_of_device",
       """

@@ -1,4 +1,4 @@
-// Finds the past runs that meet a filter's conditions.
+// Finds the past runs that meet a filter's conditions, in the way that strategy.stet chooses.
 import filters
 import json { Json }
 import sql { Row }
@@ -6,9 +6,9 @@ import server/db
 import server/db_query
 import ./access { Runs }
 import ./plan { PastRun, StageName }
-import ./same_facts { SameFacts }
 import ./searches { Question }
 import ./shares { Match }
+import ./strategy { ExactFacts, Strategy }
 import ./turns { Turn }
 import ./widening { Condition, MinRuns }
 
@@ -62,36 +62,42 @@ fn find_matches(
 ) -> List<Match> {
   filter = filter_of(conditions, facts)
   question = Question { config_id, stage_names, filter, limit: max_matches }
-  by_other_devices(turn, question, facts.device_id) else shared_search(turn, question)
+  search(turn, question, Strategy(filter, own_id: facts.device_id))
 }
 
-// With `device_id != $device_id`, no two devices ask the same question. So they share a search
-// without that condition, and each takes its own runs out. Returns none if the question has no such
-// condition, or if the device has so many runs that too few are left.
-fn by_other_devices(turn: Turn, question: Question, device_id: Int) -> List<Match>? {
-  not_own = filters.Filter.none_of([filters.compare("device_id", :equal, :int(device_id))])
-  parts = same_facts.parts_of(question.filter)
-  if not parts.has(not_own) { return none }
+fn search(turn: Turn, question: Question, strategy: Strategy) -> List<Match> {
+  match strategy {
+    // allow(may-not-terminate): Its own searches are given no `own_id`, so they don't come back here.
+    :other_devices(rest, own_id) => search_other_devices(turn, question, rest, own_id)
+    :exact_facts(facts) =>
+      searches.share(turn.arrival, question, strategy, () => select_by_facts(question, facts))
+    :one_device | :whole_history =>
+      searches.share(turn.arrival, question, strategy, () => select_by_filter(question))
+  }
+}
 
-  filter = filters.Filter.all_of(parts.filter(part => part != not_own))
-  wider = Question { ..question, filter, limit: max_matches + spare_matches }
-  found = shared_search(turn, wider)
-  others = found.filter(run => run.device_id != device_id)
-  if found.size == wider.limit and others.size < max_matches { return none }
+fn search_other_devices(
+  turn: Turn,
+  question: Question,
+  rest: filters.Filter,
+  own_id: Int,
+) -> List<Match> {
+  wider = Question { ..question, filter: rest, limit: max_matches + spare_matches }
+  found = search(turn, wider, Strategy(rest))
+  others = found.filter(run => run.device_id != own_id)
+
+  // If the device has so many runs that too few are left, it needs a search of its own after all.
+  if found.size == wider.limit and others.size < max_matches {
+    return search(turn, question, Strategy(question.filter))
+  }
+
   copy others.first_items(max_matches)
 }
 
-fn shared_search(turn: Turn, question: Question) -> List<Match> {
-  searches.share(turn.arrival, question, () => search(question))
-}
+// ## Statements
 
-fn search(question: Question) -> List<Match> {
-  same = SameFacts(question.filter)
-  if same.asks_more { search_by_filter(question) } else { search_by_facts(question, same) }
-}
-
-// Postgres chooses an index to suit the filter, and may have to read the whole history.
-fn search_by_filter(question: Question) -> List<Match> {
+// Postgres chooses an index to suit the filter, so it's told which config this is.
+fn select_by_filter(question: Question) -> List<Match> {
   Question { config_id, stage_names, filter, limit } = question
 
   // Postgres takes the config, the stages and their hash to be unrelated, so it expects far too few
@@ -106,39 +112,45 @@ fn search_by_filter(question: Question) -> List<Match> {
 }
 
 // What Postgres knows of the history is wrong after every rollout, so here it's left no choice of
-// index. Only the one for these facts has their `search_key`, and only it gives the order `id + 0`.
-// A key is a hash, so the facts are tested too, inside a `coalesce` that no other index can serve.
-fn search_by_facts(question: Question, same: SameFacts) -> List<Match> {
+// index. Only the one for these facts gives the order `id + 0`, and only it has their `search_key`.
+// That's a hash, so the facts are tested too, inside a `coalesce` that no other index can serve.
+fn select_by_facts(question: Question, facts: ExactFacts) -> List<Match> {
   Question { config_id, stage_names, limit, .. } = question
-  matches = finished_by_key(config_id, stage_names, same).where("""
+  matches = finished_by_search_key(config_id, stage_names, facts).where("""
     coalesce(stage_names = {stage_names}::text[]
-      and firmware = coalesce({same.firmware}, firmware)
-      and cold_boot = coalesce({same.cold_boot}, cold_boot)
-      and storage = coalesce({same.storage}, storage)
-      and device_id = coalesce({same.device_id}, device_id), false)
+      and firmware = coalesce({facts.firmware}, firmware)
+      and cold_boot = coalesce({facts.cold_boot}, cold_boot)
+      and storage = coalesce({facts.storage}, storage)
+      and device_id = coalesce({facts.device_id}, device_id), false)
     """)
   db.all<Match>("select id, device_id from {matches} order by id + 0 desc limit (select {limit})")
 }
 
+// `stet test` tries each fragment of a type wherever that type goes. With one type for both, it
+// would try a text column where `search_key` takes a boolean.
 type TextColumn {}
 type BoolColumn {}
 
-// A device's runs have one key, whatever other facts are asked for.
-fn finished_by_key(config_id: Int, stage_names: [StageName], same: SameFacts) -> sql.Rows<Runs> {
-  finished = access.history_of(config_id).where("is_finished")
-  if same.device_id is some(device_id) {
+// A device's runs have one `search_key`, whatever other facts are asked for.
+fn finished_by_search_key(
+  config_id: Int,
+  stage_names: [StageName],
+  facts: ExactFacts,
+) -> sql.Rows<Runs> {
+  finished = access.runs_of_hidden_config(config_id).where("is_finished")
+  if facts.device_id is some(device_id) {
     return finished.where("""
       search_key(config_id, stage_names, null, null, null, device_id)
         = search_key({config_id}, {stage_names}::text[], null, null, null, {device_id})
       """)
   }
 
-  firmware: sql.Fragment<TextColumn> = if same.firmware is none { "null" } else { "firmware" }
-  cold_boot: sql.Fragment<BoolColumn> = if same.cold_boot is none { "null" } else { "cold_boot" }
-  storage: sql.Fragment<TextColumn> = if same.storage is none { "null" } else { "storage" }
+  firmware: sql.Fragment<TextColumn> = if facts.firmware is none { "null" } else { "firmware" }
+  cold_boot: sql.Fragment<BoolColumn> = if facts.cold_boot is none { "null" } else { "cold_boot" }
+  storage: sql.Fragment<TextColumn> = if facts.storage is none { "null" } else { "storage" }
   finished.where("""
     search_key(config_id, stage_names, {firmware}, {cold_boot}, {storage}, null) = search_key(
-      {config_id}, {stage_names}::text[], {same.firmware}, {same.cold_boot}, {same.storage}, null)
+      {config_id}, {stage_names}::text[], {facts.firmware}, {facts.cold_boot}, {facts.storage}, null)
     """)
 }
 
@@ -146,10 +158,12 @@ fn finished_by_key(config_id: Int, stage_names: [StageName], same: SameFacts) ->
 // `array` hides how many ids there are, so that Postgres always looks up just those.
 fn read_durations(config_id: Int, runs: [Match]) -> List<PastRun> {
   db.all<PastRun>("""
-    select durations_ms from {access.history_of(config_id)}
+    select durations_ms from {access.runs_of_hidden_config(config_id)}
     where id = any(array(select unnest({runs.map(run => run.id)}::bigint[])))
     """)
 }
+
+// ## Conditions
 
 // Fails with a 400 that says why, unless every device could boot by these conditions. Only the
 // kinds of the facts matter, and removing a condition can't make the rest invalid.

@@ -1,19 +1,13 @@
 // Lets starts that are waiting for the same search share one. A fleet that boots at once would
 // otherwise read the same 10,000 runs for each device, and the last would run out of time.
 import filters { Filter }
-import ./plan { StageName, max_past_runs }
-import ./same_facts { SameFacts }
+import ./plan { StageName }
 import ./shares { Match }
+import ./strategy { Strategy }
 
 // All that a search depends on. The filter has the facts that it asks about filled in, so boots
 // which only differ in other facts ask the same question.
 pub data Question { config_id: Int, stage_names: List<StageName>, filter: Filter, limit: Size }
-
-// If not, the search reads just the runs that it finds, or one device's.
-fn Question.may_read_whole_history(self) -> Bool {
-  same = SameFacts(@filter)
-  same.asks_more and same.device_id is none
-}
 
 // Searches are numbered from 1, as they begin.
 data Search { number: Int, question: Question, matches: List<Match> }
@@ -59,17 +53,14 @@ pub fn arrive() -> Arrival { Arrival { searches_begun: Searches.count_begun() } 
 pub fn share<E>(
   arrival: Arrival,
   question: Question,
+  strategy: Strategy,
   search: fn() -> List<Match> fails E,
 ) -> List<Match> {
   if Searches.find(question, after: arrival.searches_begun) is some(shared) { return shared }
 
   number = Searches.begin()
   matches = search()
-
-  // Searches that read little are cheap to repeat, and would push out the costly ones.
-  if matches.size > max_past_runs or question.may_read_whole_history() {
-    Searches.keep(Search { number, question, matches })
-  }
+  if strategy.is_shared(matches.size) { Searches.keep(Search { number, question, matches }) }
 
   matches
 }

@@ -7,9 +7,14 @@ const question = Question {
   limit: 10_000,
 }
 
+fn share_by_filter(arrival: Arrival, asked: Question, search: fn() -> List<Match>) -> List<Match> {
+  share(arrival, asked, Strategy(asked.filter), search)
+}
+
 // Shares a long search whose runs are all by `device_id`, and returns whose runs came back.
 fn ask(arrival: Arrival, device_id: Int, asked: Question = question) -> Int {
-  found = share(arrival, asked, () => List.filled_by(1_001, id => Match { id, device_id }))
+  found =
+    share_by_filter(arrival, asked, () => List.filled_by(1_001, id => Match { id, device_id }))
   found[0].device_id
 }
 
@@ -21,7 +26,7 @@ test "starts that were waiting share a search, and one that arrives later has it
 
 test "a start that arrives during a search doesn't get that one's runs" {
   var late = arrive()
-  _ = share(arrive(), question, () => {
+  _ = share_by_filter(arrive(), question, () => {
     late = arrive()
     List.filled_by(1_001, id => Match { id, device_id: 1 })
   })
@@ -49,8 +54,9 @@ test "a search that finds few runs is shared just if it may have read the whole 
   )
   asked = Question { ..question, filter: filters.parse(condition) }
   (first, second) = (arrive(), arrive())
-  expect share(first, asked, () => List<Match>()).is_empty()
-  expect share(second, asked, () => [Match { id: 1, device_id: 7 }]).is_empty() == is_shared
+  expect share_by_filter(first, asked, () => List<Match>()).is_empty()
+  expect share_by_filter(second, asked, () => [Match { id: 1, device_id: 7 }]).is_empty()
+    == is_shared
   expect ask(arrive(), 3, asked) == 3
 }
 
