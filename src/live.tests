@@ -3,92 +3,22 @@
 import json
 import keys
 import tasks
-import server/scenarios { Reply, TestClient, checkpoint, kill, main_host, move_clock, start, wait }
+import server/scenarios { checkpoint, kill, move_clock, start, wait }
 import server/test_db
 import ./configs { Config }
 import ./plan { Stage }
 import ./scenes {
-  fake_keys, new_device, new_operator, post_report, post_run, put_kiosk, with_server,
+  Bar, Screen, bar, fake_keys, live_fleet, live_kiosk, post_run, put_kiosk, still_kiosk, usual_ms,
+  with_server,
 }
 
 with scenarios
 with Keys, keys.KeyChecks = fake_keys()
 
-pub const live_kiosk = Config {
-  stages: [
-    Stage { name: "kernel", weight: 1 },
-    Stage { name: "mount", weight: 1 },
-    Stage { name: "network", weight: 3 },
-    Stage { name: "app", weight: 5 },
-  ],
-  live: true,
-}
-
-pub const usual_ms: List<Int> = [2_000, 2_000, 6_000, 10_000]
-
-// Returns the operator and the device of a fleet that has booted five times in `past_ms`, or never
-// if that's empty.
-pub fn live_fleet(
-  past_ms: [Int] = usual_ms,
-  config: Config = live_kiosk,
-) -> (TestClient, TestClient) {
-  ann = new_operator("ann")
-  expect put_kiosk(ann, config).status() == 204
-  device = new_device(ann, "lobby")
-  if not past_ms.is_empty() {
-    for _ in 0..5 { _ = Screen(device).report_all(past_ms) }
-  }
-
-  main_host().set_clock_speed(0)
-  (ann, device)
-}
-
-pub data Shown { percent: Int, time_left_ms: Int?, pace_percent: Int?, is_late: Bool }
-Shown is json.Json
-
-fn shown(reply: Reply) -> Shown { json.decode<Shown>(reply.body) }
-
-fn bar(percent: Int, left_ms: Int?, pace: Int?, is_late: Bool = false) -> Shown {
-  Shown { percent, time_left_ms: left_ms, pace_percent: pace, is_late }
-}
-
-// One boot's splash screen.
-pub data Screen { device: TestClient, started: Reply, run: Int }
-
-pub fn Screen.new(device: TestClient) -> Screen {
-  started = post_run(device)
-  Screen { device, started, run: started.int_at("run_id") }
-}
-
-fn Screen.report(self, stage: Str, ms: Int) -> Shown {
-  shown(post_report(@device, @run, stage, ms))
-}
-
-// Reports the first stages, and returns the last reply.
-pub fn Screen.report_all(self, durations_ms: [Int]) -> Shown {
-  var latest = shown(@started)
-  for at, ms in durations_ms { latest = @report(live_kiosk.stages[at].name, ms) }
-  latest
-}
-
-fn Screen.ask(self) -> Shown { shown(@device.get("/runs/{@run}/estimate")) }
-
-fn Screen.ask_after(self, time: Duration) -> Shown {
-  let_pass(time)
-  @ask()
-}
-
-// `move_clock` can fall short by part of a millisecond.
-pub fn let_pass(time: Duration) {
-  then = Clock.now() + time
-  move_clock(time)
-  if Clock.now() < then { move_clock(1ms) }
-}
-
 test "the bar moves through each stage, and creeps on once that's overdue" {
   with_server(() => {
     screen = Screen(live_fleet().1)
-    expect shown(screen.started) == bar(0, 20_000, pace: 100)
+    expect screen.first_bar() == bar(0, 20_000, pace: 100)
     expect screen.ask_after(1s) == bar(4, 19_000, pace: 100)
     expect screen.report_all(usual_ms[..3]) == bar(50, 10_000, pace: 100)
     expect screen.ask_after(5s) == bar(72, 5_000, pace: 100)
@@ -96,14 +26,14 @@ test "the bar moves through each stage, and creeps on once that's overdue" {
     expect screen.ask_after(11s) == bar(97, 0, pace: 100)
     expect screen.ask_after(1ms) == bar(97, 0, pace: 100, is_late: true)
     expect screen.ask_after(24h) == bar(99, 0, pace: 100, is_late: true)
-    expect screen.report("app", 10_000) == bar(100, 0, pace: 100)
+    expect screen.report("app", 10_000) == bar(100, 0, pace: 100, attempt: none)
   })
 }
 
 test "with no past boots, the bar only moves once a stage has been reported" {
   with_server(() => {
     screen = Screen(live_fleet([]).1)
-    expect shown(screen.started) == bar(0, none, pace: none)
+    expect screen.first_bar() == bar(0, none, pace: none)
     expect screen.ask_after(1m) == bar(0, none, pace: none)
     expect screen.report("kernel", 1_000) == bar(10, 9_000, pace: none)
     expect screen.ask_after(500ms) == bar(14, 8_500, pace: none)
@@ -117,7 +47,7 @@ test "a repeated report or start gets the estimate as it is now, and doesn't res
     _ = screen.report_all(usual_ms[..3])
     move_clock(5s)
     expect screen.report("network", 6_000) == bar(72, 5_000, pace: 100)
-    expect shown(post_run(screen.device)) == bar(72, 5_000, pace: 100)
+    expect screen.repeat_start() == bar(72, 5_000, pace: 100)
     expect screen.ask_after(5s) == bar(95, 0, pace: 100)
   })
 }
@@ -171,8 +101,8 @@ test "a stage is late after a second more than twice its expected time, at this 
     expect screen.ask_after(1ms).is_late
     expect not screen.report("network", 25_001).is_late
 
-    expect screen.report("app", 5) == bar(100, 0, pace: 200)
-    expect screen.ask_after(24h) == bar(100, 0, pace: 200)
+    expect screen.report("app", 5) == bar(100, 0, pace: 200, attempt: none)
+    expect screen.ask_after(24h) == bar(100, 0, pace: 200, attempt: none)
   })
 }
 
@@ -181,13 +111,13 @@ test "a stage that usually takes no time holds the bar still, and is soon late" 
     screen = Screen(live_fleet([2_000, 2_000, 6_000, 0]).1)
     expect screen.report_all(usual_ms[..3]) == bar(91, 0, pace: 100)
     expect screen.ask_after(1m) == bar(91, 0, pace: 100, is_late: true)
-    expect screen.report("app", 60_000) == bar(100, 0, pace: 100)
+    expect screen.report("app", 60_000) == bar(100, 0, pace: 100, attempt: none)
   })
 }
 
 test "a run stays live, or not, when its config changes, and the history is kept" {
   with_server(() => {
-    (ann, device) = live_fleet(config: Config { ..live_kiosk, live: false })
+    (ann, device) = live_fleet(config: still_kiosk)
     expect ann.put("/configs/kiosk", "\{\"stages\":{json.encode(live_kiosk.stages)}\}").status()
       == 204
     expect ann.get("/configs/kiosk").json_at("live") == "false"
@@ -206,7 +136,7 @@ test "a run stays live, or not, when its config changes, and the history is kept
     expect ann.put("/configs/kiosk", refused).status() == 400
     expect ann.get("/configs/kiosk").body == json.encode(live_kiosk)
 
-    expect put_kiosk(ann, Config { ..live_kiosk, live: false }).status() == 204
+    expect put_kiosk(ann, still_kiosk).status() == 204
     expect moving.ask() == bar(0, 20_000, pace: 100)
     expect still.ask_after(1h) == bar(50, 0, pace: none)
     expect moving.ask().is_late
@@ -215,7 +145,7 @@ test "a run stays live, or not, when its config changes, and the history is kept
 
 test "a start that's repeated after its config was replaced gets the run as it was planned" {
   with_server(() => {
-    (ann, device) = live_fleet([], Config { ..live_kiosk, live: false })
+    (ann, device) = live_fleet([], still_kiosk)
     screen = Screen(device.with_header("idempotency-key", "boot"))
     _ = screen.report("kernel", 1_000)
     shell = Config { stages: [Stage { name: "shell", weight: 1 }], live: true }
@@ -247,7 +177,7 @@ test "with no past boots, a skipped first stage says nothing about the time left
 
 test "with no past boots, a later skip doesn't shorten the stages after it" {
   with_server(() => {
-    screen = Screen(live_fleet([], Config { ..live_kiosk, live: false }).1)
+    screen = Screen(live_fleet([], still_kiosk).1)
     expect screen.report("kernel", 1_000) == bar(10, 9_000, pace: none)
     expect screen.report("mount", 0) == bar(20, 8_000, pace: none)
     expect screen.report("network", 2_001) == bar(50, 3_751, pace: none)
@@ -262,14 +192,14 @@ test "with no past boots, one that skips every stage has a null time left until 
       expect screen.report(stage, 0) == bar(percent, none, pace: none)
     }
 
-    expect screen.report("app", 0) == bar(100, 0, pace: none)
+    expect screen.report("app", 0) == bar(100, 0, pace: none, attempt: none)
   })
 }
 
 test "past boots that skipped every stage still count, and leave no time to expect" {
   with_server(() => {
     screen = Screen(live_fleet([0, 0, 0, 0]).1)
-    expect shown(screen.started) == bar(0, 0, pace: 100)
+    expect screen.first_bar() == bar(0, 0, pace: 100)
     expect screen.started.int_at("past_runs") == 5
     expect screen.ask_after(900ms) == bar(0, 0, pace: 100)
     expect screen.ask_after(101ms) == bar(0, 0, pace: 100, is_late: true)
@@ -282,11 +212,11 @@ test "past boots that skipped every stage still count, and leave no time to expe
 // The three ways to get the estimate during `app`, without reporting it.
 type Asking = estimate | repeated_report | repeated_start
 
-fn Screen.ask_by(self, asking: Asking) -> Shown {
+fn Screen.ask_by(self, asking: Asking) -> Bar {
   match asking {
     :estimate => @ask()
     :repeated_report => @report("network", 6_000)
-    :repeated_start => shown(post_run(@device))
+    :repeated_start => @repeat_start()
   }
 }
 

@@ -1,43 +1,14 @@
 // A unit that begins a stage again. As in live.tests, the server's clock is only moved by hand.
-import json
 import keys
 import tasks
-import server/scenarios { Reply, TestClient, kill, move_clock, start, wait }
-import ./configs { Config }
-import ./live { Screen, let_pass, live_fleet, live_kiosk, usual_ms }
+import server/scenarios { TestClient, kill, move_clock, start, wait }
 import ./scenes {
-  fake_keys, new_device, post_report, post_retry, post_run, with_new_key, with_server,
+  Screen, bar, fake_keys, let_pass, live_fleet, new_device, post_retry, still_kiosk, usual_ms,
+  with_new_key, with_server,
 }
 
 with scenarios
 with Keys, keys.KeyChecks = fake_keys()
-
-const still_kiosk = Config { ..live_kiosk, live: false }
-
-data Seen { percent: Int, time_left_ms: Int?, attempt: Int?, is_late: Bool }
-Seen is json.Json
-
-fn seen(reply: Reply) -> Seen {
-  expect reply.status() == 200
-  json.decode<Seen>(reply.body)
-}
-
-fn bar(percent: Int, left_ms: Int?, attempt: Int?, is_late: Bool = false) -> Seen {
-  Seen { percent, time_left_ms: left_ms, attempt, is_late }
-}
-
-fn retry(screen: Screen, stage: Str, attempt: Int) -> Seen {
-  seen(post_retry(screen.device, screen.run, stage, attempt))
-}
-
-fn report(screen: Screen, stage: Str, ms: Int) -> Seen {
-  seen(post_report(screen.device, screen.run, stage, ms))
-}
-
-fn ask(screen: Screen, after: Duration = 0s) -> Seen {
-  let_pass(after)
-  seen(screen.device.get("/runs/{screen.run}/estimate"))
-}
 
 fn screen_in_network(device: TestClient) -> Screen {
   screen = Screen(device)
@@ -49,23 +20,23 @@ test "a higher attempt restarts the stage's clock, and a repeated or late one do
   with_server(() => {
     (ann, device) = live_fleet(config: still_kiosk)
     screen = screen_in_network(device)
-    expect ask(screen, after: 5s) == bar(20, 11_000, attempt: 1)
-    expect retry(screen, "network", 2) == bar(20, 16_000, attempt: 2)
-    expect ask(screen, after: 1s) == bar(20, 15_000, attempt: 2)
+    expect screen.ask_after(5s) == bar(20, 11_000, attempt: 1)
+    expect screen.retry("network", 2) == bar(20, 16_000, attempt: 2)
+    expect screen.ask_after(1s) == bar(20, 15_000, attempt: 2)
 
-    expect retry(screen, "network", 2) == bar(20, 15_000, attempt: 2)
-    expect retry(screen, "network", 5) == bar(20, 16_000, attempt: 5)
+    expect screen.retry("network", 2) == bar(20, 15_000, attempt: 2)
+    expect screen.retry("network", 5) == bar(20, 16_000, attempt: 5)
     let_pass(2s)
-    expect retry(screen, "network", 3) == bar(20, 14_000, attempt: 5)
+    expect screen.retry("network", 3) == bar(20, 14_000, attempt: 5)
     kill()
     start([])
-    expect ask(screen) == bar(20, 14_000, attempt: 5)
+    expect screen.ask() == bar(20, 14_000, attempt: 5)
 
-    expect report(screen, "network", 8_000) == bar(50, 10_000, attempt: 1)
+    expect screen.report("network", 8_000) == bar(50, 10_000, attempt: 1)
     let_pass(3s)
-    expect retry(screen, "network", 6) == bar(50, 7_000, attempt: 1)
-    expect report(screen, "app", 10_000) == bar(100, 0, attempt: none)
-    expect retry(screen, "app", 2) == bar(100, 0, attempt: none)
+    expect screen.retry("network", 6) == bar(50, 7_000, attempt: 1)
+    expect screen.report("app", 10_000) == bar(100, 0, attempt: none)
+    expect screen.retry("app", 2) == bar(100, 0, attempt: none)
     listed = ann.get("/configs/kiosk/runs")
     expect listed.json_at("items.0.durations_ms") == "[2000,2000,8000,10000]"
   })
@@ -75,20 +46,20 @@ test "a stage that's retried is no longer late, until the new attempt is" {
   with_server(() => {
     screen = Screen(live_fleet([2_000, 2_000, 6_000, 0]).1)
     _ = screen.report_all(usual_ms[..3])
-    expect ask(screen, after: 1m) == bar(91, 0, attempt: 1, is_late: true)
-    expect retry(screen, "app", 2) == bar(91, 0, attempt: 2)
-    expect ask(screen, after: 1s) == bar(91, 0, attempt: 2)
-    expect ask(screen, after: 1ms) == bar(91, 0, attempt: 2, is_late: true)
+    expect screen.ask_after(1m) == bar(91, 0, pace: 100, attempt: 1, is_late: true)
+    expect screen.retry("app", 2) == bar(91, 0, pace: 100, attempt: 2)
+    expect screen.ask_after(1s) == bar(91, 0, pace: 100, attempt: 2)
+    expect screen.ask_after(1ms) == bar(91, 0, pace: 100, attempt: 2, is_late: true)
   })
 }
 
 test "a stage can be retried with no past boots" {
   with_server(() => {
     screen = Screen(live_fleet([], still_kiosk).1)
-    expect retry(screen, "kernel", 1_000) == bar(0, none, attempt: 1_000)
-    expect report(screen, "kernel", 1_000) == bar(10, 9_000, attempt: 1)
-    expect ask(screen, after: 500ms) == bar(10, 8_500, attempt: 1)
-    expect retry(screen, "mount", 2) == bar(10, 9_000, attempt: 2)
+    expect screen.retry("kernel", 1_000) == bar(0, none, attempt: 1_000)
+    expect screen.report("kernel", 1_000) == bar(10, 9_000, attempt: 1)
+    expect screen.ask_after(500ms) == bar(10, 8_500, attempt: 1)
+    expect screen.retry("mount", 2) == bar(10, 9_000, attempt: 2)
   })
 }
 
@@ -96,10 +67,10 @@ test "a retry goes by its attempt, even under the start's idempotency-key" {
   with_server(() => {
     (_, device) = live_fleet(config: still_kiosk)
     screen = screen_in_network(device.with_header("idempotency-key", "boot"))
-    expect retry(screen, "network", 2) == bar(20, 16_000, attempt: 2)
+    expect screen.retry("network", 2) == bar(20, 16_000, attempt: 2)
     let_pass(1s)
-    expect retry(screen, "network", 2) == bar(20, 15_000, attempt: 2)
-    expect retry(screen, "network", 3) == bar(20, 16_000, attempt: 3)
+    expect screen.retry("network", 2) == bar(20, 15_000, attempt: 2)
+    expect screen.retry("network", 3) == bar(20, 16_000, attempt: 3)
   })
 }
 
@@ -123,7 +94,7 @@ test "a retry that's refused changes nothing" {
     expect post_retry(ann, screen.run, "network", 2).status() == 401
     rekeyed = with_new_key(ann, 1)
     expect post_retry(device, screen.run, "network", 2).status() == 401
-    expect ask(Screen { ..screen, device: rekeyed }) == bar(20, 11_000, attempt: 1)
+    expect Screen { ..screen, device: rekeyed }.ask() == bar(20, 11_000, attempt: 1)
   })
 }
 
@@ -132,18 +103,18 @@ test "a retry that's refused changes nothing" {
 test "a retry restarts a live run's time left, and its bar waits for the new attempt" {
   with_server(() => {
     screen = screen_in_network(live_fleet().1)
-    expect ask(screen, after: 5s) == bar(42, 11_000, attempt: 1)
-    expect retry(screen, "network", 2) == bar(42, 16_000, attempt: 2)
-    expect ask(screen, after: 1s) == bar(42, 15_000, attempt: 2)
-    expect ask(screen, after: 5s) == bar(47, 10_000, attempt: 2)
-    expect ask(screen, after: 8s) == bar(48, 10_000, attempt: 2, is_late: true)
-    expect retry(screen, "network", 3) == bar(48, 16_000, attempt: 3)
+    expect screen.ask_after(5s) == bar(42, 11_000, pace: 100, attempt: 1)
+    expect screen.retry("network", 2) == bar(42, 16_000, pace: 100, attempt: 2)
+    expect screen.ask_after(1s) == bar(42, 15_000, pace: 100, attempt: 2)
+    expect screen.ask_after(5s) == bar(47, 10_000, pace: 100, attempt: 2)
+    expect screen.ask_after(8s) == bar(48, 10_000, pace: 100, attempt: 2, is_late: true)
+    expect screen.retry("network", 3) == bar(48, 16_000, pace: 100, attempt: 3)
 
     kill()
     start([])
-    expect report(screen, "mount", 2_000) == bar(48, 16_000, attempt: 3)
-    expect report(screen, "network", 19_000) == bar(50, 10_000, attempt: 1)
-    expect ask(screen, after: 5s) == bar(72, 5_000, attempt: 1)
+    expect screen.report("mount", 2_000) == bar(48, 16_000, pace: 100, attempt: 3)
+    expect screen.report("network", 19_000) == bar(50, 10_000, pace: 100, attempt: 1)
+    expect screen.ask_after(5s) == bar(72, 5_000, pace: 100, attempt: 1)
   })
 }
 
@@ -151,22 +122,22 @@ test "the retry in README.md" {
   with_server(() => {
     screen = Screen(live_fleet().1)
     _ = screen.report_all([4_000, 4_000])
-    expect ask(screen, after: 6s) == bar(33, 26_000, attempt: 1)
-    expect retry(screen, "network", 2) == bar(33, 32_000, attempt: 2)
-    expect ask(screen, after: 6s).percent == 33 and ask(screen, after: 250ms).percent == 34
+    expect screen.ask_after(6s) == bar(33, 26_000, pace: 200, attempt: 1)
+    expect screen.retry("network", 2) == bar(33, 32_000, pace: 200, attempt: 2)
+    expect screen.ask_after(6s).percent == 33 and screen.ask_after(250ms).percent == 34
   })
 }
 
 test "with no past boots, a live bar is kept through skipped stages and retries" {
   with_server(() => {
     screen = Screen(live_fleet([]).1.with_header("idempotency-key", "boot"))
-    _ = report(screen, "kernel", 0)
-    expect retry(screen, "mount", 2) == bar(10, none, attempt: 2)
-    expect report(screen, "mount", 1_000) == bar(20, 8_000, attempt: 1)
-    expect ask(screen, after: 1_500ms) == bar(33, 6_500, attempt: 1)
-    expect retry(screen, "network", 2) == bar(33, 8_000, attempt: 2)
-    expect json.decode<Seen>(post_run(screen.device).body) == bar(33, 8_000, attempt: 2)
-    expect report(screen, "network", 0) == bar(50, 5_000, attempt: 1)
+    _ = screen.report("kernel", 0)
+    expect screen.retry("mount", 2) == bar(10, none, attempt: 2)
+    expect screen.report("mount", 1_000) == bar(20, 8_000, attempt: 1)
+    expect screen.ask_after(1_500ms) == bar(33, 6_500, attempt: 1)
+    expect screen.retry("network", 2) == bar(33, 8_000, attempt: 2)
+    expect screen.repeat_start() == bar(33, 8_000, attempt: 2)
+    expect screen.report("network", 0) == bar(50, 5_000, attempt: 1)
   })
 }
 
@@ -174,8 +145,8 @@ test "a bar only waits at what a reply has shown" {
   with_server(() => {
     screen = screen_in_network(live_fleet().1)
     let_pass(5s)
-    expect retry(screen, "network", 2) == bar(20, 16_000, attempt: 2)
-    expect ask(screen, after: 1s) == bar(24, 15_000, attempt: 2)
+    expect screen.retry("network", 2) == bar(20, 16_000, pace: 100, attempt: 2)
+    expect screen.ask_after(1s) == bar(24, 15_000, pace: 100, attempt: 2)
   })
 }
 
@@ -183,20 +154,20 @@ test "a later attempt's bar and clock are kept for a server whose clock is behin
   way = each(0..4)
   with_server(() => {
     screen = screen_in_network(live_fleet().1)
-    _ = ask(screen, after: 1s)
-    _ = retry(screen, "network", 2)
+    _ = screen.ask_after(1s)
+    _ = screen.retry("network", 2)
     let_pass(5s)
     moved = match way {
-      0 => ask(screen)
-      1 => report(screen, "mount", 2_000)
-      2 => retry(screen, "mount", 2)
-      else => retry(screen, "network", 2)
+      0 => screen.ask()
+      1 => screen.report("mount", 2_000)
+      2 => screen.retry("mount", 2)
+      else => screen.retry("network", 2)
     }
 
-    expect moved == bar(42, 11_000, attempt: 2)
+    expect moved == bar(42, 11_000, pace: 100, attempt: 2)
     move_clock(-1h)
-    expect ask(screen) == moved
-    expect retry(screen, "network", 3) == bar(42, 16_000, attempt: 3)
+    expect screen.ask() == moved
+    expect screen.retry("network", 3) == bar(42, 16_000, pace: 100, attempt: 3)
   })
 }
 
@@ -211,10 +182,10 @@ test "when retries race, they're all accepted and the highest attempt is kept" {
     for _ in 0..5 {
       screen = screen_in_network(device)
       _ = tasks.map_index(attempts.size, at => {
-        expect retry(screen, "network", attempts[at]).attempt is some(now) and now >= attempts[at]
+        expect screen.retry("network", attempts[at]).attempt is some(now) and now >= attempts[at]
       })
 
-      expect ask(screen, after: 1s) == bar(24, 15_000, attempt: 5)
+      expect screen.ask_after(1s) == bar(24, 15_000, pace: 100, attempt: 5)
     }
   })
 }
@@ -233,15 +204,15 @@ test "a retry that races with its stage's report leaves the next stage at attemp
       _ = tasks.map_index(2, task => {
         stagger(task, lead_ms)
         if task == 0 {
-          expect report(screen, "network", 6_000) == bar(50, 10_000, attempt: 1)
+          expect screen.report("network", 6_000) == bar(50, 10_000, pace: 100, attempt: 1)
         } else {
-          expect [bar(20, 16_000, attempt: 2), bar(50, 10_000, attempt: 1)].has(
-            retry(screen, "network", 2)
-          )
+          retried = screen.retry("network", 2)
+          expect retried == bar(20, 16_000, pace: 100, attempt: 2)
+            or retried == bar(50, 10_000, pace: 100, attempt: 1)
         }
       })
 
-      expect ask(screen) == bar(50, 10_000, attempt: 1)
+      expect screen.ask() == bar(50, 10_000, pace: 100, attempt: 1)
       listed = ann.get("/configs/kiosk/runs?limit=1")
       expect listed.json_at("items.0.durations_ms") == "[2000,2000,6000]"
     }
@@ -257,10 +228,10 @@ test "asking during a retry keeps the bar, and doesn't carry the old attempt's t
       let_pass(5s)
       percents = tasks.map_index(2, task => {
         stagger(task, lead_ms)
-        if task == 0 { retry(screen, "network", 2).percent } else { ask(screen).percent }
+        if task == 0 { screen.retry("network", 2).percent } else { screen.ask().percent }
       })
 
-      expect ask(screen) == bar(max(percents[0], percents[1]), 16_000, attempt: 2)
+      expect screen.ask() == bar(max(percents[0], percents[1]), 16_000, pace: 100, attempt: 2)
     }
   })
 }
@@ -269,19 +240,19 @@ test "a retry that's sent again through faults restarts the clock once, and keep
   set_time_limit(5m)
   with_server(() => {
     screen = screen_in_network(live_fleet().1)
-    expect ask(screen, after: 1h) == bar(49, 10_000, attempt: 1, is_late: true)
+    expect screen.ask_after(1h) == bar(49, 10_000, pace: 100, attempt: 1, is_late: true)
     var was_answered = false
     simulate(() => {
       was_answered = post_retry(screen.device, screen.run, "network", 2).end is :status(200)
     })
 
-    was_saved = ask(screen, after: 1m).attempt == 2
+    was_saved = screen.ask_after(1m).attempt == 2
     expect was_saved or not was_answered
-    expect retry(screen, "network", 2)
+    expect screen.retry("network", 2)
       == if was_saved {
-        bar(49, 10_000, attempt: 2, is_late: true)
+        bar(49, 10_000, pace: 100, attempt: 2, is_late: true)
       } else {
-        bar(49, 16_000, attempt: 2)
+        bar(49, 16_000, pace: 100, attempt: 2)
       }
   })
 }

@@ -3,7 +3,7 @@
 import json
 import keys { FakeKeys }
 import server/db { Db, Schema }
-import server/scenarios { Reply, TestClient, anonymous, as_user }
+import server/scenarios { Reply, TestClient, anonymous, as_user, main_host, move_clock }
 import server/test_db
 import ./configs { Config }
 import ./database
@@ -127,4 +127,97 @@ pub fn copy_run(run: Int, copies: Int) {
       """)
     expect added == copies
   }
+}
+
+// ## Splash screens
+
+pub const live_kiosk = Config {
+  stages: [
+    Stage { name: "kernel", weight: 1 },
+    Stage { name: "mount", weight: 1 },
+    Stage { name: "network", weight: 3 },
+    Stage { name: "app", weight: 5 },
+  ],
+  live: true,
+}
+
+pub const still_kiosk = Config { ..live_kiosk, live: false }
+
+pub const usual_ms: List<Int> = [2_000, 2_000, 6_000, 10_000]
+
+// Returns the operator and the device of a fleet that has booted five times in `past_ms`, or never
+// if that's empty.
+pub fn live_fleet(
+  past_ms: [Int] = usual_ms,
+  config: Config = live_kiosk,
+) -> (TestClient, TestClient) {
+  ann = new_operator("ann")
+  expect put_kiosk(ann, config).status() == 204
+  device = new_device(ann, "lobby")
+  if not past_ms.is_empty() {
+    for _ in 0..5 { _ = Screen(device).report_all(past_ms) }
+  }
+
+  main_host().set_clock_speed(0)
+  (ann, device)
+}
+
+// `move_clock` can fall short by part of a millisecond.
+pub fn let_pass(time: Duration) {
+  then = Clock.now() + time
+  move_clock(time)
+  if Clock.now() < then { move_clock(1ms) }
+}
+
+// What a screen shows of an estimate.
+pub data Bar { percent: Int, time_left_ms: Int?, pace_percent: Int?, attempt: Int?, is_late: Bool }
+Bar is json.Json
+
+pub fn bar(
+  percent: Int,
+  left_ms: Int?,
+  pace: Int? = none,
+  attempt: Int? = 1,
+  is_late: Bool = false,
+) -> Bar {
+  Bar { percent, time_left_ms: left_ms, pace_percent: pace, attempt, is_late }
+}
+
+fn bar_in(reply: Reply, status: Int = 200) -> Bar {
+  expect reply.status() == status
+  json.decode<Bar>(reply.body)
+}
+
+// One boot's splash screen. Each of its requests has to succeed, and returns the bar in the reply.
+pub data Screen { device: TestClient, started: Reply, run: Int }
+
+pub fn Screen.new(device: TestClient) -> Screen {
+  started = post_run(device)
+  Screen { device, started, run: started.int_at("run_id") }
+}
+
+pub fn Screen.first_bar(self) -> Bar { bar_in(@started, status: 201) }
+
+pub fn Screen.repeat_start(self) -> Bar { bar_in(post_run(@device), status: 201) }
+
+pub fn Screen.report(self, stage: Str, ms: Int) -> Bar {
+  bar_in(post_report(@device, @run, stage, ms))
+}
+
+// Reports the first stages, and returns the last bar.
+pub fn Screen.report_all(self, durations_ms: [Int]) -> Bar {
+  var latest = @first_bar()
+  for at, ms in durations_ms { latest = @report(live_kiosk.stages[at].name, ms) }
+  latest
+}
+
+pub fn Screen.retry(self, stage: Str, attempt: Int) -> Bar {
+  bar_in(post_retry(@device, @run, stage, attempt))
+}
+
+pub fn Screen.ask(self) -> Bar { bar_in(@device.get("/runs/{@run}/estimate")) }
+
+pub fn Screen.ask_after(self, time: Duration) -> Bar {
+  let_pass(time)
+  @ask()
 }

@@ -4,11 +4,10 @@ import tasks
 import server/scenarios { kill, start }
 import ./configs { Config }
 import ./history { Facts, Label }
-import ./live { Screen, live_fleet, live_kiosk, usual_ms }
 import ./plan { Stage }
 import ./scenes {
-  Boot, begin_run, fake_keys, new_device, new_fleet, percent_of, post_report, post_run,
-  with_new_key, with_server,
+  Boot, Screen, begin_run, fake_keys, live_fleet, new_device, new_fleet, percent_of, post_report,
+  post_run, still_kiosk, usual_ms, with_new_key, with_server,
 }
 
 with scenarios
@@ -96,7 +95,7 @@ test "a late repeat of a start gets the same run, at its current percentage" {
 
 test "a start that's repeated once its run has finished is refused, and saves nothing" {
   with_server(() => {
-    (ann, device) = live_fleet([], Config { ..live_kiosk, live: false })
+    (ann, device) = live_fleet([], still_kiosk)
     screen = Screen(device.with_header("idempotency-key", "boot"))
     _ = screen.report_all(usual_ms[..3])
     repeat = post_run(screen.device)
