@@ -21,7 +21,7 @@ fn with_two_fleets(scene: fn()) {
     _ = new_device(ann, "neighbor")
     _ = ann.put("/configs/other", json.encode(kiosk))
     _ = new_fleet("bo")
-    complete_run(device, Boot {}, [5, 6, 7])
+    complete_run(device, [5, 6, 7])
     _ = post_report(device, begin_run(device), "kernel", 5)
     scene()
   })

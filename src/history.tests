@@ -4,7 +4,7 @@ import ./configs { Config }
 import ./plan { Stage }
 import ./scenes {
   Boot, begin_run, complete_run, fake_keys, kiosk, new_device, new_fleet, percent_of, post_report,
-  post_run, put_kiosk, with_server,
+  post_run, put_kiosk, still_kiosk, told, with_server,
 }
 
 with scenarios
@@ -30,7 +30,7 @@ test "the filter is widened only as far as each boot needs, and the answer says 
       Boot { firmware: "2.0" },
       Boot { cold_boot: false },
     ] {
-      complete_run(neighbor, boot)
+      complete_run(neighbor, boot: boot)
     }
 
     expect basis_of(device)
@@ -50,14 +50,14 @@ test "the timings of matching runs shape the percentage, but not that of a run t
   with_server(() => {
     (_, device) = new_fleet("ann")
     early = begin_run(device)
-    for _ in 0..3 { complete_run(device, Boot {}, [5_000, 4_000, 1_000]) }
-    complete_run(device, Boot { storage: "sd" }, [1, 1, 90_000])
+    for _ in 0..3 { complete_run(device, [5_000, 4_000, 1_000]) }
+    complete_run(device, [1, 1, 90_000], Boot { storage: "sd" })
 
     later = begin_run(device)
     expect post_report(device, later, "kernel", 1).int_at("percent") == 40
     expect post_report(device, early, "kernel", 1).int_at("percent") == 10
 
-    for _ in 0..4 { complete_run(device, Boot {}, [1, 1, 90_000]) }
+    for _ in 0..4 { complete_run(device, [1, 1, 90_000]) }
     expect percent_of(device, later) == 40
     expect device.get("/runs/{later}/estimate").int_at("past_runs") == 3
   })
@@ -70,7 +70,7 @@ test "only finished runs of the same config and stages count, whatever the filte
     _ = put_kiosk(ann, anything)
     _ = ann.put("/configs/other", json.encode(anything))
     complete_run(stranger)
-    complete_run(device, Boot { config: "other" })
+    complete_run(device, boot: Boot { config: "other" })
     _ = post_report(device, begin_run(device), "kernel", 5)
     expect past_runs_for(device) == 0
 
@@ -91,8 +91,8 @@ test "a condition can name the device or a fixed value, and a fact is never read
     ]
     _ = put_kiosk(ann, Config { stages: kiosk.stages, filter })
     complete_run(new_device(ann, "neighbor"))
-    complete_run(device, Boot { firmware: "1.7" })
-    complete_run(device, Boot { firmware: "2.0" })
+    complete_run(device, boot: Boot { firmware: "1.7" })
+    complete_run(device, boot: Boot { firmware: "2.0" })
     expect past_runs_for(device) == 2
     expect post_run(device, Boot { storage: `" or true or '` }).int_at("past_runs") == 1
   })
@@ -101,24 +101,18 @@ test "a condition can name the device or a fixed value, and a fact is never read
 // Returns an operator and their devices 1 and 2. The first has booted once in 4 s on firmware 1.0,
 // and the second once in 12 s on 2.0.
 fn quick_and_slow_fleet() -> (TestClient, TestClient, TestClient) {
-  (ann, quick) = new_fleet("ann")
+  (ann, quick) = new_fleet("ann", still_kiosk)
   slow = new_device(ann, "gate")
-  complete_run(quick, Boot { firmware: "1.0" }, [1_000, 1_000, 2_000])
-  complete_run(slow, Boot { firmware: "2.0" }, [3_000, 3_000, 6_000])
+  complete_run(quick, [1_000; 4], Boot { firmware: "1.0" })
+  complete_run(slow, [3_000; 4], Boot { firmware: "2.0" })
   (ann, quick, slow)
-}
-
-// Starts a run, and returns how many runs back it and its time left.
-fn told(device: TestClient) -> (Int, Int?) {
-  reply = post_run(device)
-  (reply.int_at("past_runs"), json.decode<Int?>(reply.json_at("time_left_ms")))
 }
 
 test "a filter that asks for two firmwares matches no run, until one of them is relaxed" {
   with_server(() => {
     (ann, quick, _) = quick_and_slow_fleet()
     filter: List<Condition> = ["firmware = $firmware", `firmware = "2.0"`]
-    config = Config { stages: kiosk.stages, filter, min_runs: 1 }
+    config = Config { ..still_kiosk, filter, min_runs: 1 }
     expect put_kiosk(ann, config).status() == 204
     expect told(quick) == (0, none)
 
@@ -131,7 +125,7 @@ test "a filter that asks for two firmwares matches no run, until one of them is 
 test "a device's runs are left out however that's spelled" {
   with_server(() => {
     (ann, quick, slow) = quick_and_slow_fleet()
-    config = Config { stages: kiosk.stages, min_runs: 1 }
+    config = Config { ..still_kiosk, min_runs: 1 }
     spellings: List<Condition> = [
       "device_id != $device_id",
       "$device_id != device_id",

@@ -8,7 +8,7 @@ import server/test_db
 import ./configs { Config }
 import ./plan { Stage }
 import ./scenes {
-  Bar, Screen, bar, fake_keys, live_fleet, live_kiosk, post_run, put_kiosk, still_kiosk, usual_ms,
+  Bar, Screen, bar, fake_keys, live_kiosk, post_run, put_kiosk, still_kiosk, timed_fleet, usual_ms,
   with_server,
 }
 
@@ -17,7 +17,7 @@ with Keys, keys.KeyChecks = fake_keys()
 
 test "the bar moves through each stage, and creeps on once that's overdue" {
   with_server(() => {
-    screen = Screen(live_fleet().1)
+    screen = Screen(timed_fleet(live_kiosk).1)
     expect screen.first_bar() == bar(0, 20_000, pace: 100)
     expect screen.ask_after(1s) == bar(4, 19_000, pace: 100)
     expect screen.report_all(usual_ms[..3]) == bar(50, 10_000, pace: 100)
@@ -32,7 +32,7 @@ test "the bar moves through each stage, and creeps on once that's overdue" {
 
 test "with no past boots, the bar only moves once a stage has been reported" {
   with_server(() => {
-    screen = Screen(live_fleet([]).1)
+    screen = Screen(timed_fleet(live_kiosk, past_ms: []).1)
     expect screen.first_bar() == bar(0, none, pace: none)
     expect screen.ask_after(1m) == bar(0, none, pace: none)
     expect screen.report("kernel", 1_000) == bar(10, 9_000, pace: none)
@@ -43,7 +43,7 @@ test "with no past boots, the bar only moves once a stage has been reported" {
 
 test "a repeated report or start gets the estimate as it is now, and doesn't restart the clock" {
   with_server(() => {
-    screen = Screen(live_fleet().1.with_header("idempotency-key", "boot 1"))
+    screen = Screen(timed_fleet(live_kiosk).1.with_header("idempotency-key", "boot 1"))
     _ = screen.report_all(usual_ms[..3])
     move_clock(5s)
     expect screen.report("network", 6_000) == bar(72, 5_000, pace: 100)
@@ -54,7 +54,7 @@ test "a repeated report or start gets the estimate as it is now, and doesn't res
 
 test "a slow unit is told its own time left, once two stages agree" {
   with_server(() => {
-    screen = Screen(live_fleet().1)
+    screen = Screen(timed_fleet(live_kiosk).1)
     expect screen.report("kernel", 4_000) == bar(10, 18_000, pace: 100)
     expect screen.report("mount", 4_000) == bar(20, 32_000, pace: 200)
     expect screen.ask_after(6s) == bar(33, 26_000, pace: 200)
@@ -64,7 +64,7 @@ test "a slow unit is told its own time left, once two stages agree" {
 
 test "the example in README.md" {
   with_server(() => {
-    screen = Screen(live_fleet().1)
+    screen = Screen(timed_fleet(live_kiosk).1)
     expect screen.ask_after(1s) == bar(4, 19_000, pace: 100)
     expect screen.report_all([4_000, 4_000]) == bar(20, 32_000, pace: 200)
     expect screen.ask_after(12s) == bar(47, 20_000, pace: 200)
@@ -75,7 +75,7 @@ test "the example in README.md" {
 
 test "one slow stage doesn't stretch the boot, and a quick unit has less time left" {
   with_server(() => {
-    (_, device) = live_fleet()
+    (_, device) = timed_fleet(live_kiosk)
     expect Screen(device).report_all([2_000, 2_000, 60_000]) == bar(50, 10_000, pace: 100)
 
     quick = Screen(device)
@@ -86,7 +86,7 @@ test "one slow stage doesn't stretch the boot, and a quick unit has less time le
 
 test "the pace has limits, and skipped stages don't count" {
   with_server(() => {
-    (_, device) = live_fleet()
+    (_, device) = timed_fleet(live_kiosk)
     expect Screen(device).report_all([20_000, 20_000]) == bar(20, 64_000, pace: 400)
     expect Screen(device).report_all([100, 100]) == bar(20, 4_000, pace: 25)
     expect Screen(device).report_all([0, 0]) == bar(20, 16_000, pace: 100)
@@ -95,7 +95,7 @@ test "the pace has limits, and skipped stages don't count" {
 
 test "a stage is late after a second more than twice its expected time, at this boot's pace" {
   with_server(() => {
-    screen = Screen(live_fleet().1)
+    screen = Screen(timed_fleet(live_kiosk).1)
     _ = screen.report_all([4_000, 4_000])
     expect not screen.ask_after(25s).is_late
     expect screen.ask_after(1ms).is_late
@@ -108,7 +108,7 @@ test "a stage is late after a second more than twice its expected time, at this 
 
 test "a stage that usually takes no time holds the bar still, and is soon late" {
   with_server(() => {
-    screen = Screen(live_fleet([2_000, 2_000, 6_000, 0]).1)
+    screen = Screen(timed_fleet(live_kiosk, past_ms: [2_000, 2_000, 6_000, 0]).1)
     expect screen.report_all(usual_ms[..3]) == bar(91, 0, pace: 100)
     expect screen.ask_after(1m) == bar(91, 0, pace: 100, is_late: true)
     expect screen.report("app", 60_000) == bar(100, 0, pace: 100, attempt: none)
@@ -117,7 +117,7 @@ test "a stage that usually takes no time holds the bar still, and is soon late" 
 
 test "a run stays live, or not, when its config changes, and the history is kept" {
   with_server(() => {
-    (ann, device) = live_fleet(config: still_kiosk)
+    (ann, device) = timed_fleet(still_kiosk)
     expect ann.put("/configs/kiosk", "\{\"stages\":{json.encode(live_kiosk.stages)}\}").status()
       == 204
     expect ann.get("/configs/kiosk").json_at("live") == "false"
@@ -145,7 +145,7 @@ test "a run stays live, or not, when its config changes, and the history is kept
 
 test "a start that's repeated after its config was replaced gets the run as it was planned" {
   with_server(() => {
-    (ann, device) = live_fleet([], still_kiosk)
+    (ann, device) = timed_fleet(still_kiosk, past_ms: [])
     screen = Screen(device.with_header("idempotency-key", "boot"))
     _ = screen.report("kernel", 1_000)
     shell = Config { stages: [Stage { name: "shell", weight: 1 }], live: true }
@@ -165,7 +165,7 @@ test "a start that's repeated after its config was replaced gets the run as it w
 
 test "with no past boots, a skipped first stage says nothing about the time left" {
   with_server(() => {
-    screen = Screen(live_fleet([]).1)
+    screen = Screen(timed_fleet(live_kiosk, past_ms: []).1)
     expect screen.report("kernel", 0) == bar(10, none, pace: none)
     expect screen.ask_after(1m) == bar(10, none, pace: none)
     expect screen.report("mount", 1_000) == bar(20, 8_000, pace: none)
@@ -177,7 +177,7 @@ test "with no past boots, a skipped first stage says nothing about the time left
 
 test "with no past boots, a later skip doesn't shorten the stages after it" {
   with_server(() => {
-    screen = Screen(live_fleet([], still_kiosk).1)
+    screen = Screen(timed_fleet(still_kiosk, past_ms: []).1)
     expect screen.report("kernel", 1_000) == bar(10, 9_000, pace: none)
     expect screen.report("mount", 0) == bar(20, 8_000, pace: none)
     expect screen.report("network", 2_001) == bar(50, 3_751, pace: none)
@@ -187,7 +187,7 @@ test "with no past boots, a later skip doesn't shorten the stages after it" {
 test "with no past boots, one that skips every stage has a null time left until it has finished" {
   live = each(false, true)
   with_server(() => {
-    screen = Screen(live_fleet([], Config { ..live_kiosk, live }).1)
+    screen = Screen(timed_fleet(Config { ..live_kiosk, live }, past_ms: []).1)
     for (stage, percent) in [("kernel", 10), ("mount", 20), ("network", 50)] {
       expect screen.report(stage, 0) == bar(percent, none, pace: none)
     }
@@ -198,7 +198,7 @@ test "with no past boots, one that skips every stage has a null time left until 
 
 test "past boots that skipped every stage still count, and leave no time to expect" {
   with_server(() => {
-    screen = Screen(live_fleet([0, 0, 0, 0]).1)
+    screen = Screen(timed_fleet(live_kiosk, past_ms: [0, 0, 0, 0]).1)
     expect screen.first_bar() == bar(0, 0, pace: 100)
     expect screen.started.int_at("past_runs") == 5
     expect screen.ask_after(900ms) == bar(0, 0, pace: 100)
@@ -221,7 +221,7 @@ fn Screen.ask_by(self, asking: Asking) -> Bar {
 }
 
 fn screen_in_last_stage() -> Screen {
-  screen = Screen(live_fleet().1.with_header("idempotency-key", "boot 1"))
+  screen = Screen(timed_fleet(live_kiosk).1.with_header("idempotency-key", "boot 1"))
   _ = screen.report_all(usual_ms[..3])
   screen
 }
@@ -247,7 +247,7 @@ test "a server whose clock is behind holds the bar where another's reply left it
 
 test "a clock that's far ahead completes no stage, and the next stage starts afresh" {
   with_server(() => {
-    screen = Screen(live_fleet().1)
+    screen = Screen(timed_fleet(live_kiosk).1)
     expect screen.ask_after(1h) == bar(9, 18_000, pace: 100, is_late: true)
     move_clock(-1h)
     expect screen.report("kernel", 2_000) == bar(10, 18_000, pace: 100)
@@ -257,7 +257,7 @@ test "a clock that's far ahead completes no stage, and the next stage starts afr
 
 test "asking while a stage is reported doesn't carry that stage's time into the next" {
   with_server(() => {
-    (_, device) = live_fleet()
+    (_, device) = timed_fleet(live_kiosk)
     for head_start_ms in 0..40 {
       screen = Screen(device)
       move_clock(1s)
@@ -292,7 +292,7 @@ test "the bar never falls while every route asks at once and the clock jumps abo
 
 test "when replies that read different times are saved at once, the highest is kept" {
   with_server(() => {
-    (_, device) = live_fleet()
+    (_, device) = timed_fleet(live_kiosk)
 
     // The requests only overlap once the server has opened enough connections.
     for _ in 0..5 {
@@ -344,7 +344,7 @@ test "asking ten times a second is never refused or logged, and only writes when
   set_time_limit(2m)
   live = each(false, true)
   with_server(() => {
-    screen = Screen(live_fleet(config: Config { ..live_kiosk, live }).1)
+    screen = Screen(timed_fleet(Config { ..live_kiosk, live }).1)
     var percent = screen.report_all(usual_ms[..3]).percent, version = row_version(screen.run)
     since = checkpoint()
     for _ in 0..700 {

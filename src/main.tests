@@ -17,7 +17,7 @@ with Keys, keys.KeyChecks = fake_keys()
 test "an operator can list every run, finished or not, even after its key is revoked" {
   with_server(() => {
     (ann, device) = new_fleet("ann")
-    complete_run(device, Boot { firmware: "1.0" }, [5, 6, 7])
+    complete_run(device, [5, 6, 7], Boot { firmware: "1.0" })
     _ = post_report(device, begin_run(device, Boot { firmware: "2.0" }), "kernel", 8)
     _ = ann.delete("/devices/1/key")
 
@@ -113,13 +113,13 @@ test "a device that retries through faults has one run, with each stage once" {
 
 fn set_up_fleet(name: Str) -> Customer {
   (operator, device) = new_fleet(name)
-  complete_run(device, Boot { firmware: "{name} 1.0" })
+  complete_run(device, boot: Boot { firmware: "{name} 1.0" })
   run = begin_run(device, Boot { firmware: "{name} 2.0" })
   _ = post_report(device, run, "kernel", 5)
   _ = post_retry(device, run, "network", 2)
   _ = percent_of(device, run)
   _ = operator.put("/configs/{name}", json.encode(kiosk))
-  complete_run(device, Boot { config: name, firmware: "{name} 1.0" })
+  complete_run(device, boot: Boot { config: name, firmware: "{name} 1.0" })
   _ = operator.get("/configs?after={operator.get("/configs?limit=1").text_at("next")}")
   Customer { people: [operator, device] }
 }

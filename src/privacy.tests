@@ -29,7 +29,7 @@ test "nobody else can tell that a fleet has another config, device or run, excep
       (ann, lobby) = new_fleet("ann")
       _ = worlds.secretly(owner: ann, outsiders: outsiders(), () => {
         _ = ann.put("/configs/secret", json.encode(kiosk))
-        complete_run(new_device(ann, "vault"), Boot { config: "secret" })
+        complete_run(new_device(ann, "vault"), boot: Boot { config: "secret" })
         complete_run(lobby)
         post_run(lobby)
       })
@@ -41,7 +41,7 @@ test "nobody else can tell that a fleet has another config, device or run, excep
 // Each of these adds one device and two runs.
 fn boot_like_bo(ann: TestClient) -> Reply {
   device = new_device(ann, "vault")
-  for _ in 0..2 { complete_run(device, Boot {}, [1, 1, 90_000]) }
+  for _ in 0..2 { complete_run(device, [1, 1, 90_000]) }
   ann.put("/configs/secret", json.encode(kiosk))
 }
 

@@ -3,8 +3,8 @@ import keys
 import tasks
 import server/scenarios { TestClient, kill, move_clock, start, wait }
 import ./scenes {
-  Screen, bar, fake_keys, let_pass, live_fleet, new_device, post_retry, still_kiosk, usual_ms,
-  with_new_key, with_server,
+  Screen, bar, fake_keys, let_pass, live_kiosk, new_device, post_retry, still_kiosk, timed_fleet,
+  usual_ms, with_new_key, with_server,
 }
 
 with scenarios
@@ -18,7 +18,7 @@ fn screen_in_network(device: TestClient) -> Screen {
 
 test "a higher attempt restarts the stage's clock, and a repeated or late one doesn't" {
   with_server(() => {
-    (ann, device) = live_fleet(config: still_kiosk)
+    (ann, device) = timed_fleet(still_kiosk)
     screen = screen_in_network(device)
     expect screen.ask_after(5s) == bar(20, 11_000, attempt: 1)
     expect screen.retry("network", 2) == bar(20, 16_000, attempt: 2)
@@ -44,7 +44,7 @@ test "a higher attempt restarts the stage's clock, and a repeated or late one do
 
 test "a stage that's retried is no longer late, until the new attempt is" {
   with_server(() => {
-    screen = Screen(live_fleet([2_000, 2_000, 6_000, 0]).1)
+    screen = Screen(timed_fleet(live_kiosk, past_ms: [2_000, 2_000, 6_000, 0]).1)
     _ = screen.report_all(usual_ms[..3])
     expect screen.ask_after(1m) == bar(91, 0, pace: 100, attempt: 1, is_late: true)
     expect screen.retry("app", 2) == bar(91, 0, pace: 100, attempt: 2)
@@ -55,7 +55,7 @@ test "a stage that's retried is no longer late, until the new attempt is" {
 
 test "a stage can be retried with no past boots" {
   with_server(() => {
-    screen = Screen(live_fleet([], still_kiosk).1)
+    screen = Screen(timed_fleet(still_kiosk, past_ms: []).1)
     expect screen.retry("kernel", 1_000) == bar(0, none, attempt: 1_000)
     expect screen.report("kernel", 1_000) == bar(10, 9_000, attempt: 1)
     expect screen.ask_after(500ms) == bar(10, 8_500, attempt: 1)
@@ -65,7 +65,7 @@ test "a stage can be retried with no past boots" {
 
 test "a retry goes by its attempt, even under the start's idempotency-key" {
   with_server(() => {
-    (_, device) = live_fleet(config: still_kiosk)
+    (_, device) = timed_fleet(still_kiosk)
     screen = screen_in_network(device.with_header("idempotency-key", "boot"))
     expect screen.retry("network", 2) == bar(20, 16_000, attempt: 2)
     let_pass(1s)
@@ -76,7 +76,7 @@ test "a retry goes by its attempt, even under the start's idempotency-key" {
 
 test "a retry that's refused changes nothing" {
   with_server(() => {
-    (ann, device) = live_fleet(config: still_kiosk)
+    (ann, device) = timed_fleet(still_kiosk)
     (screen, neighbor) = (screen_in_network(device), new_device(ann, "neighbor"))
     let_pass(5s)
     (early, unknown) =
@@ -102,7 +102,7 @@ test "a retry that's refused changes nothing" {
 
 test "a retry restarts a live run's time left, and its bar waits for the new attempt" {
   with_server(() => {
-    screen = screen_in_network(live_fleet().1)
+    screen = screen_in_network(timed_fleet(live_kiosk).1)
     expect screen.ask_after(5s) == bar(42, 11_000, pace: 100, attempt: 1)
     expect screen.retry("network", 2) == bar(42, 16_000, pace: 100, attempt: 2)
     expect screen.ask_after(1s) == bar(42, 15_000, pace: 100, attempt: 2)
@@ -120,7 +120,7 @@ test "a retry restarts a live run's time left, and its bar waits for the new att
 
 test "the retry in README.md" {
   with_server(() => {
-    screen = Screen(live_fleet().1)
+    screen = Screen(timed_fleet(live_kiosk).1)
     _ = screen.report_all([4_000, 4_000])
     expect screen.ask_after(6s) == bar(33, 26_000, pace: 200, attempt: 1)
     expect screen.retry("network", 2) == bar(33, 32_000, pace: 200, attempt: 2)
@@ -130,7 +130,7 @@ test "the retry in README.md" {
 
 test "with no past boots, a live bar is kept through skipped stages and retries" {
   with_server(() => {
-    screen = Screen(live_fleet([]).1.with_header("idempotency-key", "boot"))
+    screen = Screen(timed_fleet(live_kiosk, past_ms: []).1.with_header("idempotency-key", "boot"))
     _ = screen.report("kernel", 0)
     expect screen.retry("mount", 2) == bar(10, none, attempt: 2)
     expect screen.report("mount", 1_000) == bar(20, 8_000, attempt: 1)
@@ -143,7 +143,7 @@ test "with no past boots, a live bar is kept through skipped stages and retries"
 
 test "a bar only waits at what a reply has shown" {
   with_server(() => {
-    screen = screen_in_network(live_fleet().1)
+    screen = screen_in_network(timed_fleet(live_kiosk).1)
     let_pass(5s)
     expect screen.retry("network", 2) == bar(20, 16_000, pace: 100, attempt: 2)
     expect screen.ask_after(1s) == bar(24, 15_000, pace: 100, attempt: 2)
@@ -153,7 +153,7 @@ test "a bar only waits at what a reply has shown" {
 test "a later attempt's bar and clock are kept for a server whose clock is behind" {
   way = each(0..4)
   with_server(() => {
-    screen = screen_in_network(live_fleet().1)
+    screen = screen_in_network(timed_fleet(live_kiosk).1)
     _ = screen.ask_after(1s)
     _ = screen.retry("network", 2)
     let_pass(5s)
@@ -175,7 +175,7 @@ test "a later attempt's bar and clock are kept for a server whose clock is behin
 
 test "when retries race, they're all accepted and the highest attempt is kept" {
   with_server(() => {
-    (_, device) = live_fleet()
+    (_, device) = timed_fleet(live_kiosk)
     attempts = [3, 2, 5, 5, 4, 2]
 
     // The requests only overlap once the server has opened enough connections.
@@ -198,7 +198,7 @@ fn stagger(task: Int, lead_ms: Int) {
 test "a retry that races with its stage's report leaves the next stage at attempt 1" {
   set_time_limit(2m)
   with_server(() => {
-    (ann, device) = live_fleet()
+    (ann, device) = timed_fleet(live_kiosk)
     for lead_ms in -20..=20 {
       screen = screen_in_network(device)
       _ = tasks.map_index(2, task => {
@@ -222,7 +222,7 @@ test "a retry that races with its stage's report leaves the next stage at attemp
 test "asking during a retry keeps the bar, and doesn't carry the old attempt's time into the new" {
   set_time_limit(2m)
   with_server(() => {
-    (_, device) = live_fleet()
+    (_, device) = timed_fleet(live_kiosk)
     for lead_ms in -40..=10 {
       screen = screen_in_network(device)
       let_pass(5s)
@@ -239,7 +239,7 @@ test "asking during a retry keeps the bar, and doesn't carry the old attempt's t
 test "a retry that's sent again through faults restarts the clock once, and keeps the bar" {
   set_time_limit(5m)
   with_server(() => {
-    screen = screen_in_network(live_fleet().1)
+    screen = screen_in_network(timed_fleet(live_kiosk).1)
     expect screen.ask_after(1h) == bar(49, 10_000, pace: 100, attempt: 1, is_late: true)
     var was_answered = false
     simulate(() => {

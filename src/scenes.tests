@@ -62,10 +62,10 @@ pub fn put_kiosk(operator: TestClient, config: Config) -> Reply {
   operator.put("/configs/kiosk", json.encode(config))
 }
 
-// Returns a new operator who has the config "kiosk", and a device of theirs.
-pub fn new_fleet(name: Str) -> (TestClient, TestClient) {
+// Returns a new operator who has this config as "kiosk", and a device of theirs.
+pub fn new_fleet(name: Str, config: Config = kiosk) -> (TestClient, TestClient) {
   operator = new_operator(name)
-  expect put_kiosk(operator, kiosk).status() == 204
+  expect put_kiosk(operator, config).status() == 204
   device = new_device(operator, "{name}'s lobby")
   (operator, device)
 }
@@ -87,16 +87,28 @@ pub fn begin_run(device: TestClient, boot: Boot = Boot {}) -> Int {
   post_run(device, boot).int_at("run_id")
 }
 
-// Takes the device through a whole boot by the kiosk's stages.
+// Starts a run, and returns how many runs back it and its time left.
+pub fn told(device: TestClient, boot: Boot = Boot {}) -> (Int, Int?) {
+  reply = post_run(device, boot)
+  (reply.int_at("past_runs"), json.decode<Int?>(reply.json_at("time_left_ms")))
+}
+
+// Takes the device through a whole boot, and stores any other times as copies of it.
 pub fn complete_run(
   device: TestClient,
-  boot: Boot = Boot {},
   durations_ms: [Int] = [5_000, 4_000, 1_000],
+  boot: Boot = Boot {},
+  times: Int = 1,
 ) {
-  run = begin_run(device, boot)
-  for at, stage in kiosk.stages {
-    expect post_report(device, run, stage.name, durations_ms[at]).status() == 200
+  var reply = post_run(device, boot)
+  run = reply.int_at("run_id")
+  for ms in durations_ms {
+    reply = post_report(device, run, reply.text_at("next_stage"), ms)
+    expect reply.status() == 200
   }
+
+  expect reply.int_at("percent") == 100
+  if times > 1 { copy_run(run, times - 1) }
 }
 
 pub fn post_report(device: TestClient, run: Int, stage: Str, duration_ms: Int) -> Reply {
@@ -124,7 +136,10 @@ pub fn copy_run(run: Int, copies: Int) {
       select device_id, config_id, firmware, cold_boot, storage, stage_names, plan, basis,
         durations_ms, stage_began_at
       from run, generate_series(1, {copies}::int) where id = {run}
-      """)
+      """) catch e {
+      panic("couldn't copy the run: {e}")
+    }
+
     expect added == copies
   }
 }
@@ -145,17 +160,12 @@ pub const still_kiosk = Config { ..live_kiosk, live: false }
 
 pub const usual_ms: List<Int> = [2_000, 2_000, 6_000, 10_000]
 
-// Returns the operator and the device of a fleet that has booted five times in `past_ms`, or never
-// if that's empty.
-pub fn live_fleet(
-  past_ms: [Int] = usual_ms,
-  config: Config = live_kiosk,
-) -> (TestClient, TestClient) {
-  ann = new_operator("ann")
-  expect put_kiosk(ann, config).status() == 204
-  device = new_device(ann, "lobby")
+// Returns a new fleet that has booted five times in `past_ms`, or never if that's empty. The
+// server's clock is then stopped, so that each time is exact.
+pub fn timed_fleet(config: Config, past_ms: [Int] = usual_ms) -> (TestClient, TestClient) {
+  (ann, device) = new_fleet("ann", config)
   if not past_ms.is_empty() {
-    for _ in 0..5 { _ = Screen(device).report_all(past_ms) }
+    for _ in 0..5 { complete_run(device, past_ms) }
   }
 
   main_host().set_clock_speed(0)

@@ -6,8 +6,8 @@ import ./configs { Config }
 import ./history { Facts, Label }
 import ./plan { Stage }
 import ./scenes {
-  Boot, Screen, begin_run, fake_keys, live_fleet, new_device, new_fleet, percent_of, post_report,
-  post_run, still_kiosk, usual_ms, with_new_key, with_server,
+  Boot, Screen, begin_run, fake_keys, new_device, new_fleet, percent_of, post_report, post_run,
+  still_kiosk, timed_fleet, usual_ms, with_new_key, with_server,
 }
 
 with scenarios
@@ -95,7 +95,7 @@ test "a late repeat of a start gets the same run, at its current percentage" {
 
 test "a start that's repeated once its run has finished is refused, and saves nothing" {
   with_server(() => {
-    (ann, device) = live_fleet([], still_kiosk)
+    (ann, device) = timed_fleet(still_kiosk, past_ms: [])
     screen = Screen(device.with_header("idempotency-key", "boot"))
     _ = screen.report_all(usual_ms[..3])
     repeat = post_run(screen.device)
