@@ -13,9 +13,8 @@ import time
 from concurrent.futures import ThreadPoolExecutor
 
 sys.path.insert(0, str(pathlib.Path(__file__).parent.parent / "test"))
-from harness import ADMIN, PORT, add_device, boot, call, copy_run, running_server, sql, start_run
+from harness import FLEET_SIZE, PORT, add_past_runs, analyze, call, new_fleet, running_server, sql, start_run
 
-DEVICES = 2_000
 SECONDS = 15
 
 # The first stage lasts as long as the screens ask, so a live bar moves about twice a second.
@@ -52,14 +51,11 @@ async def watch_all(what, live):
 
 
 with running_server():
-    operator = call(None, "POST", "/login", ADMIN)["token"]
-    call(operator, "PUT", "/configs/kiosk", {"stages": STAGES})
-    keys = [add_device(operator, f"unit {n}") for n in range(DEVICES)]
-    first = boot(keys[0], "kiosk", 1_000 * SECONDS)
+    operator, keys = new_fleet({"stages": STAGES}, FLEET_SIZE, stage_ms=1_000 * SECONDS)
     asyncio.run(watch_all("not live", live=False))
     asyncio.run(watch_all("live", live=True))
 
     for _ in range(10):
-        copy_run(first, 50_000)
-    sql("analyze run, device")
+        add_past_runs(50_000)
+    analyze()
     asyncio.run(watch_all("live, on a long history", live=True))

@@ -11,13 +11,12 @@ import time
 from concurrent.futures import ThreadPoolExecutor
 
 sys.path.insert(0, str(pathlib.Path(__file__).parent.parent / "test"))
-from harness import ADMIN, IN_TURN, add_device, begin_call, boot, call, end_call, running_server, sql
+from harness import (
+    ADMIN, FLEET_SIZE, IN_TURN, RELAX, SAME_FACTS, add_device, add_past_runs, analyze, begin_call, boot, call,
+    end_call, running_server, sql,
+)
 
-DEVICES = 2_000
-README_FILTER = {
-    "filter": ["firmware = $firmware", "cold_boot = $cold_boot", "storage = $storage"],
-    "relax": ["storage = $storage", "firmware = $firmware"],
-}
+README_FILTER = {"filter": SAME_FACTS, "relax": RELAX}
 
 
 def start(config, firmware, key, patience, deadline):
@@ -35,25 +34,22 @@ def power_cut(config, stages, firmwares, conditions, patience, past_runs):
     stages = [{"name": f"stage number {n}", "weight": 1} for n in range(stages)]
     call(operator, "PUT", f"/configs/{config}", {"stages": stages, **conditions})
     first = boot(keys[0], config, 50, firmware="first")
-    sql(f"""
-        insert into run (device_id, config_id, stage_names, firmware, cold_boot, storage, plan, basis, durations_ms, stage_began_at)
-        select {IN_TURN}, config_id, stage_names, n % {firmwares}, cold_boot, storage, plan, basis, durations_ms, now()
-        from run, generate_series(1, 500000) n where id = {first}""")
-    sql("analyze run, device")
+    add_past_runs(500_000, like=first, device_id=IN_TURN, firmware=f"n % {firmwares}")
+    analyze()
 
     runs_before = int(sql("select count(*) from run"))
     began = time.monotonic()
-    with ThreadPoolExecutor(DEVICES) as pool:
-        replies = collections.Counter(pool.map(lambda n: start(config, n % firmwares, keys[n], patience, began + 30), range(DEVICES)))
+    with ThreadPoolExecutor(FLEET_SIZE) as pool:
+        replies = collections.Counter(pool.map(lambda n: start(config, n % firmwares, keys[n], patience, began + 30), range(FLEET_SIZE)))
     seconds = time.monotonic() - began
     print(f"{config}: {seconds:.1f} s", flush=True)
-    assert replies == {(201, past_runs, "[]"): DEVICES}, replies
+    assert replies == {(201, past_runs, "[]"): FLEET_SIZE}, replies
     assert seconds < 30
-    assert int(sql("select count(*) from run")) == runs_before + DEVICES
+    assert int(sql("select count(*) from run")) == runs_before + FLEET_SIZE
 
 
 with running_server():
     operator = call(None, "POST", "/login", ADMIN)["token"]
-    keys = [add_device(operator, f"unit {n}") for n in range(DEVICES)]
+    keys = [add_device(operator, f"unit {n}") for n in range(FLEET_SIZE)]
     power_cut("same-facts", stages=12, firmwares=50, conditions=README_FILTER, patience=1, past_runs=400)
     power_cut("other-devices", stages=4, firmwares=1, conditions={"filter": ["device_id != $device_id"]}, patience=2, past_runs=1_000)

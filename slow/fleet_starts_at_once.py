@@ -11,19 +11,15 @@ import time
 from concurrent.futures import ThreadPoolExecutor
 
 sys.path.insert(0, str(pathlib.Path(__file__).parent.parent / "test"))
-from harness import ADMIN, add_device, boot, call, running_server, send, sql
+from harness import FLEET_SIZE, IN_TURN, add_past_runs, analyze, call, new_fleet, running_server, send
 
-DEVICES = 2_000
 FIRMWARES = 50
 STAGES = [{"name": f"stage number {n}", "weight": 1} for n in range(12)]
 
 
-def add_past_runs(count, device_id):
+def add_runs_by(device_id, count):
     """`device_id` is SQL, in which n numbers the runs. A device always has the same firmware."""
-    sql(f"""
-        insert into run (device_id, config_id, stage_names, firmware, cold_boot, storage, plan, basis, durations_ms, stage_began_at)
-        select {device_id}, config_id, stage_names, ({device_id}) % {FIRMWARES}, cold_boot, storage, plan, basis, durations_ms, now()
-        from run, generate_series(1, {count}) n where id = 1""")
+    add_past_runs(count, device_id=device_id, firmware=f"({device_id}) % {FIRMWARES}")
 
 
 def start(device_id, key):
@@ -35,25 +31,22 @@ def start(device_id, key):
 def start_all(what, conditions, past_runs):
     call(operator, "PUT", "/configs/kiosk", {"stages": STAGES, "filter": conditions})
     began = time.monotonic()
-    with ThreadPoolExecutor(DEVICES) as pool:
-        replies = collections.Counter(pool.map(start, range(1, DEVICES + 1), keys))
+    with ThreadPoolExecutor(FLEET_SIZE) as pool:
+        replies = collections.Counter(pool.map(start, range(1, FLEET_SIZE + 1), keys))
     print(f"{what}: {time.monotonic() - began:.1f} s", flush=True)
-    assert replies == {(201, past_runs): DEVICES}, replies
+    assert replies == {(201, past_runs): FLEET_SIZE}, replies
 
 
 with running_server():
-    operator = call(None, "POST", "/login", ADMIN)["token"]
-    call(operator, "PUT", "/configs/kiosk", {"stages": STAGES})
-    keys = [add_device(operator, f"unit {n}") for n in range(DEVICES)]
-    boot(keys[0], "kiosk", 50)
+    operator, keys = new_fleet({"stages": STAGES}, FLEET_SIZE)
     for _ in range(10):
-        add_past_runs(50_000, f"1 + n % {DEVICES}")
-    sql("analyze run, device")
+        add_runs_by(IN_TURN, 50_000)
+    analyze()
 
     start_all("one kind of boot", ["storage = $storage"], past_runs=1_000)
 
     # This is the worst for the database, since each of a search's 10,000 runs is on another page.
     start_all(f"{FIRMWARES} firmwares", ["firmware = $firmware", "storage = $storage"], past_runs=400)
 
-    add_past_runs(9_900, "1")
+    add_runs_by("1", 9_900)
     start_all("after a reboot loop", ["storage = $storage"], past_runs=109)

@@ -9,10 +9,12 @@ import time
 from concurrent.futures import ThreadPoolExecutor
 
 sys.path.insert(0, str(pathlib.Path(__file__).parent.parent / "test"))
-from harness import ADMIN, add_device, add_past_runs, boot, call, running_server, send, sql, start_run
+from harness import (
+    FLEET_SIZE, IN_TURN, TWO_STAGES, add_past_runs, analyze, boot, call, new_fleet, running_server, send,
+    start_body, start_run,
+)
 
-STAGES = [{"name": "kernel", "weight": 1}, {"name": "app", "weight": 1}]
-NEW_BOOT = {"config": "kiosk", "firmware": "3.0", "cold_boot": True, "storage": "emmc"}
+NEW_BOOT = start_body("kiosk", firmware="3.0")
 
 
 def start(key):
@@ -22,7 +24,7 @@ def start(key):
 
 
 def start_all(condition, kept=()):
-    call(operator, "PUT", "/configs/kiosk", {"stages": STAGES, "filter": [condition, *kept], "relax": [condition]})
+    call(operator, "PUT", "/configs/kiosk", {"stages": TWO_STAGES, "filter": [condition, *kept], "relax": [condition]})
     began = time.monotonic()
     with ThreadPoolExecutor(len(keys)) as pool:
         replies = collections.Counter(pool.map(start, keys))
@@ -33,13 +35,10 @@ def start_all(condition, kept=()):
 
 
 with running_server():
-    operator = call(None, "POST", "/login", ADMIN)["token"]
-    call(operator, "PUT", "/configs/kiosk", {"stages": STAGES})
-    keys = [add_device(operator, f"unit {n}") for n in range(2_000)]
-    boot(keys[0], "kiosk", 50)
+    operator, keys = new_fleet({"stages": TWO_STAGES}, FLEET_SIZE)
     for firmware in ["'1.0'", "'2.0'"]:
-        add_past_runs(250_000, "config_id", "stage_names", firmware, "cold_boot", "storage")
-    sql("analyze run, device")
+        add_past_runs(250_000, device_id=IN_TURN, firmware=firmware)
+    analyze()
 
     start_all('firmware starts_with "3."')
     start_all('firmware starts_with "3."', kept=["device_id != $device_id"])

@@ -3,10 +3,12 @@
 # Postgres reads, and slow/ has the same crowds at their real size.
 import json
 
-from harness import ADMIN, MOST_ROWS_PER_START, PORT, add_device, add_past_runs, begin_call, boot, call, end_call, rows_read_so_far, running_server, searches_held_up, sql
+from harness import (
+    IN_TURN, MOST_ROWS_PER_START, PORT, TWO_STAGES, add_past_runs, analyze, begin_call, call, end_call, new_fleet,
+    rows_read_so_far, running_server, searches_held_up, sql, start_body,
+)
 
-STAGES = [{"name": "kernel", "weight": 1}, {"name": "app", "weight": 1}]
-NEW_BOOT = {"config": "kiosk", "firmware": "3.0", "cold_boot": True, "storage": "emmc"}
+NEW_BOOT = start_body("kiosk", firmware="3.0")
 OTHER_DEVICES = "device_id != $device_id"
 
 # No past run meets any of these.
@@ -25,20 +27,6 @@ COMPARISONS = [
 ]
 
 
-def set_up():
-    """Returns an operator and 100 devices of theirs. Every past run is a cold boot of 1.0 on emmc."""
-    with running_server():
-        operator = call(None, "POST", "/login", ADMIN)["token"]
-        call(operator, "PUT", "/configs/kiosk", {"stages": STAGES})
-        keys = [add_device(operator, f"unit {n}") for n in range(100)]
-        boot(keys[0], "kiosk", 50)
-
-    sql("insert into device (operator_id, name) select operator_id, n from device, generate_series(101, 2000) n where id = 1")
-    add_past_runs(30_000, "config_id", "stage_names", "firmware", "cold_boot", "storage")
-    sql("analyze run, device")
-    return operator, keys
-
-
 def estimates_from(connections):
     replies = [end_call(connection) for connection in connections]
     assert {status for status, _ in replies} == {201}, replies
@@ -51,7 +39,7 @@ def test_a_crowd_on_a_new_firmware_whatever_the_comparison(operator, keys):
         for kept in [[], [OTHER_DEVICES]]:
             before = rows_read_so_far()
             with running_server():
-                call(operator, "PUT", "/configs/kiosk", {"stages": STAGES, "filter": [condition, *kept], "relax": [condition]})
+                call(operator, "PUT", "/configs/kiosk", {"stages": TWO_STAGES, "filter": [condition, *kept], "relax": [condition]})
                 with searches_held_up():
                     starts = [begin_call(key, "POST", "/runs", NEW_BOOT) for key in keys]
                 for estimate in estimates_from(starts):
@@ -71,7 +59,7 @@ def test_a_start_searches_once_however_often_it_is_sent(operator, keys):
     runs_before = int(sql("select count(*) from run"))
     before = rows_read_so_far()
     with running_server():
-        call(operator, "PUT", "/configs/kiosk", {"stages": STAGES, "filter": ["device_id != $device_id or cold_boot"]})
+        call(operator, "PUT", "/configs/kiosk", {"stages": TWO_STAGES, "filter": ["device_id != $device_id or cold_boot"]})
         with searches_held_up():
             for _ in range(5):
                 for start in send_all():
@@ -96,7 +84,11 @@ def test_a_start_that_two_copies_search_for_has_one_run(keys):
     assert int(sql("select count(*) from run")) == runs_before + len(keys)
 
 
-operator, keys = set_up()
+with running_server():
+    operator, keys = new_fleet({"stages": TWO_STAGES}, key_count=100)
+add_past_runs(30_000, device_id=IN_TURN)
+analyze()
+
 test_a_crowd_on_a_new_firmware_whatever_the_comparison(operator, keys)
 test_a_start_searches_once_however_often_it_is_sent(operator, keys[:10])
 test_a_start_that_two_copies_search_for_has_one_run(keys[:10])

@@ -14,8 +14,16 @@ ADMIN = {"name": "admin", "password": "the admin's password for tests"}
 # A search finds up to 10,000 runs, and then reads the durations of up to 1,000.
 MOST_ROWS_PER_START = 11_200
 
-# The device of past run number n, if 2,000 take turns.
-IN_TURN = "1 + n % 2000"
+FLEET_SIZE = 2_000
+
+# The device of past run number n, if the whole fleet takes turns.
+IN_TURN = f"1 + n % {FLEET_SIZE}"
+
+TWO_STAGES = [{"name": "kernel", "weight": 1}, {"name": "app", "weight": 1}]
+
+# The filter in README.md's example.
+SAME_FACTS = ["firmware = $firmware", "cold_boot = $cold_boot", "storage = $storage"]
+RELAX = ["storage = $storage", "firmware = $firmware"]
 
 
 def start_server(port):
@@ -82,8 +90,12 @@ def add_device(operator, name):
     return call(operator, "POST", f"/devices/{device['id']}/key", {})["key"]
 
 
+def start_body(config, **facts):
+    return {"config": config, "firmware": "1.0", "cold_boot": True, "storage": "emmc", **facts}
+
+
 def start_run(key, config, **facts):
-    return call(key, "POST", "/runs", {"config": config, "firmware": "1.0", "cold_boot": True, "storage": "emmc", **facts})
+    return call(key, "POST", "/runs", start_body(config, **facts))
 
 
 def boot(key, config, duration_ms, **facts):
@@ -99,18 +111,32 @@ def boot(key, config, duration_ms, **facts):
     return estimate["run_id"]
 
 
-def copy_run(run_id, copies):
-    """Adds past runs behind the server's back, since booting that often would take minutes."""
-    columns = "device_id, config_id, firmware, cold_boot, storage, stage_names, plan, basis, durations_ms, stage_began_at"
-    sql(f"insert into run ({columns}) select {columns} from run, generate_series(1, {copies}) where id = {run_id}")
-
-
-def add_past_runs(count, config_id, stage_names, firmware, cold_boot, storage, device_id=IN_TURN):
-    """Adds runs with the timings of run 1. Each argument but the first is SQL, in which n numbers the runs."""
+def new_fleet(config, key_count, stage_ms=50):
+    """Returns an operator who has FLEET_SIZE devices, and the keys of the first `key_count`. Their
+    config is named kiosk, and run 1 is device 1's cold boot of 1.0 on emmc."""
+    operator = call(None, "POST", "/login", ADMIN)["token"]
+    call(operator, "PUT", "/configs/kiosk", config)
+    keys = [add_device(operator, f"unit {n}") for n in range(key_count)]
+    boot(keys[0], "kiosk", stage_ms)
     sql(f"""
-        insert into run (device_id, config_id, stage_names, firmware, cold_boot, storage, plan, basis, durations_ms, stage_began_at)
-        select {device_id}, {config_id}, {stage_names}, {firmware}, {cold_boot}, {storage}, plan, basis, durations_ms, now()
-        from run, generate_series(1, {count}) n where id = 1""")
+        insert into device (operator_id, name)
+        select operator_id, n from device, generate_series({key_count + 1}, {FLEET_SIZE}) n where id = 1""")
+    return operator, keys
+
+
+def add_past_runs(count, like=1, **changes):
+    """Copies the run `like` behind the server's back, since booting that often would take minutes.
+    Each change gives a column's value as SQL, in which n numbers the copies."""
+    columns = "device_id config_id firmware cold_boot storage stage_names plan basis durations_ms stage_began_at".split()
+    values = {column: column for column in columns} | changes
+    sql(f"""
+        insert into run ({", ".join(values)}) select {", ".join(map(str, values.values()))}
+        from run, generate_series(1, {count}) n where id = {like}""")
+
+
+def analyze():
+    """Brings what Postgres knows of the history up to date."""
+    sql("analyze run, device")
 
 
 def rows_reported():

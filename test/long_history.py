@@ -5,11 +5,13 @@ import itertools
 import time
 from concurrent.futures import ThreadPoolExecutor
 
-from harness import ADMIN, MOST_ROWS_PER_START, add_device, add_past_runs, boot, call, rows_read_so_far, running_server, sql, start_run
+from harness import (
+    IN_TURN, MOST_ROWS_PER_START, SAME_FACTS, TWO_STAGES, add_past_runs, analyze, call, new_fleet, rows_read_so_far,
+    running_server, sql, start_run,
+)
 
-STAGES = [{"name": "kernel", "weight": 1}, {"name": "app", "weight": 1}]
-EDITED_STAGES = STAGES + [{"name": "login", "weight": 1}]
-CONDITIONS = ["firmware = $firmware", "cold_boot = $cold_boot", "storage = $storage", "device_id = $device_id"]
+EDITED_STAGES = TWO_STAGES + [{"name": "login", "weight": 1}]
+CONDITIONS = [*SAME_FACTS, "device_id = $device_id"]
 
 # The fleet has booted in each of these ways in turn, as (firmware, cold_boot, storage).
 ERAS = [("1.0", True, "emmc"), ("2.0", True, "sd"), ("3.0", False, "sd")]
@@ -19,21 +21,13 @@ RUNS_PER_ERA = 40_000
 NEW_BOOTS = [("4.0", True, "sd"), ("3.0", False, "nvme"), ("2.0", False, "sd"), ("2.0", True, "emmc"), ("1.0", False, "emmc")]
 
 
-def set_up():
-    """Returns an operator and a device of theirs. Their config kiosk has a long history, as do 20 others."""
-    with running_server():
-        operator = call(None, "POST", "/login", ADMIN)["token"]
-        for name in ["kiosk", *range(20)]:
-            call(operator, "PUT", f"/configs/{name}", {"stages": STAGES})
-        key = add_device(operator, "lobby")
-        boot(key, "kiosk", 50)
-
-    sql("insert into device (operator_id, name) select operator_id, n from device, generate_series(2, 2000) n")
+def add_eras():
+    """Gives the config kiosk a long history, and the 20 others too."""
     for firmware, cold_boot, storage in ERAS:
-        add_past_runs(RUNS_PER_ERA, 1, "stage_names", f"'{firmware}'", cold_boot, f"'{storage}'")
-        add_past_runs(2 * RUNS_PER_ERA, "2 + n % 20", "array['kernel', 'app ' || n % 20]", "n % 7", "n % 3 = 0", "n % 2")
-    sql("analyze run, device")
-    return operator, key
+        add_past_runs(RUNS_PER_ERA, device_id=IN_TURN, firmware=f"'{firmware}'", cold_boot=cold_boot, storage=f"'{storage}'")
+        add_past_runs(
+            2 * RUNS_PER_ERA, device_id=IN_TURN, config_id="2 + n % 20", stage_names="array['kernel', 'app ' || n % 20]",
+            firmware="n % 7", cold_boot="n % 3 = 0", storage="n % 2")
 
 
 def rows_per_start(operator, key, stages, conditions, boots):
@@ -56,19 +50,18 @@ def test_any_boot_by_any_choice_of_facts(operator, key):
     """Each boot is made twice, since Postgres may settle on one plan after a statement's fifth use."""
     too_slow = []
     for size in range(len(CONDITIONS) + 1):
-        for conditions, stages in itertools.product(itertools.combinations(CONDITIONS, size), [STAGES, EDITED_STAGES]):
+        for conditions, stages in itertools.product(itertools.combinations(CONDITIONS, size), [TWO_STAGES, EDITED_STAGES]):
             rows = rows_per_start(operator, key, stages, conditions, 2 * (ERAS + NEW_BOOTS))
             if rows > MOST_ROWS_PER_START:
                 too_slow.append(f"{rows} rows for each start, with {len(stages)} stages and the filter {conditions}")
     assert not too_slow, "\n".join([f"{len(too_slow)} configs read too much:", *too_slow])
 
 
-def test_starts_that_wait_together_share_their_searches(operator):
+def test_starts_that_wait_together_share_their_searches(operator, keys):
     """A lock holds up the first searches while the other starts arrive."""
     before = rows_read_so_far()
     with running_server(), ThreadPoolExecutor(101) as pool:
-        call(operator, "PUT", "/configs/kiosk", {"stages": STAGES, "filter": CONDITIONS[:3]})
-        keys = [add_device(operator, f"unit {n}") for n in range(100)]
+        call(operator, "PUT", "/configs/kiosk", {"stages": TWO_STAGES, "filter": CONDITIONS[:3]})
         lock = pool.submit(sql, "do $$ begin lock table run; perform pg_sleep(3); end $$")
         while not lock.done() and sql("select count(*) from pg_stat_activity where wait_event = 'PgSleep'") == "0":
             time.sleep(0.02)
@@ -80,7 +73,7 @@ def test_starts_that_wait_together_share_their_searches(operator):
 def test_asking_reads_only_its_own_run(operator, key):
     """Each run is asked about twice. Its first stage is long overdue, so the first time saves its bar."""
     with running_server():
-        call(operator, "PUT", "/configs/kiosk", {"stages": STAGES, "live": True})
+        call(operator, "PUT", "/configs/kiosk", {"stages": TWO_STAGES, "live": True})
         runs = [start_run(key, "kiosk")["run_id"] for _ in range(20)]
     sql(f"update run set stage_began_at = now() - interval '1 hour' where id >= {runs[0]}")
     before = rows_read_so_far()
@@ -90,8 +83,14 @@ def test_asking_reads_only_its_own_run(operator, key):
     assert 0 < rows <= 10, f"each read {rows} rows"
 
 
-operator, key = set_up()
-test_first_boot_after_the_stages_are_edited(operator, key)
-test_any_boot_by_any_choice_of_facts(operator, key)
-test_starts_that_wait_together_share_their_searches(operator)
-test_asking_reads_only_its_own_run(operator, key)
+with running_server():
+    operator, keys = new_fleet({"stages": TWO_STAGES}, key_count=100)
+    for name in range(20):
+        call(operator, "PUT", f"/configs/{name}", {"stages": TWO_STAGES})
+add_eras()
+analyze()
+
+test_first_boot_after_the_stages_are_edited(operator, keys[0])
+test_any_boot_by_any_choice_of_facts(operator, keys[0])
+test_starts_that_wait_together_share_their_searches(operator, keys)
+test_asking_reads_only_its_own_run(operator, keys[0])

@@ -3,7 +3,7 @@
 import time
 from concurrent.futures import ThreadPoolExecutor
 
-from harness import ADMIN, add_device, boot, call, copy_run, running_server, sql, start_run
+from harness import ADMIN, add_device, add_past_runs, boot, call, running_server, sql, start_run
 
 DAY_MS = 86_400_000
 
@@ -15,7 +15,7 @@ def test_largest_config(operator):
     call(operator, "PUT", "/configs/largest", config)
 
     key = add_device(operator, "largest")
-    copy_run(boot(key, "largest", DAY_MS), 10_100)
+    add_past_runs(10_100, like=boot(key, "largest", DAY_MS))
     began = time.monotonic()
     estimate = start_run(key, "largest")
     print(f"the largest start took {time.monotonic() - began:.2f} s")
@@ -24,7 +24,7 @@ def test_largest_config(operator):
     assert len(call(operator, "GET", "/configs/largest/runs")["items"]) == 100
 
     # Only the latest 1,000 count, so the old timings give way once 501 of those are new.
-    copy_run(boot(key, "largest", 10), 500)
+    add_past_runs(500, like=boot(key, "largest", 10))
     assert start_run(key, "largest")["time_left_ms"] == 100 * 10
 
 
@@ -32,7 +32,7 @@ def test_largest_live_config(operator):
     stages = [{"name": f"{n:03}".ljust(100, "\N{ROCKET}"), "weight": 1_000_000} for n in range(100)]
     call(operator, "PUT", "/configs/live", {"stages": stages, "min_runs": 1000, "live": True})
     key = add_device(operator, "live")
-    copy_run(boot(key, "live", DAY_MS // 4), 1_000)
+    add_past_runs(1_000, like=boot(key, "live", DAY_MS // 4))
 
     run = start_run(key, "live")["run_id"]
     for stage in stages[:90]:

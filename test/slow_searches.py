@@ -5,13 +5,15 @@ import contextlib
 import time
 from concurrent.futures import ThreadPoolExecutor
 
-from harness import ADMIN, add_device, begin_call, boot, call, copy_run, end_call, running_server, send, sql
+from harness import (
+    ADMIN, add_device, add_past_runs, begin_call, boot, call, end_call, running_server, send, sql, start_body,
+)
 
 STAGES = [{"name": "app", "weight": 1}]
 
 # Each `like` compares a long storage type with every part of a long firmware.
 SLOW_FILTER = [" and ".join(15 * ["firmware not like $storage"] + [f"id != -{n}"]) for n in range(20)]
-SLOW_BOOT = {"config": "slow", "firmware": "1.0", "cold_boot": True, "storage": "%" + 100 * "a" + "b"}
+SLOW_BOOT = start_body("slow", storage="%" + 100 * "a" + "b")
 
 # A call that waits for a slow search takes nearly 30 s, and one that doesn't takes well under 1 s.
 PROMPT_SECONDS = 10
@@ -32,7 +34,7 @@ class Fleet:
         self.device = call(self.keys[0], "GET", "/device")["id"]
         self.run = boot(self.keys[0], "kiosk", 50)
 
-        copy_run(boot(self.keys[0], "slow", 50, firmware=200 * "a"), 900)
+        add_past_runs(900, like=boot(self.keys[0], "slow", 50, firmware=200 * "a"))
         slow = {"stages": STAGES, "filter": SLOW_FILTER, "relax": SLOW_FILTER, "min_runs": 1000}
         call(self.operator, "PUT", "/configs/slow", slow)
 

@@ -7,7 +7,7 @@ import itertools
 import time
 from concurrent.futures import ThreadPoolExecutor
 
-from harness import ADMIN, PORT, add_device, boot, call, running_server, sql, start_run
+from harness import PORT, call, new_fleet, running_server, sql, start_run
 
 STAGES = [{"name": name, "weight": 1} for name in ["kernel", "mount", "network", "app"]]
 STAGE_MS = 4_000
@@ -37,10 +37,7 @@ def watch_boot(key):
 
 
 with running_server(), running_server(PORT + 1), ThreadPoolExecutor(DEVICES) as pool:
-    operator = call(None, "POST", "/login", ADMIN)["token"]
-    call(operator, "PUT", "/configs/kiosk", {"stages": STAGES, "live": True})
-    keys = [add_device(operator, f"unit {n}") for n in range(DEVICES)]
-    boot(keys[0], "kiosk", STAGE_MS)
+    _, keys = new_fleet({"stages": STAGES, "live": True}, DEVICES, STAGE_MS)
 
     screens = [pool.submit(watch_boot, key) for key in keys]
     skews = itertools.cycle(["-1 second", "1 second"])
