@@ -1,33 +1,28 @@
 #!/usr/bin/env python3
 # 2,000 devices start at once on a history of 500,000 runs. Each soon hangs up, and sends its start
 # again, and all have to have their run within 30 s. Run it as fleet_starts_at_once.py says.
-import collections
 import contextlib
-import json
 import pathlib
 import random
 import sys
 import time
-from concurrent.futures import ThreadPoolExecutor
 
 sys.path.insert(0, str(pathlib.Path(__file__).parent.parent / "test"))
 from harness import (
     ADMIN, FLEET_SIZE, IN_TURN, RELAX, SAME_FACTS, add_device, add_past_runs, analyze, begin_call, boot, call,
-    end_call, running_server, sql,
+    end_call, running_server, sql, start_body, time_starts,
 )
 
 README_FILTER = {"filter": SAME_FACTS, "relax": RELAX}
 
 
-def start(config, firmware, key, patience, deadline):
-    facts = {"config": config, "firmware": str(firmware), "cold_boot": True, "storage": "emmc"}
+def start_impatiently(config, firmware, key, patience, deadline):
+    body = start_body(config, firmware=str(firmware))
     while time.monotonic() < deadline:
         with contextlib.suppress(TimeoutError):
-            status, text = end_call(begin_call(key, "POST", "/runs", facts, idempotency_key=config, timeout=patience))
-            reply = json.loads(text)
-            return status, reply.get("past_runs"), str(reply.get("relaxed"))
+            return end_call(begin_call(key, "POST", "/runs", body, idempotency_key=config, timeout=patience))
         time.sleep(random.uniform(0, 2))
-    return "no run"
+    return "no run", "{}"
 
 
 def power_cut(config, stages, firmwares, conditions, patience, past_runs):
@@ -38,12 +33,10 @@ def power_cut(config, stages, firmwares, conditions, patience, past_runs):
     analyze()
 
     runs_before = int(sql("select count(*) from run"))
-    began = time.monotonic()
-    with ThreadPoolExecutor(FLEET_SIZE) as pool:
-        replies = collections.Counter(pool.map(lambda n: start(config, n % firmwares, keys[n], patience, began + 30), range(FLEET_SIZE)))
-    seconds = time.monotonic() - began
-    print(f"{config}: {seconds:.1f} s", flush=True)
-    assert replies == {(201, past_runs, "[]"): FLEET_SIZE}, replies
+    deadline = time.monotonic() + 30
+    seconds = time_starts(
+        config, lambda n: start_impatiently(config, n % firmwares, keys[n], patience, deadline),
+        past_runs=past_runs, relaxed=[])
     assert seconds < 30
     assert int(sql("select count(*) from run")) == runs_before + FLEET_SIZE
 

@@ -3,15 +3,13 @@
 # minutes, so the gate doesn't run it. To run it on a new database:
 #
 #     stet build && DATA=$(mktemp -d) PORT=8090 PROGRAM=tmp/main kit/bin/with-database slow/fleet_starts_at_once.py
-import collections
-import json
 import pathlib
 import sys
-import time
-from concurrent.futures import ThreadPoolExecutor
 
 sys.path.insert(0, str(pathlib.Path(__file__).parent.parent / "test"))
-from harness import FLEET_SIZE, IN_TURN, add_past_runs, analyze, call, new_fleet, running_server, send
+from harness import (
+    FLEET_SIZE, IN_TURN, add_past_runs, analyze, call, new_fleet, running_server, send, start_body, time_starts,
+)
 
 FIRMWARES = 50
 STAGES = [{"name": f"stage number {n}", "weight": 1} for n in range(12)]
@@ -22,19 +20,14 @@ def add_runs_by(device_id, count):
     add_past_runs(count, device_id=device_id, firmware=f"({device_id}) % {FIRMWARES}")
 
 
-def start(device_id, key):
-    facts = {"firmware": str(device_id % FIRMWARES), "cold_boot": True, "storage": "emmc"}
-    status, text = send(key, "POST", "/runs", {"config": "kiosk", **facts})
-    return status, json.loads(text).get("past_runs")
+def start(n):
+    device_id = n + 1
+    return send(keys[n], "POST", "/runs", start_body("kiosk", firmware=str(device_id % FIRMWARES)))
 
 
 def start_all(what, conditions, past_runs):
     call(operator, "PUT", "/configs/kiosk", {"stages": STAGES, "filter": conditions})
-    began = time.monotonic()
-    with ThreadPoolExecutor(FLEET_SIZE) as pool:
-        replies = collections.Counter(pool.map(start, range(1, FLEET_SIZE + 1), keys))
-    print(f"{what}: {time.monotonic() - began:.1f} s", flush=True)
-    assert replies == {(201, past_runs): FLEET_SIZE}, replies
+    time_starts(what, start, past_runs=past_runs)
 
 
 with running_server():

@@ -1,11 +1,10 @@
 #!/usr/bin/env python3
 # A fleet that starts at once mustn't cost a search for each request. This counts the rows that
 # Postgres reads, and slow/ has the same crowds at their real size.
-import json
 
 from harness import (
-    IN_TURN, MOST_ROWS_PER_START, PORT, TWO_STAGES, add_past_runs, analyze, begin_call, call, end_call, new_fleet,
-    rows_read_so_far, running_server, searches_held_up, sql, start_body,
+    IN_TURN, MOST_ROWS_PER_START, PORT, TWO_STAGES, add_past_runs, analyze, begin_call, call, estimates_from,
+    new_fleet, rows_read_so_far, running_server, searches_held_up, sql, start_body,
 )
 
 NEW_BOOT = start_body("kiosk", firmware="3.0")
@@ -25,12 +24,6 @@ COMPARISONS = [
     'firmware like "3._"',
     'not cold_boot or storage = "sd"',
 ]
-
-
-def estimates_from(connections):
-    replies = [end_call(connection) for connection in connections]
-    assert {status for status, _ in replies} == {201}, replies
-    return [json.loads(text) for _, text in replies]
 
 
 def test_a_crowd_on_a_new_firmware_whatever_the_comparison(operator, keys):

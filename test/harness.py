@@ -1,5 +1,6 @@
 # Steps that the scripts share. They run the built server over a real socket, so they need its path
 # in PROGRAM, a free port in PORT, and an empty database in DATABASE_URL.
+import collections
 import contextlib
 import http.client
 import json
@@ -7,6 +8,7 @@ import os
 import socket
 import subprocess
 import time
+from concurrent.futures import ThreadPoolExecutor
 
 PORT = int(os.environ["PORT"])
 ADMIN = {"name": "admin", "password": "the admin's password for tests"}
@@ -161,3 +163,27 @@ def searches_held_up():
         assert psql.stdout.readline() == "locked\n"
         yield
         time.sleep(0.5)
+
+
+def estimates_from(connections):
+    """Returns the replies to these starts, which all have to be accepted."""
+    replies = [end_call(connection) for connection in connections]
+    assert {status for status, _ in replies} == {201}, replies
+    return [json.loads(text) for _, text in replies]
+
+
+def time_starts(what, start, **expected):
+    """Calls `start` with every device's number at once, from 0, and returns how many seconds that took.
+    Each call returns a status and a body, which have to be 201 and an estimate with the expected fields."""
+    def outcome(n):
+        status, text = start(n)
+        estimate = json.loads(text)
+        return status, json.dumps({field: estimate.get(field) for field in expected})
+
+    began = time.monotonic()
+    with ThreadPoolExecutor(FLEET_SIZE) as pool:
+        outcomes = collections.Counter(pool.map(outcome, range(FLEET_SIZE)))
+    seconds = time.monotonic() - began
+    print(f"{what}: {seconds:.1f} s", flush=True)
+    assert outcomes == {(201, json.dumps(expected)): FLEET_SIZE}, outcomes
+    return seconds

@@ -2,12 +2,10 @@
 # Runs are kept forever, so neither a start nor an estimate may get slower as they pile up. This
 # counts the rows that Postgres reads, which unlike a time doesn't depend on the machine.
 import itertools
-import time
-from concurrent.futures import ThreadPoolExecutor
 
 from harness import (
-    IN_TURN, MOST_ROWS_PER_START, SAME_FACTS, TWO_STAGES, add_past_runs, analyze, call, new_fleet, rows_read_so_far,
-    running_server, sql, start_run,
+    IN_TURN, MOST_ROWS_PER_START, SAME_FACTS, TWO_STAGES, add_past_runs, analyze, begin_call, call, estimates_from,
+    new_fleet, rows_read_so_far, running_server, searches_held_up, sql, start_body, start_run,
 )
 
 EDITED_STAGES = TWO_STAGES + [{"name": "login", "weight": 1}]
@@ -42,7 +40,7 @@ def rows_per_start(operator, key, stages, conditions, boots):
 
 
 def test_first_boot_after_the_stages_are_edited(operator, key):
-    rows = rows_per_start(operator, key, EDITED_STAGES, CONDITIONS[:3], ERAS[:1])
+    rows = rows_per_start(operator, key, EDITED_STAGES, SAME_FACTS, ERAS[:1])
     assert rows <= MOST_ROWS_PER_START, f"it read {rows} rows"
 
 
@@ -58,14 +56,12 @@ def test_any_boot_by_any_choice_of_facts(operator, key):
 
 
 def test_starts_that_wait_together_share_their_searches(operator, keys):
-    """A lock holds up the first searches while the other starts arrive."""
     before = rows_read_so_far()
-    with running_server(), ThreadPoolExecutor(101) as pool:
-        call(operator, "PUT", "/configs/kiosk", {"stages": TWO_STAGES, "filter": CONDITIONS[:3]})
-        lock = pool.submit(sql, "do $$ begin lock table run; perform pg_sleep(3); end $$")
-        while not lock.done() and sql("select count(*) from pg_stat_activity where wait_event = 'PgSleep'") == "0":
-            time.sleep(0.02)
-        assert set(pool.map(lambda key: start_run(key, "kiosk")["past_runs"], keys)) == {1_000}
+    with running_server():
+        call(operator, "PUT", "/configs/kiosk", {"stages": TWO_STAGES, "filter": SAME_FACTS})
+        with searches_held_up():
+            starts = [begin_call(key, "POST", "/runs", start_body("kiosk")) for key in keys]
+        assert {estimate["past_runs"] for estimate in estimates_from(starts)} == {1_000}
     rows = (rows_read_so_far() - before) // len(keys)
     assert rows <= MOST_ROWS_PER_START // 3, f"each read {rows} rows"
 

@@ -6,7 +6,8 @@ import time
 from concurrent.futures import ThreadPoolExecutor
 
 from harness import (
-    ADMIN, add_device, add_past_runs, begin_call, boot, call, end_call, running_server, send, sql, start_body,
+    ADMIN, add_device, add_past_runs, begin_call, boot, call, end_call, running_server, searches_held_up, send, sql,
+    start_body,
 )
 
 STAGES = [{"name": "app", "weight": 1}]
@@ -138,14 +139,12 @@ def test_a_key_is_revoked_during_its_search():
     with busy_server() as pool:
         ed = Fleet("ed")
         runs_before = sql("select count(*) from run")
-        pool.submit(sql, "do $$ begin lock table run; perform pg_sleep(60); exception when query_canceled then end $$")
-        wait_until_a_connection("wait_event = 'PgSleep'")
-        start = pool.submit(send, ed.keys[0], "POST", "/runs", {**SLOW_BOOT, "config": "kiosk"})
-        wait_until_a_connection("wait_event = 'relation'")
-        with promptly("revoking the key", [start]):
-            call(ed.operator, "DELETE", f"/devices/{ed.device}/key")
+        with searches_held_up():
+            start = pool.submit(send, ed.keys[0], "POST", "/runs", {**SLOW_BOOT, "config": "kiosk"})
+            wait_until_a_connection("wait_event = 'relation'")
+            with promptly("revoking the key", [start]):
+                call(ed.operator, "DELETE", f"/devices/{ed.device}/key")
 
-        sql(f"select pg_cancel_backend(pid) {OTHER_CONNECTIONS} and wait_event = 'PgSleep'")
         assert start.result()[0] == 401, start.result()
         assert sql("select count(*) from run") == runs_before
 
