@@ -67,7 +67,7 @@ fn find_matches(
 
 fn search(turn: Turn, question: Question, strategy: Strategy) -> List<Match> {
   match strategy {
-    // allow(may-not-terminate): Its own searches are given no `own_id`, so they don't come back here.
+    // allow(may-not-terminate): Its searches have no `own_id`, so they don't come back here.
     :other_devices(rest, own_id) => search_other_devices(turn, question, rest, own_id)
     :exact_facts(facts) =>
       searches.share(turn.arrival, question, strategy, () => select_by_facts(question, facts))

@@ -37,8 +37,8 @@ test "an operator can list every run, finished or not, even after its key is rev
 test "no route's percentage falls while the stages are reported and the config is edited" {
   with_server(() => {
     (ann, device) = new_fleet("ann")
-    retrying = device.with_header("idempotency-key", "boot 1")
-    run = begin_run(retrying)
+    repeating = device.with_header("idempotency-key", "boot 1")
+    run = begin_run(repeating)
     _ = post_report(device, run, "kernel", 5)
 
     _ = tasks.map_index(3, task => match task {
@@ -50,7 +50,7 @@ test "no route's percentage falls while the stages are reported and the config i
         var seen: List<Int> = [10]
         for _ in 0..3 {
           // A refusal says that the run has finished, so only 100 may follow it.
-          repeat = post_run(retrying)
+          repeat = post_run(repeating)
           expect repeat.status() == 409 or repeat.int_at("percent") < 100
           seen.push(if repeat.status() == 409 { 100 } else { repeat.int_at("percent") })
           seen.push(percent_of(device, run))
@@ -61,7 +61,7 @@ test "no route's percentage falls while the stages are reported and the config i
       }
     })
 
-    expect post_run(retrying).status() == 409 and percent_of(device, run) == 100
+    expect post_run(repeating).status() == 409 and percent_of(device, run) == 100
   })
 }
 
@@ -92,20 +92,20 @@ test "devices that boot at once each climb to 100, and every run is kept" {
   })
 }
 
-test "a device that retries through faults has one run, with each stage once" {
+test "a device that sends its requests again through faults has one run, with each stage once" {
   set_time_limit(5m)
   with_server(() => {
     (ann, device) = new_fleet("ann")
-    retrying = device.with_header("idempotency-key", "boot 1")
+    repeating = device.with_header("idempotency-key", "boot 1")
     simulate(() => {
-      started = post_run(retrying)
+      started = post_run(repeating)
       if started.end is :status(201) {
         _ = post_report(device, started.int_at("run_id"), "kernel", 5)
       }
     })
 
-    expect post_report(device, begin_run(retrying), "kernel", 5).int_at("percent") == 10
-    expect post_run(retrying).int_at("percent") == 10
+    expect post_report(device, begin_run(repeating), "kernel", 5).int_at("percent") == 10
+    expect post_run(repeating).int_at("percent") == 10
     kept = ann.get("/configs/kiosk/runs")
     expect kept.int_at("items.size") == 1 and kept.json_at("items.0.durations_ms") == "[5]"
   })

@@ -29,19 +29,23 @@ pub data Plan {
   stages: List<PlannedStage>,
   past_runs: RunCount,
   is_live: Bool = false,
-  // An older build's plans lack this, and take a skipped stage for a very quick one. They have to
-  // go on doing so, or a live bar would fall at the upgrade.
-  ignores_skips: Bool = false,
+  // Whether a skipped stage is left out of how quick the boot has been. An older build's plans lack
+  // this, and take such a stage for a very quick one. They have to go on doing so, or a live bar
+  // would fall at the upgrade.
+  speed_excludes_skips: Bool = false,
 } where 1 <= stages.size <= max_stages
 
-pub Plan is Json { is_saved = true }
+pub Plan is Json {
+  is_saved = true
+  speed_excludes_skips as "ignores_skips"
+}
 
 pub fn Plan.new(stages: [Stage], runs: [PastRun], is_live: Bool = false) -> Plan {
   require 1 <= stages.size <= max_stages, runs.size <= max_past_runs
   require every run in runs { run.durations_ms.size == stages.size }
 
   claim result.past_runs == runs.size, result.stages.size == stages.size, result.is_live == is_live
-  claim result.ignores_skips
+  claim result.speed_excludes_skips
   claim every at, stage in stages {
     result.stages[at].name == stage.name and result.stages[at].weight == stage.weight
   }
@@ -54,7 +58,7 @@ pub fn Plan.new(stages: [Stage], runs: [PastRun], is_live: Bool = false) -> Plan
     PlannedStage { name: stages[at].name, weight: stages[at].weight, typical_ms }
   })
 
-  Plan { stages: planned, past_runs: runs.size, is_live, ignores_skips: true }
+  Plan { stages: planned, past_runs: runs.size, is_live, speed_excludes_skips: true }
 }
 
 // At most half of the runs were quicker than `ms` in the stage at `at`, and at most half were

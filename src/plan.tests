@@ -58,3 +58,9 @@ test "a plan that was stored before there were live runs isn't live" {
   stored = `{"stages":[{"name":"app","weight":1,"typical_ms":5}],"past_runs":1}`
   expect not json.decode<Plan>(stored).is_live
 }
+
+test "a plan's rule for skipped stages keeps the name that it's stored under" {
+  stored = `{"stages":[{"name":"app","weight":1,"typical_ms":0}],"past_runs":0,"is_live":false,"ignores_skips":true}`
+  plan = Plan([Stage { name: "app", weight: 1 }], [])
+  expect json.encode(plan) == stored and json.decode<Plan>(stored) == plan
+}

@@ -36,7 +36,7 @@ pub fn plan_run(turn: Turn, device: Device, new: NewRun) -> PlannedRun {
       and result.config_id == saved.id
       and result.has_stages_of(saved.body.value)
       and result.plan.is_live == saved.body.value.live
-      and result.plan.ignores_skips
+      and result.plan.speed_excludes_skips
   }
 
   // Its stated filter, its count and its typical durations are those of the last search, which was

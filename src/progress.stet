@@ -93,9 +93,8 @@ pub fn Progress.time_left_ms(self, in_stage_ms: Size) -> Int? {
 
   pending = @plan.stages[@durations_ms.size..]
   if pending.is_empty() { return 0 }
-  if @plan.past_runs == 0 and @timed_weight() == 0 { return none }
-
-  max(@expected_ms(pending[..1]) - in_stage_ms, 0) + @expected_ms(pending[1..])
+  current_ms = try @expected_stage_ms()
+  max(current_ms - in_stage_ms, 0) + @expected_ms(pending[1..])
 }
 
 // Returns whether a live run's current stage is late, when it has lasted `in_stage_ms`.
@@ -144,7 +143,7 @@ fn Progress.timed_weight(self) -> Int {
   claim if @plan.past_runs == 0 { (result == 0) == @has_nothing_to_go_by() }
 
   weights = List<Int>.filled_by(@durations_ms.size, at => {
-    if @durations_ms[at] == 0 and @plan.ignores_skips { 0 } else { @plan.stages[at].weight }
+    if @durations_ms[at] == 0 and @plan.speed_excludes_skips { 0 } else { @plan.stages[at].weight }
   })
 
   weights.sum()
@@ -152,7 +151,7 @@ fn Progress.timed_weight(self) -> Int {
 
 // There are no past runs, and every stage so far was skipped.
 spec fn Progress.has_nothing_to_go_by(self) -> Bool {
-  @plan.past_runs == 0 and every ms in @durations_ms { ms == 0 and @plan.ignores_skips }
+  @plan.past_runs == 0 and every ms in @durations_ms { ms == 0 and @plan.speed_excludes_skips }
 }
 
 // With no past runs, skipping a stage never changes how long the later ones are expected to take.
@@ -162,7 +161,7 @@ pub proof fn a_skip_changes_no_later_stage(
   later: [PlannedStage],
 ) {
   require before.plan.past_runs == 0
-    and before.plan.ignores_skips
+    and before.plan.speed_excludes_skips
     and identical(after.plan, before.plan)
   require after.durations_ms == before.durations_ms + [0]
 
@@ -173,7 +172,7 @@ pub proof fn a_skip_changes_no_later_stage(
 }
 
 // Returns the progress once `stage` has finished. A report that's sent again changes nothing, so a
-// device can always retry.
+// device that gets no reply can always repeat it.
 pub fn Progress.after_report(self, stage: Str, duration_ms: Millis) -> Progress {
   // The percentage never goes down, and only the final stage takes it to 100.
   claim if succeeds { result.percent() >= @percent() }

@@ -40,7 +40,7 @@ test "the time left is that of past runs, and counts down through the current st
   expect Progress { ..progress, durations_ms: [1, 1, 1] }.time_left_ms(0) == 0
 }
 
-test "with no past runs, the time left follows this run's pace, once it has one" {
+test "with no past runs, the time left goes by this run's speed, once a stage has been timed" {
   expect not_started().time_left_ms(700) is none
 
   progress = not_started().after_report("kernel", 500)
@@ -57,7 +57,7 @@ test "a live bar that an older build began after a skipped stage doesn't fall" {
   older = Progress { plan: json.decode<Plan>(stored), durations_ms: [1_000, 0] }
   expect older.percent_at(4_000) == 92 and older.time_left_ms(0) == 4_000
 
-  newer = Progress { ..older, plan: Plan { ..older.plan, ignores_skips: true } }
+  newer = Progress { ..older, plan: Plan { ..older.plan, speed_excludes_skips: true } }
   expect newer.percent_at(4_000) == 56 and newer.time_left_ms(0) == 8_000
 }
 
@@ -87,9 +87,13 @@ test "nothing overflows at any stage of the largest boots" {
     })
 
     durations_ms = List<Millis>.filled(done, 86_400_000)
-    progress = Progress { plan: Plan { stages, past_runs, ignores_skips: true }, durations_ms }
-    pace = if past_runs == 0 { 1_000_000 / reported_weight } else { 1 }
-    expect progress.time_left_ms(0) == (100 - done) * 86_400_000 * pace
+    progress = Progress {
+      plan: Plan { stages, past_runs, speed_excludes_skips: true },
+      durations_ms,
+    }
+
+    weight_ratio = if past_runs == 0 { 1_000_000 / reported_weight } else { 1 }
+    expect progress.time_left_ms(0) == (100 - done) * 86_400_000 * weight_ratio
     expect progress.percent() <= done
   }
 }

@@ -23,10 +23,10 @@ test "a report that's refused changes nothing" {
 test "a late repeat of a report gets the current percentage" {
   with_server(() => {
     (_, device) = new_fleet("ann")
-    (run, retrying) = (begin_run(device), device.with_header("idempotency-key", "k"))
-    _ = post_report(retrying, run, "kernel", 900)
+    (run, repeating) = (begin_run(device), device.with_header("idempotency-key", "k"))
+    _ = post_report(repeating, run, "kernel", 900)
     _ = post_report(device, run, "network", 900)
-    expect post_report(retrying, run, "kernel", 900).int_at("percent") == 40
+    expect post_report(repeating, run, "kernel", 900).int_at("percent") == 40
   })
 }
 

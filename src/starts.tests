@@ -80,11 +80,11 @@ test "any run is saved with just the facts, config and device of its request" (s
 test "a late repeat of a start gets the same run, at its current percentage" {
   with_server(() => {
     (ann, device) = new_fleet("ann")
-    retrying = device.with_header("idempotency-key", "boot 1")
-    run = begin_run(retrying)
+    repeating = device.with_header("idempotency-key", "boot 1")
+    run = begin_run(repeating)
     for (stage, percent) in [("kernel", 10), ("network", 40)] {
       _ = post_report(device, run, stage, 900)
-      repeat = post_run(retrying)
+      repeat = post_run(repeating)
       expect repeat.status() == 201 and repeat.int_at("run_id") == run
       expect repeat.int_at("percent") == percent
     }
@@ -133,24 +133,24 @@ test "devices that happen to send the same idempotency key each get a run of the
 test "a start that's repeated after the device's key was replaced gets the same run" {
   with_server(() => {
     (ann, device) = new_fleet("ann")
-    retrying = device.with_header("idempotency-key", "boot 1")
-    run = begin_run(retrying)
+    repeating = device.with_header("idempotency-key", "boot 1")
+    run = begin_run(repeating)
     _ = post_report(device, run, "kernel", 900)
 
     repeat = post_run(with_new_key(ann, 1).with_header("idempotency-key", "boot 1"))
     expect repeat.int_at("run_id") == run and repeat.int_at("percent") == 10
-    expect post_run(retrying).status() == 401
+    expect post_run(repeating).status() == 401
   })
 }
 
 test "an idempotency key is for one boot, and an empty one is no key" {
   with_server(() => {
     (_, device) = new_fleet("ann")
-    retrying = device.with_header("idempotency-key", "k".repeat(5_000))
-    expect post_run(retrying, Boot { config: "other" }).status() == 404  // This doesn't use it up.
-    expect begin_run(retrying) == 1 and begin_run(retrying) == 1
+    repeating = device.with_header("idempotency-key", "k".repeat(5_000))
+    expect post_run(repeating, Boot { config: "other" }).status() == 404  // This doesn't use it up.
+    expect begin_run(repeating) == 1 and begin_run(repeating) == 1
 
-    reused = post_run(retrying, Boot { firmware: "2.0" })
+    reused = post_run(repeating, Boot { firmware: "2.0" })
     expect reused.status() == 409 and reused.text_at("code") == "key_reused"
 
     blank = device.with_header("idempotency-key", "")
@@ -179,8 +179,8 @@ test "a reused idempotency-key is refused before its config is looked for" {
 test "a start that races with its own repeats makes one run" {
   with_server(() => {
     (ann, device) = new_fleet("ann")
-    retrying = device.with_header("idempotency-key", "boot 1")
-    expect tasks.map_index(3, _ => begin_run(retrying)) == [1, 1, 1]
+    repeating = device.with_header("idempotency-key", "boot 1")
+    expect tasks.map_index(3, _ => begin_run(repeating)) == [1, 1, 1]
     expect ann.get("/configs/kiosk/runs").int_at("items.size") == 1
   })
 }
