@@ -9,7 +9,7 @@
 6. Only my device's own key can report its stages, and no other operator can see my fleet or sway its estimates. Ids are short and all fleets share them, so their gaps do show how many devices and runs the other fleets have in all, and shift which new runs meet a condition such as `id < 500`.
 7. However often a start is sent in the day that its `idempotency-key` lasts, it has at most one run. That run has just the start's facts, config and device, and the plan that was made for those, by a search that sees the boots which finished before the start was first sent.
 8. One odd stage never changes the pace of a boot whose other stages take their median times.
-9. With no past runs, skipping a stage never changes how long the later ones are expected to take. The one exception is a run that an older build started, which goes on taking a skipped stage for one that took no time, so that its live bar doesn't fall at the upgrade.
+9. With no past runs, skipping a stage never changes how long the later ones are expected to take. The one exception is a run that an older build started, as README.md says under Upgrading.
 
 ## Other rules
 ### Estimates
@@ -35,5 +35,5 @@
 
 ### Limits
 - The 600 starts an hour are counted for each device's key by each copy of the server, which then replies 429. A retry has no rate limit.
-- Each copy of the server searches for 4 of a fleet's starts at a time, and 12 in all. The others wait, and one that isn't done within 30 s gets 503 and can be sent again. So a slow filter only delays its own fleet's starts, unless three fleets are slow at once, though all fleets share the database's processors.
+- Each copy of the server searches for 4 of a fleet's starts at a time, and 12 in all. The others wait their turn. So a slow filter only delays its own fleet's starts, unless three fleets are slow at once, though all fleets share the database's processors.
 - A config has 1 to 100 stages with different names, whole weights from 1 to 1,000,000, up to 20 conditions of up to 500 characters, with up to 500 comparisons in all, and a `min_runs` from 1 to 1,000. A stage lasts up to a day. A name has up to 100 characters, and a firmware or a storage type up to 200.

@@ -1,14 +1,22 @@
 # Boot Progress Estimator
 
-An HTTP service that tells a booting kiosk or set-top unit how far along it is, and how long is left. It goes by the weights of the boot's stages, and by the timings of comparable past runs. If too few runs are comparable, it widens its filter, and each answer says which filter it used.
+This is an HTTP service that tells a booting kiosk or set-top unit how far along it is and how long is left, so that its splash screen can show an honest percentage.
 
-## Running it
-It keeps its data in Postgres 14 or later. Build it with `stet release`, which writes it to out/, and give it DATABASE_URL. It listens on HOST and PORT, by default 127.0.0.1:8080. It needs its 16 connections to keep one fleet from holding up another, so don't lower SQL_POOL. ADMIN_NAME and ADMIN_PASSWORD add the first operator. To try it on a development database:
+- An **operator** is someone who logs in and looks after some units, which the service calls **devices**. Those are the operator's **fleet**, and each fleet is kept apart from the others.
+- A **config** describes one way of booting. It lists the stages in order, each with a weight that guesses at its share of the boot. It also has a filter, which says what makes an earlier boot comparable, such as having the same firmware.
+- A **run** is one boot of one device, by one config. The device starts it by sending its **facts**: its firmware, whether this is a cold boot, and its type of storage. It then reports each stage that it finishes, and the service keeps every run.
+
+An estimate goes by the stages' weights, and by the timings of comparable past runs. If too few runs are comparable, the service widens the filter, and each answer says which filter it used.
+
+## Trying it
+You need Stet, an installed Postgres 14 or later, curl 7.82 or later, Python 3, and port 8080 free. In this project's folder, start the server:
 
     export ADMIN_NAME=admin ADMIN_PASSWORD='choose a long secret'
     stet run
 
-An operator logs in, saves a boot config, and gives a device its key:
+`stet run` starts a development database too, and keeps its terminal until you stop it with Ctrl-C. Once it says that it's listening, run the rest in a second terminal. The database keeps what you save, so give the device another name if you try this again.
+
+An operator logs in, saves a config, and gives a device its key:
 
     field() { python3 -c "import json, sys; print(json.load(sys.stdin)['$1'])"; }
     api=http://127.0.0.1:8080
@@ -28,7 +36,7 @@ The device starts a run as it boots, reports each stage that it finishes, and as
     curl -s $api/runs/$run/stages --oauth2-bearer $key --json '{"stage": "kernel", "duration_ms": 500}'
     curl -s $api/runs/$run/estimate --oauth2-bearer $key
 
-All three reply with an estimate. This fleet has no past runs yet, so both conditions that could be relaxed were:
+All three reply with an estimate, and this is the reply to the report. The fleet has no past runs yet, so both of the conditions in `relax` were removed from the filter.
 
     {"run_id": 1, "percent": 10, "time_left_ms": 4500,
      "pace_percent": null, "is_late": false, "next_stage": "network", "attempt": 1,
@@ -36,16 +44,28 @@ All three reply with an estimate. This fleet has no past runs yet, so both condi
      "facts": {"firmware": "1.0", "cold_boot": true, "storage": "emmc", "device_id": 1},
      "past_runs": 0, "has_enough_runs": false}
 
+The time left counts down between replies, so the third reply has a little less than 4,500 ms. In the first it's null, since there's nothing to go by yet. Reporting `network` and then `app` in the same way takes the percentage to 40 and then 100.
+
+## Running it for real
+Build the server with `stet release`, which writes it to out/, and set DATABASE_URL to a database on Postgres 14 or later. It listens on HOST and PORT, by default 127.0.0.1:8080. ADMIN_NAME and ADMIN_PASSWORD add the admin, who is the first operator and adds the others. It needs its 16 connections to keep one fleet from holding up another, so don't lower SQL_POOL. Several copies of the server can share one database.
+
+## Upgrading
+A new build brings the database up to date as it starts. That may build indexes, which takes about 10 s on 500,000 runs. Stop the older copies before the new one takes starts, since an older build may differ in these ways:
+- One without live bars shows only the reported stages. Upgrade every copy before you make a config live.
+- One without retries doesn't have their route, and a report that it takes would carry the attempt into the next stage. Upgrade every copy before units send retries.
+- One that takes a skipped stage for a quick one shows a higher live bar if there are no past runs. A run that it started keeps that rule after the upgrade, so that its bar doesn't fall.
+- The very first build remembered an `idempotency-key` in another way, so a start that's repeated across an upgrade from it gets a new run.
+
 ## Sending a start again
-A device that gets no reply to its start can send it again, if both have the same `idempotency-key` header. Hanging up doesn't lose its place in the queue. A repeat waits for the first sending and gets its run, with no search of its own. It only searches too if the first is still under way on another copy of the server, and there's one run even then. For a day, a repeat gets the same run with its current estimate, **but only while that run is unfinished.** After that it gets 409 with the code `key_reused`, and nothing is saved. So use a new key for each boot. A unit that reuses the key of a boot which never finished can't be told from one that's repeating it, and gets that run.
+A device that gets no reply to its start can send it again, if both have the same `idempotency-key` header. Hanging up doesn't lose its place in the queue. A repeat waits for the first sending and gets its run, with no search of its own. It only searches too if the first is still under way on another copy of the server, and there's one run even then. For a day, a repeat gets the same run with its current estimate, **but only while that run is unfinished.** After that it gets 409 with the code `key_reused`, and nothing is saved. So use a new `idempotency-key` for each boot. A unit that reuses that of a boot which never finished can't be told from one that's repeating it, and gets that run.
 
 ## How it estimates
 - **The filter.** A past run is comparable if it meets every condition. A condition can use a past run's `firmware`, `cold_boot`, `storage`, `device_id` and `id`. With a `$`, the first four are those of the run that's starting, which the answer gives as `facts`. It can use `=`, `!=`, `<`, `<=`, `>`, `>=`, `in`, `contains`, `starts_with`, `like`, `and`, `or` and `not`, as in `firmware starts_with "2."`.
-- **Comparing text.** `contains`, `starts_with` and `like` ignore the case of the letters A to Z, and the other comparisons don't. In a `like`, `%` is any run of characters and `_` is one. Texts are ordered by their bytes and not as versions, so `firmware >= "2.9"` leaves out 2.10 and 10.0. List the versions with `in`, or have devices pad their numbers, as in 2.09.
+- **Comparing text.** `contains`, `starts_with` and `like` ignore the case of the letters A to Z, and the other comparisons don't. In a `like`, `%` is any run of characters and `_` is one. Texts are ordered by their bytes and not as versions, so `firmware >= "2.9"` leaves out 2.10 and 10.0, with no warning when the config is saved. List the versions with `in`, or have devices pad their numbers, as in 2.09.
 - **What a filter costs.** If its conditions just ask for the same facts, as those above do, a search reads about 11,000 rows at most, however many have been kept. The exception is `device_id = $device_id` together with another fact, where it may also read all of that unit's own runs under the config. With any other condition, such as `starts_with`, a search may read the config's whole history, at about a second for each million runs.
 - **Starts that wait together share a costly search,** whatever it finds, if the facts that their filter asks about are the same. `device_id != $device_id` doesn't stop that, unless the unit has over 1,000 of the latest 11,000 matching runs. With any other use of `$device_id`, each start has its own search.
 - **Which runs are used.** A search considers the latest 10,000 finished runs that match the filter being tried, where "latest" means started last. Of those, each device counts with only its latest 10, or its latest `min_runs` if that's more. Of what's left, the latest 1,000 are used, and `past_runs` says how many were. That goes for every device alike, including the one that's booting and one whose key is revoked. A run that isn't used is still kept and listed.
-- **A unit can still dominate** while the others have few runs among those 10,000. A condition such as `device_id != 7` leaves it out altogether.
+- **A unit can still dominate** while the others have few runs among those 10,000. If a broken unit is the first onto a new firmware, `min_runs` of its boots decide that firmware's estimates. And one that keeps rebooting can push all the others' runs out in 17 hours. `has_enough_runs` is true in both cases, and revoking the unit's key doesn't undo them. A condition such as `device_id != 7` leaves its runs out altogether.
 - **Widening.** While fewer than `min_runs` match (5 by default), the next condition in `relax` is removed. Spell each as it is in `filter`.
 - **The percentage** is the share of the boot that has been reported, rounded down. A stage's share is the average of its share of the weight, which counts once, and its share of the stages' median durations, which counts once for each past run.
 - **The time left** is the sum of the remaining stages' median durations, and counts down during the current stage. With no past runs, each unit of weight is expected to take as long as it has in the stages that were reported above 0, so a skipped stage says nothing about speed. Until there is such a stage, the expected time is unknown, and the time left is null unless the run has finished.
@@ -73,7 +93,7 @@ Say that `kernel`, `mount`, `network` and `app` have the weights 1, 1, 3 and 5, 
 
 **A screen should ask four times a second,** with `GET /runs/:id/estimate`, and wait for each reply before it asks again. That has no rate limit, and reads only its own run however long the history is. Don't poll by repeating the start, which counts toward the 600 an hour. Show the highest percentage so far, since the reply to a request that overlapped a report or a retry may arrive out of order.
 
-**With several copies of the server,** each reads t from its own clock. A reply that moves the bar is saved first, so no copy shows less afterward. But a clock that's ahead makes the bar jump and a stage late too soon, and one that's behind holds the bar still, so keep them in step. Upgrade every copy before you make a config live, since an older build shows only the reported stages. A build that takes a skipped stage for a quick one shows a higher bar than this one if there are no past runs, so stop those copies before this one takes starts.
+**With several copies of the server,** each reads t from its own clock. A reply that moves the bar is saved first, so no copy shows less afterward. But copies may disagree about the time left and `is_late`, so keep their clocks in step. One that's behind holds the bar still until it catches up. A single reply from one that's ahead makes the bar jump and can make the stage late, and that lasts for the rest of the attempt.
 
 ## Retrying a stage
 A unit that begins its current stage again says so, whether or not its run is live:
@@ -85,10 +105,8 @@ The reply is the estimate. Each stage begins at attempt 1, and every estimate ha
 - **A higher attempt of the current stage** restarts its clock at 0, so it gets its whole expected time again and is no longer late. Numbers may be skipped.
 - **Nothing changes** if the attempt isn't higher, or the stage has been reported. So a retry is safe to repeat, and to deliver late.
 - **It's refused** with 400 unless `attempt` is a whole number from 2 to 1,000 and the run has that stage, and with 409 if the stage is after the current one.
-- **A live bar doesn't go back.** It waits at the highest percentage that a reply has given, until the new attempt's clock takes it further. In the example above, a retry just after the reply at 6 s into `network` gets 33% and 32,000 ms, and the bar moves on about 6 s later.
+- **A live bar doesn't go back.** It waits at the highest percentage that a reply has given, until the new attempt's clock takes it further. So after a retry late in a stage, it may stand still for the whole of the new attempt. In the example above, a retry just after the reply at 6 s into `network` gets 33% and 32,000 ms, and the bar moves on about 6 s later.
 - **The stage's report** still has one duration, for all of its attempts together. That's what counts toward the pace and the history.
-
-Upgrade every copy of the server before units send retries. An older build doesn't have the route, and a report that it takes would carry the attempt into the next stage.
 
 ## Routes
 | Caller | Route | What it does |
@@ -110,7 +128,9 @@ Upgrade every copy of the server before units send retries. An older build doesn
 A list has up to 100 `items`. Pass its `next` as `?after=` for the rest.
 
 ## What's proved, and what's tested
-**Proved,** for any stages, weights and past timings, any order of reports and retries, and whatever the clocks say.
+A proof is checked for every possible input, while a test only tries some. It's proved that a run's percentage is from 0 to 100, is 100 just when the final stage has been reported, and never goes down as long as the database saves what it's sent. It's also proved that a filter is only widened as you allowed, and that the answer names the filter which was searched for. What the database does is only tested, such as finding the right past runs. So is keeping one fleet from seeing another, and so is speed. The rest of this part gives the details.
+
+**These are proved** for any stages, weights and past timings, any order of reports and retries, and whatever the clocks say.
 
 The estimate:
 - The percentage is from 0 to 100, and the reported stages give the one that's described above. It's 100 exactly when every stage has been reported.
@@ -167,4 +187,20 @@ The compiler also checks that only five functions of this program write to the d
 - That the median of an even number of runs is halfway between the middle two.
 - That only a device's own key reaches its runs, and that fleets are kept apart. Every route is called with and without a change to another fleet, and has to give the same replies. **One thing does leak:** the gaps in new ids show how many devices and runs the other fleets have in all (rule 6 in NOTES.md).
 
-The tests also compare the server with a plain model over generated histories, and include races, requests that are sent again through crashes, the largest config, how many rows a start or an estimate reads from a long history, even just after a rollout, and 64 devices that boot at once. slow/fleet_starts_at_once.py, which is run by hand, starts 2,000 at once on a history of 500,000 runs. On four cores they're all answered within about 7 s. slow/fleet_starts_on_new_firmware.py does that just after a rollout, with filters that have to read the whole history, in about 5 s. In slow/fleet_gives_up.py they hang up after a second or two and send their starts again, and all have their run within about 10 s. slow/fleet_asks.py, also run by hand, has 2,000 screens ask four times a second. On four cores that Postgres and the screens share, none is refused. Live ones get 2,300 to 6,000 replies a second in all, depending on the machine and not on that history, and the slowest takes up to about 2 s.
+The tests also compare the server with a plain model over generated histories, and include races, requests that are sent again through crashes, the largest config, how many rows a start or an estimate reads from a long history, even just after a rollout, and 64 devices that boot at once.
+
+`stet prove` checks the proofs, and `stet test --scripts` runs the tests.
+
+## How fast it is
+The scripts in slow/ are run by hand, as their first lines say. Each has 2,000 devices and a history of 500,000 runs. These figures are from four cores that the server, Postgres and the devices shared, and they vary with the machine.
+
+| What the devices do | How they're answered | Script |
+|-|-|-|
+| They all start at once | All have their run within about 7 s | fleet_starts_at_once.py |
+| They do that just after a rollout, with a filter that has to read the whole history | All have their run in about 5 s | fleet_starts_on_new_firmware.py |
+| They hang up after a second or two, and send their starts again | All have their run within about 10 s | fleet_gives_up.py |
+| Their live screens each ask four times a second | None is refused. They get 2,300 to 7,900 replies a second in all, however long the history is, and the slowest takes up to about 2 s | fleet_asks.py |
+
+**A start that isn't done within 30 s gets 503,** and the device has to send it again. Two things can bring a fleet near that:
+- A filter such as `firmware starts_with $firmware` costs a long search for each firmware, since only starts on the same firmware can share one. So a mixed fleet that starts at once can get 503. With 50 firmwares, the 2,000 starts took 11 to 21 s.
+- A config with many stages makes each start slower. With 100 stages, the 2,000 starts took 7 to 26 s. A single start by the largest config takes up to about a second.
